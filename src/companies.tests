@@ -1,0 +1,13 @@
+import server/scenarios { anonymous }
+import ./scenes { admin, named, with_server }
+
+with scenarios
+
+test "network staff add a company, under a name of its own" {
+  with_server(() => {
+    expect anonymous().post("/companies", named("Tala")).status() == 401
+    expect admin().post("/companies", named("Tala")).text_at("name") == "Tala"
+    expect admin().post("/companies", named("Tala")).text_at("code") == "name_taken"
+    expect admin().post("/companies", named(" ")).status() == 400
+  })
+}
