@@ -2,15 +2,18 @@
 import error
 import json { Json }
 import sql { Row }
-import server/db { Tx }
-import server/http { Created, Staff }
+import server/db { Page, Tx }
+import server/http { Created, SignedIn, Staff }
 import server/verbs { Verbs }
 import ./access { CompanyId }
-import ./fields { Name }
+import ./fields { Name, Paging }
 
-pub fn add_routes(edit router: http.Router<Text>) { router.change("POST /companies", add_company) }
+pub fn add_routes(edit router: http.Router<Text>) {
+  router.change("POST /companies", add_company)
+  router.read("GET /companies", list_companies)
+}
 
-data Company is Json, Row { id: CompanyId, name: Text }
+pub data Company is Json, Row { id: CompanyId, name: Text }
 data NewCompany is Json { name: Name }
 
 fn add_company(staff: Staff<Text>, edit tx: Tx, new: NewCompany) -> Created<Company> {
@@ -19,4 +22,12 @@ fn add_company(staff: Staff<Text>, edit tx: Tx, new: NewCompany) -> Created<Comp
     on conflict (name) do nothing returning *
     """)
   Created(added else fail error.conflict("another company has that name", code: "name_taken"))
+}
+
+fn list_companies(_: SignedIn<Text>, paging: Paging) -> Page<Company> {
+  db.page<Company>(access.companies(), "id", paging.page())
+}
+
+pub fn find(edit tx: Tx, id: CompanyId) -> Company {
+  tx.find<Company>(access.companies(), id) else fail error.not_found("there's no such company")
 }

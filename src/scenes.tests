@@ -19,3 +19,14 @@ pub fn with_token(name: Str, token: Str) -> TestClient {
 pub fn admin() -> TestClient { with_token("admin", admin_token) }
 
 pub fn named(name: Str) -> Text { json.object().put("name", name).finish() }
+
+// A company, and a client who is signed in as one of its people.
+pub data Firm { id: Int, client: TestClient }
+
+pub fn add_company(name: Str) -> Firm {
+  id = admin().post("/companies", named(name)).int_at("id")
+  body = json.object().put("name", name).put("role", "company").put("company_id", id).finish()
+  account_id = admin().post("/accounts", body).int_at("id")
+  token = admin().post("/accounts/{account_id}/token", "").text_at("token")
+  Firm { id, client: with_token(name, token) }
+}

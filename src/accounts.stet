@@ -1,0 +1,55 @@
+// Network staff add people's accounts, and hand out and revoke their tokens.
+import error
+import json { Json }
+import sql { Row }
+import server/auth
+import server/db { Page, Tx }
+import server/http { Created, Staff }
+import server/row
+import server/verbs { Verbs }
+import ./access { AccountId, CompanyId, Role }
+import ./companies
+import ./fields { Name, Paging }
+
+pub fn add_routes(edit router: http.Router<Text>) {
+  router.change("POST /accounts", add_account)
+  router.read("GET /accounts", list_accounts)
+
+  // A token is never stored, so a retry can't be sent the same one. It gets a new one.
+  router.change("POST /accounts/:id/token", replace_token, key: :ignored)
+  router.change("DELETE /accounts/:id/token", revoke_token)
+}
+
+data Account is Json, Row { id: AccountId, name: Text, role: Role, company_id: CompanyId? }
+
+// The role has to be sent, so that leaving out the company can't make someone network staff.
+data NewAccount is Json { name: Name, role: Role, company_id: CompanyId? = none }
+
+fn add_account(staff: Staff<Text>, edit tx: Tx, new: NewAccount) -> Created<Account> {
+  if (new.role is :company) != (new.company_id is not none) {
+    fail error.bad_request("send a company_id for the role company, and for no other")
+  }
+
+  if new.company_id is some(id) { _ = companies.find(edit tx, id) }
+  Created(row.required(tx.execute_one<Account>("""
+    insert into {access.accounts_for_staff(staff)} (name, role, company_id)
+    values ({new.name}, {new.role}, {new.company_id}) returning id, name, role, company_id
+    """)))
+}
+
+fn list_accounts(staff: Staff<Text>, paging: Paging) -> Page<Account> {
+  db.page<Account>(access.accounts_for_staff(staff), "id", paging.page())
+}
+
+// The account's last token stops working.
+fn replace_token(staff: Staff<Text>, edit tx: Tx, id: AccountId) -> http.Response {
+  token = auth.new_token()
+  tx.must_change(
+    "update {access.accounts_for_staff(staff)} set token_hash = {token.hash} where id = {id}"
+  )
+  http.json_with_token(201, "token", token)
+}
+
+fn revoke_token(staff: Staff<Text>, edit tx: Tx, id: AccountId) {
+  tx.must_change("update {access.accounts_for_staff(staff)} set token_hash = null where id = {id}")
+}
