@@ -1,13 +1,16 @@
 // Who is calling, and which rows they may reach. A statement takes each table from one of these
 // functions, so a handler can't forget whose the rows are.
 
+import error
 import json { Json }
 import keys
 import sql { Row }
 import server/auth
-import server/http { Staff }
+import server/db { Tx }
+import server/http { SignedIn, Staff }
 import server/row_ids { Id }
 import server/tables
+import server/verbs
 
 // ## Callers
 
@@ -35,6 +38,35 @@ pub fn sign_in(request: http.SignInRequest, admin_token: keys.Key) -> auth.SignI
     owner = Accounts.whole().find_by_token<TokenOwner>("token_hash", hash) else return :unknown
     :found("{owner.id}", Int(owner.role))
   })
+}
+
+// Someone who reads the register. Network staff have no company, and may read every company's.
+pub check Viewer { pub account_id: AccountId, pub company_id: CompanyId? }
+
+data Employment is Row { id: AccountId, company_id: CompanyId? }
+
+fn viewer_of(edit tx: Tx, by: SignedIn<Text>) -> Viewer {
+  id = by.id.to_int() else panic("sign_in only returns accounts' ids")
+  account = tx.find<Employment>(Accounts.rows(), id) else panic("an account is never deleted")
+  Viewer { account_id: account.id, company_id: account.company_id }
+}
+
+pub Viewer is verbs.Caller<Text> {
+  checks = ["account"]
+  fn admit(take by: SignedIn<Text>, _given: (), edit tx: Tx) -> Viewer { viewer_of(edit tx, by) }
+}
+
+// Someone who may change one company's register.
+pub check Manager { pub account_id: AccountId, pub company_id: CompanyId }
+
+pub Manager is verbs.Caller<Text> {
+  checks = ["company"]
+
+  fn admit(take by: SignedIn<Text>, _given: (), edit tx: Tx) -> Manager {
+    viewer = viewer_of(edit tx, by)
+    company_id = viewer.company_id else fail error.forbidden("only a company's people may do that")
+    Manager { account_id: viewer.account_id, company_id }
+  }
 }
 
 // ## Companies
@@ -72,4 +104,48 @@ pub Accounts is row_ids.Table {
 
 pub fn accounts_for_staff(_: Staff<Text>) -> sql.Writable<Accounts, sql.Everyone> {
   Accounts.rows()
+}
+
+// ## Branches
+
+pub type Branches {}
+pub type BranchId = Id<Branches>
+
+Branches is tables.Shared {
+  name = "branch"
+  fixed = ["company_id"]
+}
+
+pub Branches is row_ids.Table {
+  Key = Int
+  fn column() -> row_ids.Column { Branches.whole().ids_in("id") }
+}
+
+pub fn Viewer.branches(self) -> sql.Rows<Branches> {
+  rows = Branches.rows().read_only()
+  if @company_id is some(id) { rows.where("company_id = {id}") } else { rows }
+}
+
+pub fn Manager.branches(self) -> sql.Writable<Branches, sql.Everyone> {
+  Branches.rows().restrict_to("company_id = {@company_id}")
+}
+
+// ## Shops
+
+pub type Shops {}
+pub type ShopId = Id<Shops>
+Shops is tables.Shared { name = "shop" }
+
+pub Shops is row_ids.Table {
+  Key = Int
+  fn column() -> row_ids.Column { Shops.whole().ids_in("id") }
+}
+
+pub fn Viewer.shops(self) -> sql.Rows<Shops> {
+  rows = Shops.rows().read_only()
+  if @company_id is some(id) { rows.where("company_id = {id}") } else { rows }
+}
+
+pub fn Manager.shops(self) -> sql.Writable<Shops, sql.Everyone> {
+  Shops.rows().restrict_to("company_id = {@company_id}")
 }

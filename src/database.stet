@@ -27,5 +27,25 @@ pub Migrations is db.Schema {
         insert into account (name, role) values ('admin', 'network')
         """,
     ),
+    // A key that has company_id in it keeps both of its rows in one company.
+    db.step(
+      "create_branch_and_shop",
+      """
+        create table branch (
+          id bigserial primary key,
+          company_id bigint not null references company,
+          name text not null,
+          unique (company_id, id));
+        create table shop (
+          id bigserial primary key,
+          company_id bigint not null references company,
+          name text not null,
+          branch_id bigint not null,
+          is_open boolean not null default false,
+          unique (company_id, id),
+          foreign key (company_id, branch_id) references branch (company_id, id));
+        create index shop_by_branch on shop (branch_id, id)
+        """,
+    ),
   ]
 }

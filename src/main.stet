@@ -10,12 +10,16 @@ import server/db { Db }
 import server/http
 import ./access { Role }
 import ./accounts
+import ./branches
 import ./companies
 import ./database
+import ./shops
 
 fn add_routes(edit router: http.Router<Text>) {
   companies.add_routes(edit router)
   accounts.add_routes(edit router)
+  branches.add_routes(edit router)
+  shops.add_routes(edit router)
   router.health("/healthz", () => true)
 }
 

@@ -20,13 +20,19 @@ pub fn admin() -> TestClient { with_token("admin", admin_token) }
 
 pub fn named(name: Str) -> Text { json.object().put("name", name).finish() }
 
-// A company, and a client who is signed in as one of its people.
-pub data Firm { id: Int, client: TestClient }
+// A company, its first branch, and a client who is signed in as one of its people.
+pub data Firm { id: Int, branch_id: Int, client: TestClient }
 
 pub fn add_company(name: Str) -> Firm {
   id = admin().post("/companies", named(name)).int_at("id")
   body = json.object().put("name", name).put("role", "company").put("company_id", id).finish()
   account_id = admin().post("/accounts", body).int_at("id")
   token = admin().post("/accounts/{account_id}/token", "").text_at("token")
-  Firm { id, client: with_token(name, token) }
+  client = with_token(name, token)
+  Firm { id, branch_id: client.post("/branches", named("{name} House")).int_at("id"), client }
+}
+
+pub fn Firm.add_shop(self, name: Str) -> Int {
+  body = json.object().put("name", name).put("branch_id", @branch_id).finish()
+  @client.post("/shops", body).int_at("id")
 }

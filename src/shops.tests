@@ -1,0 +1,35 @@
+import server/scenarios
+import ./scenes { add_company, admin, named, with_server }
+
+with scenarios
+
+test "a new shop is closed, and can be renamed or put under another branch" {
+  with_server(() => {
+    tala = add_company("Tala")
+    (market, pier) = (tala.add_shop("Market"), tala.add_shop("Pier"))
+    expect tala.client.get("/shops/{market}").json_at("is_open") == "false"
+    expect tala.client.get("/shops?is_open=true").int_at("items.size") == 0
+    expect tala.client.get("/shops").int_at("items.size") == 2
+
+    coast = tala.client.post("/branches", named("Coast")).int_at("id")
+    expect tala.client.patch("/shops/{pier}", named("Old Pier")).status() == 200
+    expect tala.client.patch("/shops/{pier}", "\{\"branch_id\":{coast}}").status() == 200
+    supervised = tala.client.get("/shops?branch_id={coast}")
+    expect supervised.int_at("items.size") == 1 and supervised.text_at("items.0.name") == "Old Pier"
+  })
+}
+
+test "a company reaches only its own shops and branches, and network staff read them all" {
+  with_server(() => {
+    (tala, zuri) = (add_company("Tala"), add_company("Zuri"))
+    market = tala.add_shop("Market")
+    expect zuri.client.get("/shops/{market}").status() == 404
+    expect zuri.client.patch("/shops/{market}", named("Mine")).status() == 404
+    expect zuri.client.get("/branches?company_id={tala.id}").int_at("items.size") == 0
+    expect tala.client.patch("/shops/{market}", "\{\"branch_id\":{zuri.branch_id}}").status() == 404
+
+    expect admin().get("/shops?company_id={tala.id}").int_at("items.size") == 1
+    expect admin().get("/branches").int_at("items.size") == 2
+    expect admin().patch("/shops/{market}", named("Ours")).status() == 403
+  })
+}
