@@ -149,3 +149,17 @@ pub fn Viewer.shops(self) -> sql.Rows<Shops> {
 pub fn Manager.shops(self) -> sql.Writable<Shops, sql.Everyone> {
   Shops.rows().restrict_to("company_id = {@company_id}")
 }
+
+// ## History
+
+pub type History {}
+History is tables.Shared { name = "history" }
+
+pub fn Viewer.history(self) -> sql.Rows<History> {
+  rows = History.rows().read_only()
+  if @company_id is some(id) { rows.where("company_id = {id}") } else { rows }
+}
+
+pub fn Manager.history(self) -> sql.Writable<History, sql.Everyone> {
+  History.rows().restrict_to("company_id = {@company_id}")
+}

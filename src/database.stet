@@ -1,5 +1,6 @@
 // The tables, and the rules that the database keeps whichever route writes to them.
 import server/db
+import server/db_rules
 import server/idempotency_sql
 
 pub type Migrations {}
@@ -47,5 +48,22 @@ pub Migrations is db.Schema {
         create index shop_by_branch on shop (branch_id, id)
         """,
     ),
+    db.step(
+      "create_history",
+      """
+        create table history (
+          id bigserial primary key,
+          recorded_at timestamptz not null default now(),
+          company_id bigint not null references company,
+          account_id bigint not null references account,
+          event text not null,
+          summary text not null,
+          shop_id bigint references shop);
+        create index history_by_company on history (company_id, id);
+        create index history_by_shop on history (shop_id, id)
+        """,
+    ),
+    db_rules.on_update("history_is_final", "history", "false"),
+    db_rules.on_delete("history_is_kept", "history", "false"),
   ]
 }

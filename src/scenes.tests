@@ -1,7 +1,7 @@
 // Helpers for the tests that run the real server beside an empty database.
 import json
 import server/db { Schema }
-import server/scenarios { TestClient, as_user }
+import server/scenarios { Reply, TestClient, as_user }
 import server/test_db
 import ./database
 import ./main
@@ -19,6 +19,11 @@ pub fn with_token(name: Str, token: Str) -> TestClient {
 pub fn admin() -> TestClient { with_token("admin", admin_token) }
 
 pub fn named(name: Str) -> Text { json.object().put("name", name).finish() }
+
+// Returns one field of each item of a list in the reply.
+pub fn column(reply: Reply, list: Str, field: Str) -> List<Text> {
+  List.filled_by(reply.int_at("{list}.size"), at => reply.text_at("{list}.{at}.{field}"))
+}
 
 // A company, its first branch, and a client who is signed in as one of its people.
 pub data Firm { id: Int, branch_id: Int, client: TestClient }

@@ -9,6 +9,7 @@ import server/verbs { Verbs }
 import ./access { BranchId, CompanyId, Manager, ShopId, Viewer }
 import ./branches
 import ./fields { Name, Paging }
+import ./history { Event, Happening }
 
 pub fn add_routes(edit router: http.Router<Text>) {
   router.change("POST /shops", add_shop)
@@ -29,6 +30,10 @@ pub fn find(edit tx: Tx, manager: Manager, id: ShopId) -> Shop {
   tx.find<Shop>(manager.shops(), id) else fail error.not_found("you have no such shop")
 }
 
+fn record(edit tx: Tx, manager: Manager, shop: Shop, event: Event, summary: Str) {
+  history.record(edit tx, manager, [Happening { event, summary, shop_id: shop.id }])
+}
+
 data Details is Json { name: Name, branch_id: BranchId }
 
 // A new shop is closed, since it has no attendant or device yet.
@@ -38,6 +43,7 @@ fn add_shop(manager: Manager, edit tx: Tx, new: Details) -> Created<Shop> {
     insert into {manager.shops()} (company_id, name, branch_id)
     values ({manager.company_id}, {new.name}, {branch.id}) returning *
     """))
+  record(edit tx, manager, shop, :shop_added, "{shop.name} was added, under {branch.name}")
   Created(shop)
 }
 
@@ -65,5 +71,14 @@ fn edit_shop(manager: Manager, edit tx: Tx, id: ShopId, patch: http.Patch<Detail
   branch = branches.find(edit tx, manager, details.branch_id)
   edited = Shop { ..copy shop, name: details.name, branch_id: branch.id }
   tx.save(manager.shops(), shop, edited)
+
+  if edited.name != shop.name {
+    record(edit tx, manager, shop, :shop_renamed, "{shop.name} was renamed {edited.name}")
+  }
+
+  if edited.branch_id != shop.branch_id {
+    record(edit tx, manager, shop, :branch_changed, "{edited.name} came under {branch.name}")
+  }
+
   edited
 }

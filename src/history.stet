@@ -1,0 +1,47 @@
+// Each company's history. An entry belongs for good to the company that it was recorded for, and
+// doesn't follow its shop. So a seller keeps its entries, and gets none of the buyer's.
+import json { Json }
+import sql { Row }
+import server/db { Page, Tx }
+import server/http
+import server/verbs { Verbs }
+import ./access { AccountId, CompanyId, Manager, ShopId, Viewer }
+import ./fields { Paging }
+
+pub fn add_routes(edit router: http.Router<Text>) { router.query("GET /history", list_history) }
+
+pub type Event = shop_added | shop_renamed | branch_changed
+pub Event is Json
+pub Event is Row
+
+// The summary has names as they were at the time, since a seller can't look them up later.
+pub data Happening is Row { event: Event, summary: Text, shop_id: ShopId? = none }
+
+data NewEntry is Row { company_id: CompanyId, account_id: AccountId, happening: Happening }
+
+pub fn record(edit tx: Tx, manager: Manager, happenings: [Happening]) {
+  entries = happenings.map(happening => {
+    NewEntry { company_id: manager.company_id, account_id: manager.account_id, happening }
+  })
+
+  _ = tx.insert_all(manager.history(), entries)
+}
+
+data Entry is Json, Row {
+  id: Int,
+  recorded_at: Moment,
+  company_id: CompanyId,
+  account_id: AccountId,
+  event: Event,
+  summary: Text,
+  shop_id: ShopId?,
+}
+
+data Filter is http.Query { company_id: CompanyId? = none, shop_id: ShopId? = none }
+
+fn list_history(viewer: Viewer, edit tx: Tx, filter: Filter, paging: Paging) -> Page<Entry> {
+  var rows = viewer.history()
+  if filter.company_id is some(id) { rows = rows.where("company_id = {id}") }
+  if filter.shop_id is some(id) { rows = rows.where("shop_id = {id}") }
+  tx.page<Entry>(rows, "id", paging.page())
+}
