@@ -150,6 +150,30 @@ pub fn Manager.shops(self) -> sql.Writable<Shops, sql.Everyone> {
   Shops.rows().restrict_to("company_id = {@company_id}")
 }
 
+// ## Attendants and devices
+
+pub type Resources {}
+pub type ResourceId = Id<Resources>
+
+Resources is tables.Shared {
+  name = "resource"
+  fixed = ["kind", "serial"]
+}
+
+pub Resources is row_ids.Table {
+  Key = Int
+  fn column() -> row_ids.Column { Resources.whole().ids_in("id") }
+}
+
+pub fn Viewer.resources(self) -> sql.Rows<Resources> {
+  rows = Resources.rows().read_only()
+  if @company_id is some(id) { rows.where("company_id = {id}") } else { rows }
+}
+
+pub fn Manager.resources(self) -> sql.Writable<Resources, sql.Everyone> {
+  Resources.rows().restrict_to("company_id = {@company_id}")
+}
+
 // ## History
 
 pub type History {}

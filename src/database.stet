@@ -65,5 +65,24 @@ pub Migrations is db.Schema {
     ),
     db_rules.on_update("history_is_final", "history", "false"),
     db_rules.on_delete("history_is_kept", "history", "false"),
+    db.step(
+      "create_resource",
+      """
+        create table resource (
+          id bigserial primary key,
+          company_id bigint not null references company,
+          kind text not null check (kind in ('attendant', 'device')),
+          name text not null,
+          staff_code integer check (staff_code between 1 and 999999),
+          serial text unique,
+          is_active boolean not null default true,
+          unique (company_id, id),
+          constraint staff_code_is_unique unique (company_id, staff_code),
+          check ((kind = 'attendant') = (staff_code is not null)),
+          check ((kind = 'device') = (serial is not null)));
+        alter table history add column resource_id bigint references resource;
+        create index history_by_resource on history (resource_id, id)
+        """,
+    ),
   ]
 }

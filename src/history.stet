@@ -5,17 +5,30 @@ import sql { Row }
 import server/db { Page, Tx }
 import server/http
 import server/verbs { Verbs }
-import ./access { AccountId, CompanyId, Manager, ShopId, Viewer }
+import ./access { AccountId, CompanyId, Manager, ResourceId, ShopId, Viewer }
 import ./fields { Paging }
 
 pub fn add_routes(edit router: http.Router<Text>) { router.query("GET /history", list_history) }
 
-pub type Event = shop_added | shop_renamed | branch_changed
+pub type Event =
+  | shop_added
+  | shop_renamed
+  | branch_changed
+  | resource_added
+  | resource_renamed
+  | resource_activated
+  | resource_deactivated
+
 pub Event is Json
 pub Event is Row
 
 // The summary has names as they were at the time, since a seller can't look them up later.
-pub data Happening is Row { event: Event, summary: Text, shop_id: ShopId? = none }
+pub data Happening is Row {
+  event: Event,
+  summary: Text,
+  shop_id: ShopId? = none,
+  resource_id: ResourceId? = none,
+}
 
 data NewEntry is Row { company_id: CompanyId, account_id: AccountId, happening: Happening }
 
@@ -35,13 +48,19 @@ data Entry is Json, Row {
   event: Event,
   summary: Text,
   shop_id: ShopId?,
+  resource_id: ResourceId?,
 }
 
-data Filter is http.Query { company_id: CompanyId? = none, shop_id: ShopId? = none }
+data Filter is http.Query {
+  company_id: CompanyId? = none,
+  shop_id: ShopId? = none,
+  resource_id: ResourceId? = none,
+}
 
 fn list_history(viewer: Viewer, edit tx: Tx, filter: Filter, paging: Paging) -> Page<Entry> {
   var rows = viewer.history()
   if filter.company_id is some(id) { rows = rows.where("company_id = {id}") }
   if filter.shop_id is some(id) { rows = rows.where("shop_id = {id}") }
+  if filter.resource_id is some(id) { rows = rows.where("resource_id = {id}") }
   tx.page<Entry>(rows, "id", paging.page())
 }

@@ -14,6 +14,7 @@ import ./branches
 import ./companies
 import ./database
 import ./history
+import ./resources
 import ./shops
 
 fn add_routes(edit router: http.Router<Text>) {
@@ -22,6 +23,7 @@ fn add_routes(edit router: http.Router<Text>) {
   branches.add_routes(edit router)
   shops.add_routes(edit router)
   history.add_routes(edit router)
+  resources.add_routes(edit router)
   router.health("/healthz", () => true)
 }
 

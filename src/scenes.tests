@@ -41,3 +41,14 @@ pub fn Firm.add_shop(self, name: Str) -> Int {
   body = json.object().put("name", name).put("branch_id", @branch_id).finish()
   @client.post("/shops", body).int_at("id")
 }
+
+pub fn Firm.add_attendant(self, name: Str, staff_code: Int) -> Int {
+  body = json.object().put("name", name).put("staff_code", staff_code).finish()
+  @client.post("/attendants", body).int_at("id")
+}
+
+pub fn Firm.add_device(self, name: Str) -> Int {
+  serial = "{@id}-{name.upper_ascii().replace(" ", "-")}"
+  body = json.object().put("name", name).put("serial", serial).finish()
+  @client.post("/devices", body).int_at("id")
+}

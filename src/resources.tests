@@ -1,0 +1,46 @@
+import server/scenarios
+import ./scenes { add_company, column, named, with_server }
+
+with scenarios
+
+test "a staff code is unique in its company, even once its attendant is inactive" {
+  with_server(() => {
+    (tala, zuri) = (add_company("Tala"), add_company("Zuri"))
+    amina = tala.add_attendant("Amina", 7)
+    expect tala.client.patch("/resources/{amina}", `{"is_active":false}`).status() == 200
+
+    baraka = `{"name":"Baraka","staff_code":7}`
+    expect tala.client.post("/attendants", baraka).text_at("code") == "staff_code_taken"
+    expect zuri.client.post("/attendants", baraka).status() == 201
+    expect zuri.client.post("/attendants", `{"name":"Chao","staff_code":0}`).status() == 400
+  })
+}
+
+test "a device is registered once in the whole network" {
+  with_server(() => {
+    (tala, zuri) = (add_company("Tala"), add_company("Zuri"))
+    phone = `{"name":"Phone","serial":"AB-12"}`
+    expect tala.client.post("/devices", phone).status() == 201
+    expect zuri.client.post("/devices", phone).text_at("code") == "serial_taken"
+    expect zuri.client.post("/devices", phone.replace("AB", "ab")).status() == 400
+  })
+}
+
+test "a company lists and edits its own attendants and devices" {
+  with_server(() => {
+    (tala, zuri) = (add_company("Tala"), add_company("Zuri"))
+    (amina, _) = (tala.add_attendant("Amina", 7), tala.add_device("Phone"))
+    expect column(tala.client.get("/resources?kind=device"), "items", "name") == ["Phone"]
+    expect zuri.client.get("/resources/{amina}").status() == 404
+    expect zuri.client.patch("/resources/{amina}", named("Mine")).status() == 404
+
+    _ = tala.client.patch("/resources/{amina}", `{"name":"Amina O","is_active":false}`)
+    _ = tala.client.patch("/resources/{amina}", `{"is_active":true}`)
+    expect column(tala.client.get("/history?resource_id={amina}"), "items", "summary") == [
+      "Amina joined, with staff code 7",
+      "Amina was renamed Amina O",
+      "Amina O was made inactive",
+      "Amina O was made active",
+    ]
+  })
+}
