@@ -69,6 +69,10 @@ pub Manager is verbs.Caller<Text> {
   }
 }
 
+pub fn Manager.as_viewer(self) -> Viewer {
+  Viewer { account_id: @account_id, company_id: @company_id }
+}
+
 // ## Companies
 
 pub type Companies {}
@@ -172,6 +176,24 @@ pub fn Viewer.resources(self) -> sql.Rows<Resources> {
 
 pub fn Manager.resources(self) -> sql.Writable<Resources, sql.Everyone> {
   Resources.rows().restrict_to("company_id = {@company_id}")
+}
+
+// ## Links between shops and resources
+
+pub type Links {}
+
+Links is tables.Shared {
+  name = "link"
+  fixed = ["shop_id", "resource_id"]
+}
+
+pub fn Viewer.links(self) -> sql.Rows<Links> {
+  rows = Links.rows().read_only()
+  if @company_id is some(id) { rows.where("company_id = {id}") } else { rows }
+}
+
+pub fn Manager.links(self) -> sql.Writable<Links, sql.Everyone> {
+  Links.rows().restrict_to("company_id = {@company_id}")
 }
 
 // ## History

@@ -84,5 +84,37 @@ pub Migrations is db.Schema {
         create index history_by_resource on history (resource_id, id)
         """,
     ),
+    // The keys wait for the commit, so that a shop, its resources and their links can change
+    // company together.
+    db.step(
+      "create_link",
+      """
+        create table link (
+          company_id bigint not null,
+          shop_id bigint not null,
+          resource_id bigint not null,
+          primary key (shop_id, resource_id),
+          constraint link_is_in_shops_company foreign key (company_id, shop_id)
+            references shop (company_id, id) deferrable initially deferred,
+          constraint link_is_in_resources_company foreign key (company_id, resource_id)
+            references resource (company_id, id) deferrable initially deferred);
+        create index link_by_resource on link (resource_id, shop_id)
+        """,
+    ),
+    db_rules.always(
+      "only_active_resources_serve",
+      "resource",
+      "is_active or not exists (select 1 from link where link.resource_id = resource.id)",
+    ),
+    db_rules.always(
+      "open_shop_is_equipped",
+      "shop",
+      """
+        not is_open or 2 = (
+          select count(distinct resource.kind)
+          from link join resource on resource.id = link.resource_id
+          where link.shop_id = shop.id)
+        """,
+    ),
   ]
 }

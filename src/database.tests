@@ -23,3 +23,19 @@ test "the database keeps history as it was recorded" {
     expect is_refused("delete from history", "history_is_kept")
   })
 }
+
+test "the database keeps an open shop equipped by its own company" {
+  with_server(() => {
+    (tala, zuri) = (add_company("Tala"), add_company("Zuri"))
+    _ = tala.open_shop("Market", [tala.add_attendant("Amina", 1), tala.add_device("Phone")])
+    _ = (tala.add_shop("Pier"), zuri.add_attendant("Zawadi", 2))
+
+    expect is_refused("delete from link where resource_id = 1", "open_shop_is_equipped")
+    expect is_refused("delete from link where resource_id = 2", "open_shop_is_equipped")
+    expect is_refused("update shop set is_open = true", "open_shop_is_equipped")
+    expect is_refused("update resource set is_active = false", "only_active_resources_serve")
+    expect is_refused("insert into link values (1, 1, 3)", "link_is_in_resources_company")
+    expect is_refused("insert into link values (2, 1, 3)", "link_is_in_shops_company")
+    expect is_refused("update shop set branch_id = 2", "shop_company_id_branch_id_fkey")
+  })
+}

@@ -14,10 +14,14 @@ pub type Event =
   | shop_added
   | shop_renamed
   | branch_changed
+  | shop_opened
+  | shop_closed
   | resource_added
   | resource_renamed
   | resource_activated
   | resource_deactivated
+  | linked
+  | unlinked
 
 pub Event is Json
 pub Event is Row

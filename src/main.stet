@@ -14,6 +14,7 @@ import ./branches
 import ./companies
 import ./database
 import ./history
+import ./links
 import ./resources
 import ./shops
 
@@ -24,6 +25,7 @@ fn add_routes(edit router: http.Router<Text>) {
   shops.add_routes(edit router)
   history.add_routes(edit router)
   resources.add_routes(edit router)
+  links.add_routes(edit router)
   router.health("/healthz", () => true)
 }
 

@@ -6,9 +6,10 @@ import sql { Row }
 import server/db { Page, Tx }
 import server/http { Created }
 import server/verbs { Verbs }
-import ./access { CompanyId, Manager, ResourceId, Viewer }
+import ./access { CompanyId, Manager, ResourceId, ShopId, Viewer }
 import ./fields { Kind, Name, Paging, Serial, StaffCode }
 import ./history { Event, Happening }
+import ./links
 
 pub fn add_routes(edit router: http.Router<Text>) {
   router.change("POST /attendants", add_attendant)
@@ -66,12 +67,21 @@ fn add_device(manager: Manager, edit tx: Tx, new: NewDevice) -> Created<Resource
   Created(added)
 }
 
-data Filter is http.Query { company_id: CompanyId? = none, kind: Kind? = none }
+data Filter is http.Query {
+  company_id: CompanyId? = none,
+  kind: Kind? = none,
+  shop_id: ShopId? = none,
+}
 
 fn list_resources(viewer: Viewer, edit tx: Tx, filter: Filter, paging: Paging) -> Page<Resource> {
   var rows = viewer.resources()
   if filter.company_id is some(id) { rows = rows.where("company_id = {id}") }
   if filter.kind is some(kind) { rows = rows.where("kind = {kind}") }
+  if filter.shop_id is some(id) {
+    rows =
+      rows.where("id in (select link.resource_id from {viewer.links()} where link.shop_id = {id})")
+  }
+
   tx.page<Resource>(rows, "id", paging.page())
 }
 
@@ -102,6 +112,7 @@ fn edit_resource(
 
   if resource.is_active and not edited.is_active {
     record(edit tx, manager, edited, :resource_deactivated, "{edited.name} was made inactive")
+    links.take_off_every_shop(edit tx, manager, edited)
   }
 
   edited

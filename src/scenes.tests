@@ -52,3 +52,25 @@ pub fn Firm.add_device(self, name: Str) -> Int {
   body = json.object().put("name", name).put("serial", serial).finish()
   @client.post("/devices", body).int_at("id")
 }
+
+pub fn Firm.link(self, shop_id: Int, resource_ids: [Int]) {
+  for id in resource_ids {
+    expect @client.put("/shops/{shop_id}/resources/{id}", "").status() == 204
+  }
+}
+
+pub fn Firm.open_shop(self, name: Str, resource_ids: [Int]) -> Int {
+  id = @add_shop(name)
+  @link(id, resource_ids)
+  expect @client.post("/shops/{id}/open", "").status() == 200
+  id
+}
+
+pub fn Firm.is_open(self, shop_id: Int) -> Bool {
+  @client.get("/shops/{shop_id}").json_at("is_open") == "true"
+}
+
+// Returns the names of the shop's attendants and devices.
+pub fn Firm.serving(self, shop_id: Int) -> List<Text> {
+  column(@client.get("/resources?shop_id={shop_id}"), "items", "name")
+}
