@@ -196,6 +196,30 @@ pub fn Manager.links(self) -> sql.Writable<Links, sql.Everyone> {
   Links.rows().restrict_to("company_id = {@company_id}")
 }
 
+// ## Offers
+
+pub type Offers {}
+pub type OfferId = Id<Offers>
+
+Offers is tables.Shared {
+  name = "offer"
+  fixed = ["seller_id", "buyer_id"]
+}
+
+pub Offers is row_ids.Table {
+  Key = Int
+  fn column() -> row_ids.Column { Offers.whole().ids_in("id") }
+}
+
+pub fn Viewer.offers(self) -> sql.Writable<Offers, sql.Everyone> {
+  id = @company_id else return Offers.rows()
+  Offers.rows().where("seller_id = {id}")
+}
+
+pub fn Manager.offers(self) -> sql.Writable<Offers, sql.Everyone> {
+  Offers.rows().restrict_to("seller_id = {@company_id}")
+}
+
 // ## History
 
 pub type History {}

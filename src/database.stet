@@ -116,5 +116,22 @@ pub Migrations is db.Schema {
           where link.shop_id = shop.id)
         """,
     ),
+    db.step(
+      "create_offer",
+      """
+        create table offer (
+          id bigserial primary key,
+          seller_id bigint not null references company,
+          buyer_id bigint not null references company,
+          contents jsonb not null,
+          check (seller_id <> buyer_id));
+        create index offer_by_seller on offer (seller_id, id);
+        create index offer_by_buyer on offer (buyer_id, id);
+        alter table shop add column offer_id bigint references offer;
+        create index shop_by_offer on shop (offer_id);
+        alter table history add column offer_id bigint references offer;
+        create index history_by_offer on history (offer_id, id)
+        """,
+    ),
   ]
 }

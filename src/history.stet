@@ -5,7 +5,7 @@ import sql { Row }
 import server/db { Page, Tx }
 import server/http
 import server/verbs { Verbs }
-import ./access { AccountId, CompanyId, Manager, ResourceId, ShopId, Viewer }
+import ./access { AccountId, CompanyId, Manager, OfferId, ResourceId, ShopId, Viewer }
 import ./fields { Paging }
 
 pub fn add_routes(edit router: http.Router<Text>) { router.query("GET /history", list_history) }
@@ -22,6 +22,7 @@ pub type Event =
   | resource_deactivated
   | linked
   | unlinked
+  | offer_made
 
 pub Event is Json
 pub Event is Row
@@ -32,6 +33,7 @@ pub data Happening is Row {
   summary: Text,
   shop_id: ShopId? = none,
   resource_id: ResourceId? = none,
+  offer_id: OfferId? = none,
 }
 
 data NewEntry is Row { company_id: CompanyId, account_id: AccountId, happening: Happening }
@@ -53,12 +55,14 @@ data Entry is Json, Row {
   summary: Text,
   shop_id: ShopId?,
   resource_id: ResourceId?,
+  offer_id: OfferId?,
 }
 
 data Filter is http.Query {
   company_id: CompanyId? = none,
   shop_id: ShopId? = none,
   resource_id: ResourceId? = none,
+  offer_id: OfferId? = none,
 }
 
 fn list_history(viewer: Viewer, edit tx: Tx, filter: Filter, paging: Paging) -> Page<Entry> {
@@ -66,5 +70,6 @@ fn list_history(viewer: Viewer, edit tx: Tx, filter: Filter, paging: Paging) -> 
   if filter.company_id is some(id) { rows = rows.where("company_id = {id}") }
   if filter.shop_id is some(id) { rows = rows.where("shop_id = {id}") }
   if filter.resource_id is some(id) { rows = rows.where("resource_id = {id}") }
+  if filter.offer_id is some(id) { rows = rows.where("offer_id = {id}") }
   tx.page<Entry>(rows, "id", paging.page())
 }

@@ -15,6 +15,7 @@ import ./companies
 import ./database
 import ./history
 import ./links
+import ./offers
 import ./resources
 import ./shops
 
@@ -26,6 +27,7 @@ fn add_routes(edit router: http.Router<Text>) {
   history.add_routes(edit router)
   resources.add_routes(edit router)
   links.add_routes(edit router)
+  offers.add_routes(edit router)
   router.health("/healthz", () => true)
 }
 

@@ -7,7 +7,7 @@ import server/db { Page, Tx }
 import server/http { Created }
 import server/row
 import server/verbs { Verbs }
-import ./access { BranchId, CompanyId, Manager, ResourceId, ShopId, Shops, Viewer }
+import ./access { BranchId, CompanyId, Manager, OfferId, ResourceId, ShopId, Shops, Viewer }
 import ./branches
 import ./fields { Kind, Name, Paging }
 import ./history { Event, Happening }
@@ -27,6 +27,7 @@ pub data Shop is Json, Row {
   name: Text,
   branch_id: BranchId,
   is_open: Bool,
+  offer_id: OfferId?,  // The offer that it's in, until that ends.
 }
 
 pub fn find(edit tx: Tx, manager: Manager, id: ShopId) -> Shop {

@@ -9,6 +9,7 @@ pub Side is Json
 
 // The shops that are sold, and the resources that the seller sends or keeps against the default.
 pub data Terms { sold: Set<ShopId>, send: Set<ResourceId>, keep: Set<ResourceId> }
+pub Terms is Json { sold as "shop_ids" }
 
 pub fn Terms.side_of(self, shop_id: ShopId) -> Side {
   claim (result is :buyer) == @sold.has(shop_id)

@@ -1,0 +1,106 @@
+// Assembles what an offer shows, from the seller's register as it is now.
+import error
+import json { Json }
+import sql { Row }
+import server/db { Tx }
+import server/row
+import ./access { BranchId, ShopId, Viewer }
+import ./untangling { Outcome, Outlet, Placement, Posting, Terms }
+
+const max_shops = 1000
+
+// This counts the links of the sold shops, and of every shop that shares a resource with one.
+const max_links = 20_000
+
+// A branch that will stop supervising these sold shops. It's shared if it has others too.
+pub data Supervision is Json, Row {
+  branch_id: BranchId,
+  name: Text,
+  cut_shop_ids: List<ShopId>,
+  is_shared: Bool,
+}
+
+// What the parties approve. It's saved with the offer, and never follows a later change to the
+// register, so it can't show the seller what the buyer has done since.
+pub data Contents {
+  terms: Terms,
+  shops: List<Outcome>,
+  resources: List<Placement>,
+  supervision: List<Supervision>,
+}
+
+pub Contents is Json { is_saved = true }
+
+// Assembles a new offer or revision, and refuses terms that don't make sense.
+pub fn propose(edit tx: Tx, seller: Viewer, terms: Terms) -> Contents {
+  if not (1 <= terms.sold.size <= max_shops) {
+    fail error.bad_request("an offer has 1 to {max_shops} shops")
+  }
+
+  if terms.send.has_any(terms.keep) { fail error.bad_request("nothing can be both sent and kept") }
+
+  contents = assemble(edit tx, seller, terms) else fail error.new(
+    422,
+    "the sale involves over {max_links} links, so split it into several offers",
+    code: "too_large",
+  )
+
+  if contents.shops.count(shop => shop.goes_to is :buyer) != terms.sold.size {
+    fail error.not_found("you have no such shop")
+  }
+
+  involved = Set.of(contents.resources.map(resource => resource.id))
+  if not involved.has_all(terms.send) or not involved.has_all(terms.keep) {
+    fail error.new(422, "send and keep may only name what serves a sold shop", code: "not_involved")
+  }
+
+  contents
+}
+
+// Returns none if the sale involves too many links.
+fn assemble(edit tx: Tx, seller: Viewer, terms: Terms) -> Contents? {
+  sold = terms.sold.keys()
+  outlets = tx.all<Outlet>("""
+    select id, name, is_open from {seller.shops()}
+    where id in (
+      select unnest({sold}::bigint[])
+      union
+      select link.shop_id from {seller.links()} where link.resource_id in (
+        select link.resource_id from {seller.links()} where link.shop_id = any({sold})))
+    order by id
+    """)
+
+  nearby = outlets.map(outlet => outlet.id)
+  links = tx.one<Int>("select count(*) from {seller.links()} where shop_id = any({nearby})")
+  if row.required(links) > max_links { return none }
+
+  postings = tx.all<Posting>("""
+    select resource.id, kind, name, staff_code, serial, served.shop_ids
+    from {seller.resources()} join (
+      select link.resource_id, array_agg(link.shop_id order by link.shop_id) as shop_ids
+      from {seller.links()} where link.shop_id = any({nearby}) group by link.resource_id
+    ) served on served.resource_id = resource.id
+    order by resource.id
+    """)
+
+  plan = untangling.untangle(outlets, postings, terms)
+  Contents {
+    terms,
+    shops: plan.shops,
+    resources: plan.resources,
+    supervision: supervision_of(edit tx, seller, sold),
+  }
+}
+
+fn supervision_of(edit tx: Tx, seller: Viewer, sold: [ShopId]) -> List<Supervision> {
+  tx.all<Supervision>("""
+    select branch.id as branch_id, branch.name, supervised.cut_shop_ids, exists (
+      select 1 from {seller.shops()} where shop.branch_id = branch.id and shop.id <> all({sold})
+    ) as is_shared
+    from {seller.branches()} join (
+      select shop.branch_id, array_agg(shop.id order by shop.id) as cut_shop_ids
+      from {seller.shops()} where shop.id = any({sold}) group by shop.branch_id
+    ) supervised on supervised.branch_id = branch.id
+    order by branch.id
+    """)
+}

@@ -1,0 +1,69 @@
+import tasks
+import server/scenarios
+import ./scenes { add_company, admin, column, set_up_town, with_server }
+
+with scenarios
+
+test "an offer shows what moves and which links are cut, and changes nothing yet" {
+  with_server(() => {
+    town = set_up_town()
+    offer = town.tala.offer(town.zuri, [town.market], send: [town.amina])
+    expect offer.status() == 201
+
+    expect column(offer, "resources", "name") == ["Amina", "Baraka", "Shared phone"]
+    expect column(offer, "resources", "goes_to") == ["buyer", "buyer", "seller"]
+    expect column(offer, "resources", "is_shared") == ["true", "false", "true"]
+    expect offer.json_at("resources.0.cut_shop_ids") == "[{town.pier}]"
+    expect offer.json_at("resources.2.cut_shop_ids") == "[{town.market}]"
+
+    expect column(offer, "shops", "name") == ["Market", "Pier"]
+    expect offer.json_at("shops.0.needs") == `["device"]`
+    expect offer.json_at("shops.1.needs") == `["attendant"]`
+    expect offer.json_at("supervision")
+      == `[{"branch_id":1,"name":"Tala House","cut_shop_ids":[1],"is_shared":true}]`
+
+    expect town.tala.is_open(town.market)
+    expect town.tala.serving(town.market) == ["Amina", "Baraka", "Shared phone"]
+    expect admin().get("/offers/1").body == offer.body
+    expect town.zuri.client.get("/offers/1").status() == 404
+    expect town.zuri.client.get("/offers").int_at("items.size") == 0
+  })
+}
+
+test "nothing is shared if every shop is sold" {
+  with_server(() => {
+    town = set_up_town()
+    offer = town.tala.offer(town.zuri, [town.market, town.pier, town.hill])
+    expect column(offer, "resources", "goes_to").all(side => side == "buyer")
+    expect column(offer, "shops", "stays_open") == ["true", "true", "true"]
+    expect offer.json_at("supervision.0.is_shared") == "false"
+  })
+}
+
+test "terms that make no sense are refused" {
+  with_server(() => {
+    town = set_up_town()
+    (tala, zuri, market) = (town.tala, town.zuri, town.market)
+    expect tala.offer(tala, [market]).status() == 400
+    expect tala.offer(zuri, []).status() == 400
+    expect tala.offer(zuri, List.filled_by(1001, at => at + 1)).status() == 400
+    expect tala.offer(zuri, [market], send: [town.amina], keep: [town.amina]).status() == 400
+    expect tala.offer(zuri, [town.hill], send: [town.amina]).text_at("code") == "not_involved"
+    expect tala.offer(zuri, [town.hill], keep: [town.amina]).text_at("code") == "not_involved"
+    expect tala.offer(zuri, [market, zuri.add_shop("Depot")]).status() == 404
+    expect tala.client.post("/offers", `{"buyer_id":9,"shop_ids":[1]}`).status() == 404
+    expect admin().get("/offers").int_at("items.size") == 0
+  })
+}
+
+test "when a shop is offered to two buyers at once, only one offer is made" {
+  with_server(() => {
+    town = set_up_town()
+    buyers = [copy town.zuri, add_company("Neema")]
+    statuses = simulate(only: [], () => {
+      tasks.map_index(2, at => town.tala.offer(buyers[at], [town.market]).status())
+    })
+
+    expect statuses.sorted() == [201, 409] and admin().get("/offers").int_at("items.size") == 1
+  })
+}
