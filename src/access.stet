@@ -73,6 +73,12 @@ pub fn Manager.as_viewer(self) -> Viewer {
   Viewer { account_id: @account_id, company_id: @company_id }
 }
 
+// Lets a party to an offer reach the seller's or the buyer's register, to do what its decision
+// calls for. This checks nothing, so package.stet limits who may call it.
+pub fn Viewer.acting_for(self, company_id: CompanyId) -> Manager {
+  Manager { account_id: @account_id, company_id }
+}
+
 // ## Companies
 
 pub type Companies {}
@@ -211,9 +217,11 @@ pub Offers is row_ids.Table {
   fn column() -> row_ids.Column { Offers.whole().ids_in("id") }
 }
 
+// A buyer reaches an offer only while it has the seller's approval.
 pub fn Viewer.offers(self) -> sql.Writable<Offers, sql.Everyone> {
   id = @company_id else return Offers.rows()
-  Offers.rows().where("seller_id = {id}")
+  Offers.rows()
+    .where_any(["seller_id = {id}", "buyer_id = {id} and seller_approved_by is not null"])
 }
 
 pub fn Manager.offers(self) -> sql.Writable<Offers, sql.Everyone> {

@@ -57,6 +57,12 @@ pub fn propose(edit tx: Tx, seller: Viewer, terms: Terms) -> Contents {
   contents
 }
 
+// Returns whether assembling the offer again would show anything different.
+pub fn is_out_of_date(edit tx: Tx, seller: Viewer, contents: Contents) -> Bool {
+  current = assemble(edit tx, seller, contents.terms) else return true
+  current != contents
+}
+
 // Returns none if the sale involves too many links.
 fn assemble(edit tx: Tx, seller: Viewer, terms: Terms) -> Contents? {
   sold = terms.sold.keys()

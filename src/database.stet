@@ -133,5 +133,37 @@ pub Migrations is db.Schema {
         create index history_by_offer on history (offer_id, id)
         """,
     ),
+    db.step(
+      "add_approvals",
+      """
+        alter table offer
+          add column status text not null default 'awaiting_seller',
+          add column revision bigint not null default 1,
+          add column seller_approved_by bigint references account,
+          add column buyer_approved_by bigint references account,
+          add column network_approved_by bigint references account,
+          add column buyer_branch_id bigint,
+          add foreign key (buyer_id, buyer_branch_id) references branch (company_id, id),
+          add check ((buyer_approved_by is null) = (buyer_branch_id is null)),
+          add constraint status_follows_approvals check (status = 'canceled' or status = case
+            when seller_approved_by is null then 'awaiting_seller'
+            when buyer_approved_by is null then 'awaiting_buyer'
+            when network_approved_by is null then 'awaiting_network'
+            else 'completed' end)
+        """,
+    ),
+    db_rules.on_update(
+      "ended_offer_is_final",
+      "offer",
+      "old.status not in ('completed', 'canceled')",
+    ),
+    db_rules.on_update(
+      "revision_undoes_approvals",
+      "offer",
+      """
+        new.contents = old.contents
+          or num_nonnulls(new.seller_approved_by, new.buyer_approved_by, new.network_approved_by) = 0
+        """,
+    ),
   ]
 }

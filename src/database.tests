@@ -2,7 +2,7 @@
 import sql
 import server/scenarios
 import server/test_db
-import ./scenes { add_company, with_server }
+import ./scenes { add_company, approve, set_up_town, with_server }
 
 with scenarios
 
@@ -37,5 +37,17 @@ test "the database keeps an open shop equipped by its own company" {
     expect is_refused("insert into link values (1, 1, 3)", "link_is_in_resources_company")
     expect is_refused("insert into link values (2, 1, 3)", "link_is_in_shops_company")
     expect is_refused("update shop set branch_id = 2", "shop_company_id_branch_id_fkey")
+  })
+}
+
+test "the database keeps an offer as it was approved" {
+  with_server(() => {
+    town = set_up_town()
+    _ = approve(town.tala.client, town.tala.offer(town.zuri, [town.market]).int_at("id"))
+    expect is_refused("update offer set status = 'completed'", "status_follows_approvals")
+    expect is_refused("update offer set contents = '[]'", "revision_undoes_approvals")
+
+    _ = town.zuri.client.post("/offers/1/cancel", "")
+    expect is_refused("update offer set status = 'awaiting_buyer'", "ended_offer_is_final")
   })
 }

@@ -23,6 +23,9 @@ pub type Event =
   | linked
   | unlinked
   | offer_made
+  | offer_revised
+  | offer_approved
+  | offer_canceled
 
 pub Event is Json
 pub Event is Row

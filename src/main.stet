@@ -13,6 +13,7 @@ import ./accounts
 import ./branches
 import ./companies
 import ./database
+import ./decisions
 import ./history
 import ./links
 import ./offers
@@ -28,6 +29,7 @@ fn add_routes(edit router: http.Router<Text>) {
   resources.add_routes(edit router)
   links.add_routes(edit router)
   offers.add_routes(edit router)
+  decisions.add_routes(edit router)
   router.health("/healthz", () => true)
 }
 

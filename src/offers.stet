@@ -7,38 +7,78 @@ import server/db { Page, Tx }
 import server/http { Created }
 import server/row
 import server/verbs { Verbs }
-import ./access { CompanyId, Manager, OfferId, ResourceId, ShopId, Viewer }
+import ./access { AccountId, BranchId, CompanyId, Manager, OfferId, ResourceId, ShopId, Viewer }
+import ./approvals { Party, Status }
 import ./assembly { Contents }
 import ./companies
 import ./fields { Paging }
 import ./history { Happening }
 import ./untangling { Terms }
 
+// For the routes that take time in proportion to the size of the sale.
+pub const limits = http.Options { max_body: 1 << 20, cpu: 5s }
+
 pub fn add_routes(edit router: http.Router<Text>) {
   router.query("GET /offers", list_offers)
-
-  // These take time in proportion to the size of the sale.
-  router.with(http.Options { max_body: 1 << 20, cpu: 5s }, group => {
+  router.with(limits, group => {
     group.change("POST /offers", make_offer)
     group.query("GET /offers/:id", show_offer)
   })
 }
 
-data Heading is Json, Row { id: OfferId, seller_id: CompanyId, buyer_id: CompanyId }
-data Offer is Row { heading: Heading, contents: json.AsText<Contents> }
-data OfferView is Json { heading: format.Flat<Heading>, contents: format.Flat<Contents> }
+pub data Heading is Json, Row {
+  id: OfferId,
+  seller_id: CompanyId,
+  buyer_id: CompanyId,
+  status: Status,
+  revision: Int,
+  seller_approved_by: AccountId?,
+  buyer_approved_by: AccountId?,
+  network_approved_by: AccountId?,
+  buyer_branch_id: BranchId?,
+}
 
-fn find(edit tx: Tx, viewer: Viewer, id: OfferId) -> Offer {
+pub data Offer is Row { heading: Heading, contents: json.AsText<Contents> }
+
+pub fn find(edit tx: Tx, viewer: Viewer, id: OfferId) -> Offer {
   tx.find<Offer>(viewer.offers(), id) else fail error.not_found("there's no such offer")
 }
 
-fn show_offer(viewer: Viewer, edit tx: Tx, id: OfferId) -> OfferView {
-  offer = find(edit tx, viewer, id)
-  OfferView { heading: format.Flat(offer.heading), contents: format.Flat(offer.contents.value) }
+pub fn Offer.party_of(self, viewer: Viewer) -> Party {
+  company_id = viewer.company_id else return :network
+  if company_id == @heading.seller_id { return :seller }
+  if company_id == @heading.buyer_id { return :buyer }
+  panic("a company can only find its own offers")
 }
 
-fn list_offers(viewer: Viewer, edit tx: Tx, paging: Paging) -> Page<Heading> {
-  tx.page<Heading>(viewer.offers(), "id", paging.page())
+// An offer that has ended is never compared with the register again.
+pub fn is_out_of_date(edit tx: Tx, viewer: Viewer, offer: Offer) -> Bool {
+  seller = viewer.acting_for(offer.heading.seller_id).as_viewer()
+  not offer.heading.status.has_ended()
+    and assembly.is_out_of_date(edit tx, seller, offer.contents.value)
+}
+
+pub data OfferView is Json {
+  heading: format.Flat<Heading>,
+  is_out_of_date: Bool,
+  contents: format.Flat<Contents>,
+}
+
+pub fn show_offer(viewer: Viewer, edit tx: Tx, id: OfferId) -> OfferView {
+  offer = find(edit tx, viewer, id)
+  OfferView {
+    heading: format.Flat(offer.heading),
+    is_out_of_date: is_out_of_date(edit tx, viewer, offer),
+    contents: format.Flat(offer.contents.value),
+  }
+}
+
+data Filter is http.Query { status: Status? = none }
+
+fn list_offers(viewer: Viewer, edit tx: Tx, filter: Filter, paging: Paging) -> Page<Heading> {
+  var rows = viewer.offers()
+  if filter.status is some(status) { rows = rows.where("status = {status}") }
+  tx.page<Heading>(rows, "id", paging.page())
 }
 
 data NewOffer is Json {
@@ -66,7 +106,7 @@ fn make_offer(seller: Manager, edit tx: Tx, new: NewOffer) -> Created<OfferView>
 }
 
 // A shop is held by one offer at a time, so it can't be promised to two buyers.
-fn hold_shops(edit tx: Tx, seller: Manager, id: OfferId, terms: Terms) {
+pub fn hold_shops(edit tx: Tx, seller: Manager, id: OfferId, terms: Terms) {
   held = tx.execute_and_count("""
     update {seller.shops()} set offer_id = {id}
     where id = any({terms.sold.keys()}) and offer_id is null
@@ -75,4 +115,8 @@ fn hold_shops(edit tx: Tx, seller: Manager, id: OfferId, terms: Terms) {
   if held != terms.sold.size {
     fail error.conflict("one of those shops is in another offer", code: "already_offered")
   }
+}
+
+pub fn release_shops(edit tx: Tx, seller: Manager, id: OfferId) {
+  tx.execute("update {seller.shops()} set offer_id = null where offer_id = {id}")
 }

@@ -80,6 +80,21 @@ pub fn Firm.offer(self, buyer: Firm, shop_ids: [Int], send: [Int] = [], keep: [I
   @client.post("/offers", terms.put("buyer_id", buyer.id).finish())
 }
 
+pub fn approve(
+  client: TestClient,
+  offer_id: Int,
+  revision: Int = 1,
+  branch_id: Int? = none,
+) -> Reply {
+  body = json.object().put("revision", revision).put("branch_id", branch_id).finish()
+  client.post("/offers/{offer_id}/approve", body)
+}
+
+// Approves an offer as its buyer.
+pub fn Firm.accept(self, offer_id: Int, revision: Int = 1) -> Reply {
+  approve(@client, offer_id, revision, @branch_id)
+}
+
 // Tala has three open shops, and Zuri has none. Market and Pier share Amina and a phone. Baraka
 // serves only Market, and Hill has an attendant and a device to itself.
 pub data Town {

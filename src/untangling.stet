@@ -8,7 +8,7 @@ pub type Side = seller | buyer
 pub Side is Json
 
 // The shops that are sold, and the resources that the seller sends or keeps against the default.
-pub data Terms { sold: Set<ShopId>, send: Set<ResourceId>, keep: Set<ResourceId> }
+pub data Terms { sold: Set<ShopId>, send: Set<ResourceId> = Set(), keep: Set<ResourceId> = Set() }
 pub Terms is Json { sold as "shop_ids" }
 
 pub fn Terms.side_of(self, shop_id: ShopId) -> Side {

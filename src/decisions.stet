@@ -1,0 +1,108 @@
+// The parties approve, revise and cancel an offer.
+import error
+import json { Json }
+import sql
+import server/db { Tx }
+import server/http
+import server/verbs { Verbs }
+import ./access { BranchId, OfferId, Viewer }
+import ./approvals { Action, Party, Status }
+import ./assembly
+import ./branches
+import ./history { Event, Happening }
+import ./offers { Offer, OfferView }
+import ./untangling { Terms }
+
+pub fn add_routes(edit router: http.Router<Text>) {
+  router.with(offers.limits, group => {
+    group.change("POST /offers/:id/approve", approve_offer)
+    group.change("POST /offers/:id/revise", revise_offer)
+    group.change("POST /offers/:id/cancel", cancel_offer)
+  })
+}
+
+// An offer, the caller's part in it, and the status that the caller's action gives it.
+data Turn { offer: Offer, party: Party, status: Status }
+
+fn take_turn(edit tx: Tx, viewer: Viewer, id: OfferId, action: Action) -> Turn {
+  offer = offers.find(edit tx, viewer, id)
+  if offer.heading.status.has_ended() { fail error.conflict("the offer has ended", code: "ended") }
+
+  party = offer.party_of(viewer)
+  status = approvals.next(offer.heading.status, party, action) else match action {
+    :revise => fail error.forbidden("only the seller may revise an offer")
+    :approve | :cancel => fail error.conflict("it isn't your turn", code: "out_of_turn")
+  }
+
+  Turn { offer, party, status }
+}
+
+// The revision is the one that the caller read. The buyer also names its supervising branch.
+data Approval is Json { revision: Int, branch_id: BranchId? = none }
+
+fn approve_offer(viewer: Viewer, edit tx: Tx, id: OfferId, approval: Approval) -> OfferView {
+  Turn { offer, party, status } = take_turn(edit tx, viewer, id, :approve)
+  if (party is :buyer) != (approval.branch_id is not none) {
+    fail error.bad_request("the buyer has to send a branch_id, and nobody else may")
+  }
+
+  if approval.revision != offer.heading.revision {
+    fail error.conflict("that isn't the offer's latest revision", code: "wrong_revision")
+  }
+
+  if offers.is_out_of_date(edit tx, viewer, offer) {
+    fail error.conflict("the shops have changed, so the seller has to revise", code: "out_of_date")
+  }
+
+  var changes: sql.Assign<access.Offers, sql.Everyone> = match party {
+    :seller => "seller_approved_by = {viewer.account_id}"
+    :buyer => "buyer_approved_by = {viewer.account_id}"
+    :network => fail error.new(501, "shops can't be handed over yet")
+  }
+
+  changes.add("status = {status}")
+  if approval.branch_id is some(branch_id) {
+    branch = branches.find(edit tx, viewer.acting_for(offer.heading.buyer_id), branch_id)
+    changes.add("buyer_branch_id = {branch.id}")
+  }
+
+  tx.must_change("update {viewer.offers()} set {changes} where id = {id}")
+  summary = "The {party.name} approved revision {approval.revision}"
+  record(edit tx, viewer, offer, :offer_approved, summary)
+  offers.show_offer(viewer, edit tx, id)
+}
+
+// Assembles the offer again, on these terms.
+fn revise_offer(viewer: Viewer, edit tx: Tx, id: OfferId, terms: Terms) -> OfferView {
+  Turn { offer, status, .. } = take_turn(edit tx, viewer, id, :revise)
+  contents = assembly.propose(edit tx, viewer, terms)
+  tx.must_change("""
+    update {viewer.offers()}
+    set status = {status}, revision = revision + 1, contents = {json.AsText(contents)},
+      seller_approved_by = null, buyer_approved_by = null, buyer_branch_id = null
+    where id = {id}
+    """)
+
+  seller = viewer.acting_for(offer.heading.seller_id)
+  offers.release_shops(edit tx, seller, id)
+  offers.hold_shops(edit tx, seller, id, terms)
+  record(edit tx, viewer, offer, :offer_revised, "The seller revised the offer")
+  offers.show_offer(viewer, edit tx, id)
+}
+
+fn cancel_offer(viewer: Viewer, edit tx: Tx, id: OfferId) -> OfferView {
+  Turn { offer, party, status } = take_turn(edit tx, viewer, id, :cancel)
+  tx.must_change("update {viewer.offers()} set status = {status} where id = {id}")
+  offers.release_shops(edit tx, viewer.acting_for(offer.heading.seller_id), id)
+  record(edit tx, viewer, offer, :offer_canceled, "The {party.name} canceled the offer")
+  offers.show_offer(viewer, edit tx, id)
+}
+
+// `offer` is as it was before the event. The buyer hears nothing of one that it hasn't been sent.
+fn record(edit tx: Tx, viewer: Viewer, offer: Offer, event: Event, summary: Str) {
+  happening = Happening { event, summary, offer_id: offer.heading.id }
+  history.record(edit tx, viewer.acting_for(offer.heading.seller_id), [happening])
+  if event is :offer_approved or offer.heading.seller_approved_by is not none {
+    history.record(edit tx, viewer.acting_for(offer.heading.buyer_id), [happening])
+  }
+}
