@@ -241,3 +241,21 @@ pub fn Viewer.history(self) -> sql.Rows<History> {
 pub fn Manager.history(self) -> sql.Writable<History, sql.Everyone> {
   History.rows().restrict_to("company_id = {@company_id}")
 }
+
+// ## Handovers
+// These are the only rows that a statement can move from one company to another.
+
+pub fn Manager.shops_going_to(self, buyer: Manager) -> sql.Writable<Shops, sql.Everyone> {
+  Shops.rows()
+    .restrict_to("company_id = {@company_id}", after_write: "company_id = {buyer.company_id}")
+}
+
+pub fn Manager.resources_going_to(self, buyer: Manager) -> sql.Writable<Resources, sql.Everyone> {
+  Resources.rows()
+    .restrict_to("company_id = {@company_id}", after_write: "company_id = {buyer.company_id}")
+}
+
+pub fn Manager.links_going_to(self, buyer: Manager) -> sql.Writable<Links, sql.Everyone> {
+  Links.rows()
+    .restrict_to("company_id = {@company_id}", after_write: "company_id = {buyer.company_id}")
+}

@@ -165,5 +165,24 @@ pub Migrations is db.Schema {
           or num_nonnulls(new.seller_approved_by, new.buyer_approved_by, new.network_approved_by) = 0
         """,
     ),
+    db.step(
+      "add_handover",
+      """
+        alter table offer
+          add column completed_at timestamptz,
+          add column renumbered jsonb not null default '[]',
+          add check ((status = 'completed') = (completed_at is not null))
+        """,
+    ),
+    db_rules.on_update(
+      "shop_moves_by_completed_offer",
+      "shop",
+      """
+        new.company_id = old.company_id or exists (
+          select 1 from offer
+          where offer.id = old.offer_id and offer.status = 'completed'
+            and offer.seller_id = old.company_id and offer.buyer_id = new.company_id)
+        """,
+    ),
   ]
 }

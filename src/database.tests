@@ -44,10 +44,25 @@ test "the database keeps an offer as it was approved" {
   with_server(() => {
     town = set_up_town()
     _ = approve(town.tala.client, town.tala.offer(town.zuri, [town.market]).int_at("id"))
-    expect is_refused("update offer set status = 'completed'", "status_follows_approvals")
+    expect is_refused("update offer set status = 'awaiting_network'", "status_follows_approvals")
     expect is_refused("update offer set contents = '[]'", "revision_undoes_approvals")
 
     _ = town.zuri.client.post("/offers/1/cancel", "")
     expect is_refused("update offer set status = 'awaiting_buyer'", "ended_offer_is_final")
+  })
+}
+
+test "the database doesn't let a shop move before the last approval" {
+  with_server(() => {
+    town = set_up_town()
+    _ = town.tala.agree(town.zuri, [town.tala.add_shop("Kiosk")])
+    expect is_refused(
+      "update offer set status = 'completed', completed_at = now()",
+      "status_follows_approvals",
+    )
+    expect is_refused(
+      "update shop set company_id = 2, branch_id = 2 where name = 'Kiosk'",
+      "shop_moves_by_completed_offer",
+    )
   })
 }

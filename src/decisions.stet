@@ -1,4 +1,4 @@
-// The parties approve, revise and cancel an offer.
+// The parties approve, revise and cancel an offer. The last approval hands its shops over.
 import error
 import json { Json }
 import sql
@@ -9,6 +9,7 @@ import ./access { BranchId, OfferId, Viewer }
 import ./approvals { Action, Party, Status }
 import ./assembly
 import ./branches
+import ./handover { Deal }
 import ./history { Event, Happening }
 import ./offers { Offer, OfferView }
 import ./untangling { Terms }
@@ -57,7 +58,7 @@ fn approve_offer(viewer: Viewer, edit tx: Tx, id: OfferId, approval: Approval) -
   var changes: sql.Assign<access.Offers, sql.Everyone> = match party {
     :seller => "seller_approved_by = {viewer.account_id}"
     :buyer => "buyer_approved_by = {viewer.account_id}"
-    :network => fail error.new(501, "shops can't be handed over yet")
+    :network => "network_approved_by = {viewer.account_id}"
   }
 
   changes.add("status = {status}")
@@ -66,10 +67,26 @@ fn approve_offer(viewer: Viewer, edit tx: Tx, id: OfferId, approval: Approval) -
     changes.add("buyer_branch_id = {branch.id}")
   }
 
-  tx.must_change("update {viewer.offers()} set {changes} where id = {id}")
   summary = "The {party.name} approved revision {approval.revision}"
   record(edit tx, viewer, offer, :offer_approved, summary)
+  if status is :completed {
+    renumbered = handover.carry_out(edit tx, deal_of(viewer, offer))
+    changes.add("completed_at = now(), renumbered = {json.AsText(renumbered)}")
+  }
+
+  tx.must_change("update {viewer.offers()} set {changes} where id = {id}")
   offers.show_offer(viewer, edit tx, id)
+}
+
+fn deal_of(viewer: Viewer, offer: Offer) -> Deal {
+  Deal {
+    offer_id: offer.heading.id,
+    seller: viewer.acting_for(offer.heading.seller_id),
+    buyer: viewer.acting_for(offer.heading.buyer_id),
+    buyer_branch_id: offer.heading.buyer_branch_id
+      else panic("the buyer's approval names a branch"),
+    contents: offer.contents.value,
+  }
 }
 
 // Assembles the offer again, on these terms.

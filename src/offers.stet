@@ -12,8 +12,9 @@ import ./approvals { Party, Status }
 import ./assembly { Contents }
 import ./companies
 import ./fields { Paging }
+import ./handover { Renumbering }
 import ./history { Happening }
-import ./untangling { Terms }
+import ./untangling { Outcome, Terms }
 
 // For the routes that take time in proportion to the size of the sale.
 pub const limits = http.Options { max_body: 1 << 20, cpu: 5s }
@@ -36,9 +37,14 @@ pub data Heading is Json, Row {
   buyer_approved_by: AccountId?,
   network_approved_by: AccountId?,
   buyer_branch_id: BranchId?,
+  completed_at: Moment?,
 }
 
-pub data Offer is Row { heading: Heading, contents: json.AsText<Contents> }
+pub data Offer is Row {
+  heading: Heading,
+  contents: json.AsText<Contents>,
+  renumbered: json.AsText<List<Renumbering>>,
+}
 
 pub fn find(edit tx: Tx, viewer: Viewer, id: OfferId) -> Offer {
   tx.find<Offer>(viewer.offers(), id) else fail error.not_found("there's no such offer")
@@ -58,10 +64,32 @@ pub fn is_out_of_date(edit tx: Tx, viewer: Viewer, offer: Offer) -> Bool {
     and assembly.is_out_of_date(edit tx, seller, offer.contents.value)
 }
 
+// The shops in need can't reopen until they're given an attendant or a device.
+pub data Report is Json { shops_in_need: List<Outcome>, renumbered: List<Renumbering>? }
+
+// The new staff codes belong to the buyer's register, so the seller isn't shown them.
+fn Offer.report(self, party: Party) -> Report? {
+  claim if party is :seller and result is some(report) { report.renumbered is none }
+
+  // Every shop that the sale leaves short is reported.
+  claim if @heading.status is :completed {
+    result is some(report) and every shop in @contents.value.shops {
+      shop.needs.is_empty() or report.shops_in_need.has(shop)
+    }
+  }
+
+  if @heading.status is not :completed { return none }
+  Report {
+    shops_in_need: @contents.value.shops.filter(shop => not shop.needs.is_empty()),
+    renumbered: if party is :seller { none } else { some(@renumbered.value) },
+  }
+}
+
 pub data OfferView is Json {
   heading: format.Flat<Heading>,
   is_out_of_date: Bool,
   contents: format.Flat<Contents>,
+  handover: Report?,
 }
 
 pub fn show_offer(viewer: Viewer, edit tx: Tx, id: OfferId) -> OfferView {
@@ -70,6 +98,7 @@ pub fn show_offer(viewer: Viewer, edit tx: Tx, id: OfferId) -> OfferView {
     heading: format.Flat(offer.heading),
     is_out_of_date: is_out_of_date(edit tx, viewer, offer),
     contents: format.Flat(offer.contents.value),
+    handover: offer.report(offer.party_of(viewer)),
   }
 }
 

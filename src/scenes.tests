@@ -95,6 +95,19 @@ pub fn Firm.accept(self, offer_id: Int, revision: Int = 1) -> Reply {
   approve(@client, offer_id, revision, @branch_id)
 }
 
+// Returns the id of a new offer that only lacks the network's approval.
+pub fn Firm.agree(self, buyer: Firm, shop_ids: [Int], send: [Int] = [], keep: [Int] = []) -> Int {
+  id = @offer(buyer, shop_ids, send, keep).int_at("id")
+  expect approve(@client, id).status() == 200 and buyer.accept(id).status() == 200
+  id
+}
+
+pub fn Firm.sell(self, buyer: Firm, shop_ids: [Int], send: [Int] = [], keep: [Int] = []) -> Reply {
+  done = approve(admin(), @agree(buyer, shop_ids, send, keep))
+  expect done.status() == 200
+  done
+}
+
 // Tala has three open shops, and Zuri has none. Market and Pier share Amina and a phone. Baraka
 // serves only Market, and Hill has an attendant and a device to itself.
 pub data Town {
