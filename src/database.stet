@@ -184,5 +184,18 @@ pub Migrations is db.Schema {
             and offer.seller_id = old.company_id and offer.buyer_id = new.company_id)
         """,
     ),
+    // Only the handover itself may write to the seller's history about what it has sold.
+    db_rules.on_insert(
+      "history_goes_to_current_company",
+      "history",
+      """
+        exists (select 1 from offer where offer.id = new.offer_id and offer.completed_at = now())
+          or not exists (
+            select 1 from shop where shop.id = new.shop_id and shop.company_id <> new.company_id)
+          and not exists (
+            select 1 from resource
+            where resource.id = new.resource_id and resource.company_id <> new.company_id)
+        """,
+    ),
   ]
 }

@@ -1,6 +1,6 @@
 // No route should send these statements. They show that the database would refuse one that did.
 import sql
-import server/scenarios
+import server/scenarios { wait }
 import server/test_db
 import ./scenes { add_company, approve, set_up_town, with_server }
 
@@ -64,5 +64,23 @@ test "the database doesn't let a shop move before the last approval" {
       "update shop set company_id = 2, branch_id = 2 where name = 'Kiosk'",
       "shop_moves_by_completed_offer",
     )
+  })
+}
+
+test "the database refuses a later entry in the seller's history" {
+  with_server(() => {
+    town = set_up_town()
+    _ = town.tala.sell(town.zuri, [town.market])
+    wait(1s)
+    subjects: List<(Int?, Int?)> = [(town.market, none), (none, town.baraka)]
+    for (shop_id, resource_id) in subjects {
+      expect is_refused(
+        """
+          insert into history (company_id, account_id, event, summary, offer_id, shop_id, resource_id)
+          values (1, 1, 'linked', '', 1, {shop_id}, {resource_id})
+          """,
+        "history_goes_to_current_company",
+      )
+    }
   })
 }

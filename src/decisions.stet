@@ -10,6 +10,7 @@ import ./approvals { Action, Party, Status }
 import ./assembly
 import ./branches
 import ./handover { Deal }
+import ./handover_history
 import ./history { Event, Happening }
 import ./offers { Offer, OfferView }
 import ./untangling { Terms }
@@ -70,7 +71,9 @@ fn approve_offer(viewer: Viewer, edit tx: Tx, id: OfferId, approval: Approval) -
   summary = "The {party.name} approved revision {approval.revision}"
   record(edit tx, viewer, offer, :offer_approved, summary)
   if status is :completed {
-    renumbered = handover.carry_out(edit tx, deal_of(viewer, offer))
+    deal = deal_of(viewer, offer)
+    renumbered = handover.carry_out(edit tx, deal)
+    handover_history.record(edit tx, deal, renumbered)
     changes.add("completed_at = now(), renumbered = {json.AsText(renumbered)}")
   }
 

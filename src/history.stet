@@ -16,10 +16,15 @@ pub type Event =
   | branch_changed
   | shop_opened
   | shop_closed
+  | shop_left
+  | shop_arrived
   | resource_added
   | resource_renamed
   | resource_activated
   | resource_deactivated
+  | resource_left
+  | resource_arrived
+  | renumbered
   | linked
   | unlinked
   | offer_made
