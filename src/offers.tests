@@ -51,6 +51,7 @@ test "terms that make no sense are refused" {
     expect tala.offer(zuri, [town.hill], send: [town.amina]).text_at("code") == "not_involved"
     expect tala.offer(zuri, [town.hill], keep: [town.amina]).text_at("code") == "not_involved"
     expect tala.offer(zuri, [market, zuri.add_shop("Depot")]).status() == 404
+    expect tala.offer(zuri, [market], send: [zuri.add_device("Till")]).status() == 422
     expect tala.client.post("/offers", `{"buyer_id":9,"shop_ids":[1]}`).status() == 404
     expect admin().get("/offers").int_at("items.size") == 0
   })

@@ -1,0 +1,123 @@
+// Tests of the whole server: callers who act at once, failures, and every route's access.
+import json
+import tasks
+import server/access_test { Customer }
+import server/scenarios
+import ./scenes { add_company, admin, approve, column, set_up_town, with_server }
+
+with scenarios
+
+test "whatever fails, a handover is done whole or not at all, and a retry does it once" {
+  set_time_limit(5m)
+  with_server(() => {
+    town = set_up_town()
+    _ = town.zuri.add_attendant("Zawadi", 2)
+    id = town.tala.agree(town.zuri, [town.market])
+    staff = admin().with_header("idempotency-key", "handover")
+    first = simulate(() => approve(staff, id))
+
+    is_done = admin().get("/offers/{id}").text_at("status") == "completed"
+    expect is_done or first.end is not :status(200)
+    expect town.zuri.serving(town.market).size == if is_done { 1 } else { 0 }
+    expect town.tala.serving(town.market).size == if is_done { 0 } else { 3 }
+
+    expect approve(staff, id).int_at("handover.renumbered.0.new_code") == 1
+    events = column(town.zuri.client.get("/history?shop_id={town.market}"), "items", "event")
+    expect events == ["shop_arrived", "shop_closed", "linked"]
+  })
+}
+
+test "when the seller cancels as network staff approve, only one of them succeeds" {
+  with_server(() => {
+    town = set_up_town()
+    id = town.tala.agree(town.zuri, [town.market])
+    (approved, canceled) = simulate(
+      only: [],
+      () => tasks.all(
+        () => approve(admin(), id).status(),
+        () => town.tala.client.post("/offers/{id}/cancel", "").status(),
+      ),
+    )
+    expect (approved, canceled) is (200, 409) | (409, 200)
+    expect town.zuri.client.get("/shops").int_at("items.size")
+      == if approved == 200 { 1 } else { 0 }
+  })
+}
+
+test "a link that's made during a handover either stops it or is refused" {
+  with_server(() => {
+    town = set_up_town()
+    id = town.tala.agree(town.zuri, [town.market])
+    (approved, linked) = simulate(
+      only: [],
+      () => tasks.all(
+        () => approve(admin(), id).status(),
+        () => town.tala.client.put("/shops/{town.hill}/resources/{town.baraka}", "").status(),
+      ),
+    )
+    expect (approved, linked) is (200, 404) | (409, 204)
+  })
+}
+
+test "an attendant who's sent in two offers at once goes to only one buyer" {
+  with_server(() => {
+    town = set_up_town()
+    ids = [
+      town.tala.agree(town.zuri, [town.market], send: [town.amina]),
+      town.tala.agree(add_company("Neema"), [town.pier], send: [town.amina]),
+    ]
+    statuses =
+      simulate(only: [], () => tasks.map_index(2, at => approve(admin(), ids[at]).status()))
+    expect statuses.sorted() == [200, 409]
+  })
+}
+
+test "two sellers' attendants who reach one buyer at once get different codes" {
+  with_server(() => {
+    zuri = add_company("Zuri")
+    ids = ["Tala", "Neema"].map(name => {
+      seller = add_company(name)
+      shop = seller.add_shop("Kiosk")
+      seller.link(shop, [seller.add_attendant("Amina", 1)])
+      seller.agree(zuri, [shop])
+    })
+
+    statuses =
+      simulate(only: [], () => tasks.map_index(2, at => approve(admin(), ids[at]).status()))
+    expect statuses == [200, 200]
+    expect column(zuri.client.get("/resources"), "items", "staff_code").sorted() == ["1", "2"]
+  })
+}
+
+// Each customer trades with a partner of its own, who is nobody to the other customer.
+fn set_up_company(name: Str) -> Customer {
+  firm = add_company(name)
+  partner = add_company("Partner {firm.id}")
+  (attendant, device) = (firm.add_attendant("{name} clerk", 1), firm.add_device("{name} phone"))
+  shops = ["a", "b", "c"].map(letter => firm.open_shop("{name} {letter}", [attendant, device]))
+  _ = firm.sell(partner, [shops[2]])
+
+  draft = firm.offer(partner, shops[..2]).int_at("id")
+  terms = json.object().put("shop_ids", shops[..2]).put("send", [attendant]).put("keep", [device])
+  _ = firm.client.post("/offers/{draft}/revise", terms.finish())
+
+  spare = firm.add_device("{name} spare")
+  firm.link(shops[0], [spare])
+  _ = firm.client.delete("/shops/{shops[0]}/resources/{spare}")
+  Customer {
+    people: [firm.client],
+    staff: [admin()],
+    staff_only: ["POST /companies", "/accounts/*"],
+  }
+}
+
+// This finds each route by itself, and fails if one company can see or change another's data.
+test "each route keeps companies apart" {
+  set_time_limit(10m)
+  access_test.run(with_server, set_up_company, [
+    :shared_reply("GET /companies"),
+    // These work only once for a serial or a shop, so resources.tests and offers.tests cover them.
+    :untested("POST /devices"),
+    :untested("POST /offers"),
+  ])
+}
