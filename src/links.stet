@@ -2,11 +2,16 @@
 import error
 import server/db { Tx }
 import server/http
+import server/row
 import server/verbs { Verbs }
 import ./access { Manager, ResourceId, ShopId }
 import ./history { Happening }
 import ./resources { Resource }
 import ./shops { Shop }
+
+// The database rereads a shop's links whenever one changes, so a handover's time grows with the
+// square of this.
+const max_links_of_shop = 100
 
 pub fn add_routes(edit router: http.Router<Text>) {
   router.change("PUT /shops/:shop_id/resources/:resource_id", link)
@@ -26,6 +31,14 @@ fn link(manager: Manager, edit tx: Tx, shop_id: ShopId, resource_id: ResourceId)
     on conflict (shop_id, resource_id) do nothing
     """)
   if added == 0 { return }
+
+  count = tx.one<Int>("select count(*) from {manager.links()} where shop_id = {shop_id}")
+  if row.required(count) > max_links_of_shop {
+    fail error.conflict(
+      "a shop has at most {max_links_of_shop} attendants and devices",
+      code: "shop_full",
+    )
+  }
 
   summary = "{resource.name} began to serve {shop.name}"
   history.record(edit tx, manager, [Happening { event: :linked, summary, shop_id, resource_id }])

@@ -74,3 +74,15 @@ test "a shop closes when its two attendants leave at the same time" {
     expect statuses == [204, 204] and not tala.is_open(market)
   })
 }
+
+test "a shop has room for 100 attendants and devices" {
+  with_server(() => {
+    tala = add_company("Tala")
+    market = tala.add_shop("Market")
+    ids = List.filled_by(101, at => tala.add_attendant("Clerk", at + 1))
+    tala.link(market, ids[..100])
+    expect tala.client.put("/shops/{market}/resources/{ids[100]}", "").text_at("code")
+      == "shop_full"
+    expect tala.client.put("/shops/{market}/resources/{ids[0]}", "").status() == 204
+  })
+}
