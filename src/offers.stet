@@ -17,7 +17,7 @@ import ./history { Happening }
 import ./untangling { Outcome, Terms }
 
 // For the routes that take time in proportion to the size of the sale.
-pub const limits = http.Options { max_body: 1 << 20, cpu: 5s, time_limit: 2m }
+pub const limits = http.Options { max_body: 1 << 20, memory: 512 << 20, cpu: 5s, time_limit: 2m }
 
 pub fn add_routes(edit router: http.Router<Text>) {
   router.query("GET /offers", list_offers)

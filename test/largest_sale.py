@@ -1,0 +1,95 @@
+#!/usr/bin/env python3
+"""Sells the largest offer that the limits allow through the built program, and checks the result."""
+import http.client
+import json
+import os
+import subprocess
+import time
+
+ADMIN = "a token for the largest sale"
+SHOPS, PER_SHOP = 1000, 20  # Together these reach the limit on links.
+
+
+def call(token, method, path, body=None, expect=200):
+    connection = http.client.HTTPConnection("127.0.0.1", int(os.environ["PORT"]), timeout=120)
+    headers = {"Authorization": f"Bearer {token}", "Content-Type": "application/json"}
+    began = time.monotonic()
+    connection.request(method, path, body and json.dumps(body), headers)
+    reply = connection.getresponse()
+    text = reply.read()
+    print(f"{method} {path}: {reply.status}, {len(text)} bytes, {time.monotonic() - began:.2f} s")
+    assert reply.status == expect, text[:500]
+    return json.loads(text) if text else None
+
+
+def sql(statement):
+    command = ["psql", os.environ["DATABASE_URL"], "-qAt", "-v", "ON_ERROR_STOP=1", "-c", statement]
+    return subprocess.check_output(command, text=True).strip()
+
+
+def wait_for_server():
+    for _ in range(300):
+        try:
+            return call(ADMIN, "GET", "/companies")
+        except ConnectionError:
+            time.sleep(0.1)
+    raise SystemExit("the server didn't start")
+
+
+def add_company(name):
+    company = call(ADMIN, "POST", "/companies", {"name": name}, 201)
+    person = {"name": name, "role": "company", "company_id": company["id"]}
+    account = call(ADMIN, "POST", "/accounts", person, 201)
+    token = call(ADMIN, "POST", f"/accounts/{account['id']}/token", expect=201)["token"]
+    call(token, "POST", "/branches", {"name": name}, 201)
+    return token
+
+
+def fill_register():
+    """Each shop has one device and 19 attendants. Names are the longest, and every code clashes."""
+    count = SHOPS * PER_SHOP
+    sql(f"""
+        insert into shop (company_id, name, branch_id)
+          select 1, repeat('🏪', 100), 1 from generate_series(1, {SHOPS});
+        insert into resource (company_id, kind, name, staff_code, serial)
+          select company, case when n <= {SHOPS} then 'device' else 'attendant' end, repeat('🙂', 100),
+            case when n > {SHOPS} then n end, case when n <= {SHOPS} then company || '-' || n end
+          from generate_series(1, 2) company, generate_series(1, {count}) n order by company, n;
+        insert into link select 1, 1 + (n - 1) % {SHOPS}, n from generate_series(1, {count}) n;
+        update shop set is_open = true;
+        analyze shop, resource, link""")
+
+
+def sell():
+    seller, buyer = add_company("Tala"), add_company("Zuri")
+    fill_register()
+    count = SHOPS * PER_SHOP
+    terms = {"shop_ids": list(range(1, SHOPS + 1)), "keep": [1], "send": list(range(2, count + 1))}
+
+    call(seller, "PUT", "/shops/1/resources/2", expect=204)
+    assert call(seller, "POST", "/offers", {"buyer_id": 2, **terms}, 422)["code"] == "too_large"
+    call(seller, "DELETE", "/shops/1/resources/2", expect=204)
+
+    path = f"/offers/{call(seller, 'POST', '/offers', {'buyer_id': 2, **terms}, 201)['id']}"
+    call(seller, "POST", f"{path}/revise", terms)
+    call(seller, "POST", f"{path}/approve", {"revision": 2})
+    call(buyer, "POST", f"{path}/approve", {"revision": 2, "branch_id": 2})
+    call(ADMIN, "POST", f"{path}/approve", {"revision": 2})
+
+    report = call(buyer, "GET", path)["handover"]
+    assert [(shop["id"], shop["needs"]) for shop in report["shops_in_need"]] == [(1, ["device"])]
+    assert len(report["renumbered"]) == count - SHOPS
+    assert sql("select count(*) from shop where company_id = 2 and is_open") == str(SHOPS - 1)
+    assert sql("select count(*) from link where company_id = 2") == str(count - 1)
+    assert call(seller, "GET", "/shops")["items"] == []
+    call(seller, "GET", "/offers")
+    call(buyer, "GET", "/history")
+
+
+server = subprocess.Popen([os.environ["PROGRAM"]], env={**os.environ, "ADMIN_TOKEN": ADMIN})
+try:
+    wait_for_server()
+    sell()
+finally:
+    server.terminate()
+    server.wait()
