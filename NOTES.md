@@ -23,3 +23,25 @@ The spec is silent on these. Each has the answer that the program follows today.
 5. No two of my attendants have the same staff code, and a handover changes only codes that clash.
 6. When I sell a shop I keep my history of it, and see nothing that's recorded afterward.
 7. No other company sees or changes my register, apart from what I show it in an offer.
+
+## Other rules
+- A company that buys a shop back doesn't get the history of the time between.
+- History has who did what. Adding a branch, a company or an account isn't recorded.
+- A company's people all have the same rights. Network staff can't edit a company's register, but
+  they issue its tokens, so they're trusted not to sign in with one.
+- Revoking account 1's token doesn't stop ADMIN_TOKEN. Change the setting to do that.
+- Company names are unique, and anyone who's signed in can list them.
+- A serial is unique in the whole network, even once its device is inactive. So a company can tell
+  that a serial is registered, but not to whom. A serial can't be edited.
+- A staff code is unique in its company, and only a handover changes it. An inactive attendant keeps
+  theirs. The code of one who went to a buyer is free again at the seller.
+- Making an attendant or a device inactive removes its links, and making it active doesn't restore
+  them. One that serves no sold shop never moves.
+- A shop never opens by itself, whether after a handover or when it's given what it lacked.
+- Opening, closing or renaming a shop that an offer shows puts the offer out of date. It's current
+  again if the change is undone.
+- An offer doesn't expire, its buyer can't be changed, and it has no price.
+- The buyer loses sight of an offer when it's revised, until the seller approves it again.
+- Clashing codes are renumbered in the order of the attendants' ids. If the buyer has too few codes
+  left, the last approval is refused and nothing changes.
+- Ids come from counters that all companies share, so gaps show how busy the network is.
