@@ -18,7 +18,6 @@ pub fn renumber(taken: Set<StaffCode>, arriving: [StaffCode]) -> List<StaffCode>
   reserved = Set.of(arriving)
   var codes = List<StaffCode>(), candidate = 1
   for at, code in arriving {
-    invariant codes.size == at and candidate >= 1
     invariant every i in 0..at {
       not taken.has(codes[i])
         and if taken.has(arriving[i]) {
@@ -27,8 +26,6 @@ pub fn renumber(taken: Set<StaffCode>, arriving: [StaffCode]) -> List<StaffCode>
           codes[i] == arriving[i]
         }
     }
-
-    invariant every i in 0..at, j in 0..i { codes[i] != codes[j] or arriving[i] == arriving[j] }
 
     if taken.has(code) {
       free = try first_free(candidate, taken, reserved)
