@@ -59,6 +59,14 @@ pub fn propose(edit tx: Tx, seller: Viewer, terms: Terms) -> Contents {
 
 // Returns whether assembling the offer again would show anything different.
 pub fn is_out_of_date(edit tx: Tx, seller: Viewer, contents: Contents) -> Bool {
+  claim if succeeds {
+    any assemble(_, owner, terms) returned current {
+      owner.company_id == seller.company_id
+        and terms == contents.terms
+        and result == (current != some(contents))
+    }
+  }
+
   current = assemble(edit tx, seller, contents.terms) else return true
   current != contents
 }
