@@ -56,6 +56,11 @@ spec fn moves(posting: Posting, terms: Terms) -> Bool {
 
 fn place(posting: Posting, terms: Terms) -> Placement {
   claim result.id == posting.id and result.kind == posting.kind
+  claim result.name == posting.name and result.serial == posting.serial
+  claim result.staff_code == posting.staff_code
+  claim result.is_shared
+    == ((any id in posting.shop_ids { terms.sold.has(id) })
+      and any id in posting.shop_ids { not terms.sold.has(id) })
   claim (result.goes_to is :buyer) == moves(posting, terms)
 
   // No link is left between two companies, and none is cut that could have stayed.
@@ -179,6 +184,30 @@ pub fn untangle(outlets: [Outlet], postings: [Posting], terms: Terms) -> Plan {
       }
   }
 
+  // The buyer reads the plan, so it shows no other shop, and shows each as it is.
+  claim every shop in result.shops {
+    terms.sold.has(shop.id)
+      or any posting in postings { posting.shop_ids.has(shop.id) and moves(posting, terms) }
+  }
+
+  claim every shop in result.shops {
+    any outlet in outlets {
+      outlet.id == shop.id and outlet.name == shop.name and outlet.is_open == shop.was_open
+    }
+  }
+
+  // If the seller sends nothing that's shared, the buyer is shown only the shops that it's buying.
+  claim if terms.send.is_empty() {
+    every shop in result.shops { terms.sold.has(shop.id) }
+  }
+
+  // Nor does it show an attendant or a device that serves none of them.
+  claim every resource in result.resources {
+    any posting in postings {
+      posting.id == resource.id and any id in posting.shop_ids { terms.sold.has(id) }
+    }
+  }
+
   claim result.resources == postings
     .filter(posting => posting.serves_sold_shop(terms))
     .map(posting => place(posting, terms))
@@ -192,4 +221,21 @@ pub fn untangle(outlets: [Outlet], postings: [Posting], terms: Terms) -> Plan {
     .filter(outlet => terms.sold.has(outlet.id) or losing.has(outlet.id))
     .map(outlet => outcome(outlet, terms, equipment))
   Plan { shops, resources }
+}
+
+// The plan is the same whatever the name and the state of a shop that isn't sold and loses nothing.
+pub proof fn hides_other_shops(
+  outlets: [Outlet],
+  postings: [Posting],
+  terms: Terms,
+  at: Int,
+  changed: Outlet,
+) {
+  require 0 <= at < outlets.size, changed.id == outlets[at].id, not terms.sold.has(changed.id)
+  require every posting in postings {
+    not (posting.shop_ids.has(changed.id) and moves(posting, terms))
+  }
+
+  claim untangle(outlets, postings, terms)
+    == untangle(outlets.with_item_at(at, changed), postings, terms)
 }

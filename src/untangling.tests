@@ -49,3 +49,7 @@ test "a sale doesn't open a closed shop" {
   shop = copy sell_market(send: [1], keep: [], is_open: false).shops[0]
   expect shop.needs.is_empty() and not shop.stays_open
 }
+
+test "a shop that loses nothing isn't shown, even if it's closed and shares an attendant" {
+  expect sell_market(send: [], keep: [], is_open: false).shops.map(shop => shop.id) == [market]
+}
