@@ -197,5 +197,56 @@ pub Migrations is db.Schema {
             where resource.id = new.resource_id and resource.company_id <> new.company_id)
         """,
     ),
+    db_rules.on_update(
+      "account_stays_with_its_party",
+      "account",
+      "new.company_id is not distinct from old.company_id",
+    ),
+    db_rules.on_insert(
+      "offer_begins_unapproved",
+      "offer",
+      "num_nonnulls(new.seller_approved_by, new.buyer_approved_by, new.network_approved_by) = 0",
+    ),
+    db_rules.on_update(
+      "offer_keeps_its_parties",
+      "offer",
+      "new.seller_id = old.seller_id and new.buyer_id = old.buyer_id",
+    ),
+    // An approval names the revision that was read, so a number never stands for two documents.
+    db_rules.on_update(
+      "new_contents_are_a_new_revision",
+      "offer",
+      "new.revision > old.revision or new.revision = old.revision and new.contents = old.contents",
+    ),
+    db_rules.on_update(
+      "approvers_belong_to_their_parties",
+      "offer",
+      """
+        (new.seller_approved_by is null or exists (
+          select 1 from account
+          where account.id = new.seller_approved_by and account.company_id = new.seller_id))
+        and (new.buyer_approved_by is null or exists (
+          select 1 from account
+          where account.id = new.buyer_approved_by and account.company_id = new.buyer_id))
+        and (new.network_approved_by is null or exists (
+          select 1 from account
+          where account.id = new.network_approved_by and account.role = 'network'))
+        """,
+    ),
+    // An update may undo every approval. Otherwise it can only add the one whose turn it is.
+    db_rules.on_update(
+      "approvals_come_in_turn",
+      "offer",
+      """
+        num_nonnulls(new.seller_approved_by, new.buyer_approved_by, new.network_approved_by) = 0
+          or (old.status = 'awaiting_seller'
+            or new.seller_approved_by is not distinct from old.seller_approved_by)
+          and (old.status = 'awaiting_buyer'
+            or new.buyer_approved_by is not distinct from old.buyer_approved_by
+              and new.buyer_branch_id is not distinct from old.buyer_branch_id)
+          and (old.status = 'awaiting_network'
+            or new.network_approved_by is not distinct from old.network_approved_by)
+        """,
+    ),
   ]
 }

@@ -2,7 +2,7 @@
 import sql
 import server/scenarios { wait }
 import server/test_db
-import ./scenes { add_company, approve, set_up_town, with_server }
+import ./scenes { add_company, approve, named, set_up_town, with_server }
 
 with scenarios
 
@@ -49,6 +49,88 @@ test "the database keeps an offer as it was approved" {
 
     _ = town.zuri.client.post("/offers/1/cancel", "")
     expect is_refused("update offer set status = 'awaiting_buyer'", "ended_offer_is_final")
+  })
+}
+
+// In the town, account 1 is the network's, 2 is Tala's and 3 is Zuri's.
+test "the database takes each approval only from its own party" {
+  with_server(() => {
+    town = set_up_town()
+    rule = "approvers_belong_to_their_parties"
+    id = town.tala.offer(town.zuri, [town.market]).int_at("id")
+    for account in [1, 3] {
+      expect is_refused(
+        "update offer set status = 'awaiting_buyer', seller_approved_by = {account}",
+        rule,
+      )
+    }
+
+    _ = approve(town.tala.client, id)
+    for account in [1, 2] {
+      expect is_refused(
+        "update offer set status = 'awaiting_network', buyer_approved_by = {account}, buyer_branch_id = 2",
+        rule,
+      )
+    }
+
+    _ = town.zuri.accept(id)
+    for account in [2, 3] {
+      expect is_refused(
+        "update offer set status = 'completed', completed_at = now(), network_approved_by = {account}",
+        rule,
+      )
+    }
+
+    fixed = "account_stays_with_its_party"
+    expect is_refused("update account set company_id = 2 where id = 2", fixed)
+    expect is_refused("update account set company_id = null, role = 'network' where id = 2", fixed)
+  })
+}
+
+test "the database takes the approvals one at a time, in turn" {
+  with_server(() => {
+    town = set_up_town()
+    rule = "approvals_come_in_turn"
+    id = town.tala.offer(town.zuri, [town.market]).int_at("id")
+    expect is_refused("update offer set buyer_approved_by = 3, buyer_branch_id = 2", rule)
+    expect is_refused("update offer set network_approved_by = 1", rule)
+    expect is_refused(
+      """
+        update offer set status = 'awaiting_network',
+          seller_approved_by = 2, buyer_approved_by = 3, buyer_branch_id = 2
+        """,
+      rule,
+    )
+
+    _ = approve(town.tala.client, id)
+    expect is_refused("update offer set network_approved_by = 1", rule)
+
+    _ = town.zuri.accept(id)
+    coast = town.zuri.client.post("/branches", named("Coast")).int_at("id")
+    expect is_refused("update offer set buyer_branch_id = {coast}", rule)
+    expect is_refused(
+      "update offer set status = 'awaiting_seller', seller_approved_by = null",
+      rule,
+    )
+    expect is_refused(
+      """
+        insert into offer (seller_id, buyer_id, contents, status, seller_approved_by)
+        values (1, 2, '[]', 'awaiting_buyer', 2)
+        """,
+      "offer_begins_unapproved",
+    )
+  })
+}
+
+test "the database doesn't let an offer change under someone who has read it" {
+  with_server(() => {
+    town = set_up_town()
+    neema = add_company("Neema")
+    _ = town.tala.offer(town.zuri, [town.market])
+    expect is_refused("update offer set buyer_id = {neema.id}", "offer_keeps_its_parties")
+    expect is_refused("update offer set seller_id = {neema.id}", "offer_keeps_its_parties")
+    expect is_refused("update offer set contents = '[]'", "new_contents_are_a_new_revision")
+    expect is_refused("update offer set revision = 0", "new_contents_are_a_new_revision")
   })
 }
 
