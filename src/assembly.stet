@@ -21,7 +21,8 @@ pub data Supervision is Json, Row {
 }
 
 // What the parties approve. It's saved with the offer, and never follows a later change to the
-// register, so it can't show the seller what the buyer has done since.
+// register, so it can't show the seller what the buyer has done since. A trigger in
+// database.stet reads its `shops` and `resources` as JSON, to check a handover against them.
 pub data Contents {
   terms: Terms,
   shops: List<Outcome>,

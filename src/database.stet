@@ -248,5 +248,103 @@ pub Migrations is db.Schema {
             or new.network_approved_by is not distinct from old.network_approved_by)
         """,
     ),
+    // These checks are triggers of our own, so that only a handover pays for them. As db_rules,
+    // they would slow every write to the tables that they read. They only rely on rows that the
+    // transaction has itself changed, so overlapping ones can't break them.
+    //
+    // A row changes company only in the transaction that completes an offer which names it. Reading
+    // a large offer again for each row would be far too slow. So this looks for the row in the
+    // offer's history, and the next step compares that history with the offer, once.
+    db.step(
+      "check_changes_of_company",
+      """
+        create function check_change_of_company() returns trigger language plpgsql as $$
+        declare
+          offer_ids bigint[];
+        begin
+          if tg_table_name = 'shop' then
+            offer_ids = array(
+              select offer_id from history where shop_id = new.id and event = 'shop_left');
+          else
+            offer_ids = array(
+              select offer_id from history where resource_id = new.id and event = 'resource_left');
+          end if;
+
+          if not exists (
+            select 1 from offer
+            where id = any(offer_ids) and completed_at = now()
+              and seller_id = old.company_id and buyer_id = new.company_id
+          ) then
+            raise check_violation using constraint = tg_name;
+          end if;
+
+          return null;
+        end $$;
+        create constraint trigger shop_moves_only_in_its_handover after update on shop
+          initially deferred for each row when (new.company_id <> old.company_id)
+          execute function check_change_of_company();
+        create constraint trigger resource_moves_only_in_its_handover after update on resource
+          initially deferred for each row when (new.company_id <> old.company_id)
+          execute function check_change_of_company()
+        """,
+    ),
+    // The links that an offer cuts need no check, since their ends are now in different companies.
+    db.step(
+      "check_handovers",
+      """
+        create function check_handover() returns trigger language plpgsql as $$
+        declare
+          shops jsonb = new.contents -> 'shops';
+          resources jsonb = new.contents -> 'resources';
+        begin
+          if new.completed_at <> now() then
+            raise check_violation using constraint = 'handover_is_dated_now';
+          end if;
+
+          if array(
+            select id from jsonb_to_recordset(shops) shown (id bigint, goes_to text)
+            where goes_to = 'buyer' order by 1
+          ) <> array(
+            select (
+              select id from shop where id = history.shop_id
+                and company_id = new.buyer_id and branch_id = new.buyer_branch_id)
+            from history where offer_id = new.id and event = 'shop_left' order by 1
+          ) then
+            raise check_violation using constraint = 'handover_moves_the_approved_shops';
+          end if;
+
+          if array(
+            select id from jsonb_to_recordset(resources) shown (id bigint, goes_to text)
+            where goes_to = 'buyer' order by 1
+          ) <> array(
+            select (
+              select id from resource where id = history.resource_id and company_id = new.buyer_id)
+            from history where offer_id = new.id and event = 'resource_left' order by 1
+          ) then
+            raise check_violation using constraint = 'handover_moves_the_approved_resources';
+          end if;
+
+          if exists (
+            select 1 from jsonb_to_recordset(resources) shown (id bigint, kept_shop_ids bigint[])
+            where (kept_shop_ids <@ array(select shop_id from link where resource_id = shown.id))
+              is not true
+          ) then
+            raise check_violation using constraint = 'handover_keeps_the_approved_links';
+          end if;
+
+          if exists (
+            select 1 from jsonb_to_recordset(shops) shown (id bigint, stays_open boolean)
+            where stays_open is distinct from (select is_open from shop where shop.id = shown.id)
+          ) then
+            raise check_violation using constraint = 'handover_closes_the_approved_shops';
+          end if;
+
+          return null;
+        end $$;
+        create constraint trigger handover_is_as_approved after update on offer
+          initially deferred for each row when (new.status = 'completed')
+          execute function check_handover()
+        """,
+    ),
   ]
 }

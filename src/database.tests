@@ -2,18 +2,29 @@
 import sql
 import server/scenarios { wait }
 import server/test_db
-import ./scenes { add_company, approve, named, set_up_town, with_server }
+import ./scenes { Town, add_company, admin, approve, named, set_up_town, with_server }
 
 with scenarios
 
-// Returns whether the database refused the statement, in the name of this rule or constraint.
-fn is_refused(statement: Sql, rule: Str) -> Bool {
+// Sends the statements in one transaction, and returns why the database refused it, if it did.
+fn refusal(statements: [Sql]) -> Text? {
   with db.Pool = db.new_pool(), db.Db = test_db.of_scene() {
-    _ = db.execute(db.unchecked(statement)) catch e { return e.operator_message().contains(rule) }
+    db.transaction(tx => {
+      for statement in statements { tx.execute(db.unchecked(statement)) }
+    }) catch e {
+      return e.operator_message()
+    }
   }
 
-  false
+  none
 }
+
+// Returns whether the database refused the statements, in the name of this rule or constraint.
+fn are_refused(statements: [Sql], rule: Str) -> Bool {
+  refusal(statements) is some(why) and why.contains(rule)
+}
+
+fn is_refused(statement: Sql, rule: Str) -> Bool { are_refused([statement], rule) }
 
 test "the database keeps history as it was recorded" {
   with_server(() => {
@@ -75,10 +86,7 @@ test "the database takes each approval only from its own party" {
 
     _ = town.zuri.accept(id)
     for account in [2, 3] {
-      expect is_refused(
-        "update offer set status = 'completed', completed_at = now(), network_approved_by = {account}",
-        rule,
-      )
+      expect are_refused(handover_and([], approver: account), rule)
     }
 
     fixed = "account_stays_with_its_party"
@@ -144,7 +152,7 @@ test "the database doesn't let a shop move before the last approval" {
     )
     expect is_refused(
       "update shop set company_id = 2, branch_id = 2 where name = 'Kiosk'",
-      "shop_moves_by_completed_offer",
+      "shop_moves_only_in_its_handover",
     )
   })
 }
@@ -164,5 +172,135 @@ test "the database refuses a later entry in the seller's history" {
         "history_goes_to_current_company",
       )
     }
+  })
+}
+
+// ## A handover in plain SQL
+
+// Market is to be sold, with Baraka. Shop 4 and attendant 6 are Tala's too, and have no links.
+fn agree_on_market() -> Town {
+  town = set_up_town()
+  _ = (town.tala.add_shop("Kiosk"), town.tala.add_attendant("Dalia", 4))
+  _ = town.tala.agree(town.zuri, [town.market])
+  town
+}
+
+fn completion(approver: Int = 1) -> Sql {
+  "update offer set status = 'completed', completed_at = now(), network_approved_by = {approver}"
+}
+
+const hold_kiosk: Sql = "update shop set offer_id = 1 where id = 4"
+const move_kiosk: Sql = "update shop set company_id = 2, branch_id = 2 where id = 4"
+const move_dalia: Sql = "update resource set company_id = 2 where id = 6"
+
+const kiosk_left: Sql = """
+  insert into history (company_id, account_id, offer_id, summary, event, shop_id)
+  values (1, 1, 1, '', 'shop_left', 4)
+  """
+
+const dalia_left: Sql = """
+  insert into history (company_id, account_id, offer_id, summary, event, resource_id)
+  values (1, 1, 1, '', 'resource_left', 6)
+  """
+
+// Returns the statements of a correct handover of Market, followed by these.
+fn handover_and(more: [Sql], approver: Int = 1) -> List<Sql> {
+  correct: List<Sql> = [
+    "update resource set company_id = 2 where id = 2",
+    "delete from link where shop_id = 1 and resource_id <> 2",
+    "update link set company_id = 2 where shop_id = 1",
+    "update shop set company_id = 2, branch_id = 2, offer_id = null, is_open = false where id = 1",
+    """
+      insert into history (company_id, account_id, offer_id, summary, event, shop_id, resource_id)
+      values (1, 1, 1, '', 'shop_left', 1, null), (1, 1, 1, '', 'resource_left', null, 2)
+      """,
+    completion(approver),
+  ]
+  correct + more
+}
+
+test "the database takes a handover only as it was approved, and whole" {
+  with_server(() => {
+    town = agree_on_market()
+    _ = town.zuri.client.post("/branches", named("Coast"))
+    (shops, resources) =
+      ("handover_moves_the_approved_shops", "handover_moves_the_approved_resources")
+    expect is_refused(completion(), shops)
+    expect is_refused(
+      "update offer set status = 'completed', completed_at = now() + '1 day', network_approved_by = 1",
+      "handover_is_dated_now",
+    )
+
+    release: List<Sql> = ["update shop set offer_id = null"]
+    expect are_refused(release + handover_and([]), "shop_moves_by_completed_offer")
+
+    expect are_refused(handover_and([hold_kiosk, move_kiosk]), "shop_moves_only_in_its_handover")
+    expect are_refused(handover_and([hold_kiosk, move_kiosk, kiosk_left]), shops)
+    expect are_refused(handover_and(["update shop set branch_id = 3 where id = 1"]), shops)
+    expect are_refused(handover_and([move_dalia]), "resource_moves_only_in_its_handover")
+    expect are_refused(handover_and([move_dalia, dalia_left]), resources)
+
+    // The first statement is the one that moves Baraka.
+    expect are_refused(handover_and(["delete from link where shop_id = 1"])[1..], resources)
+    expect are_refused(
+      handover_and(["delete from link where resource_id = 2"]),
+      "handover_keeps_the_approved_links",
+    )
+
+    expect refusal(handover_and([])) is none
+    expect town.zuri.serving(town.market) == ["Baraka"]
+  })
+}
+
+test "the database doesn't let a handover close a shop that was to stay open" {
+  with_server(() => {
+    town = set_up_town()
+    _ = town.tala.agree(town.zuri, [town.hill])
+    moves: List<Sql> = [
+      "update link set company_id = 2 where shop_id = 3",
+      "update resource set company_id = 2 where id in (4, 5)",
+      "update shop set company_id = 2, branch_id = 2, offer_id = null where id = 3",
+      """
+        insert into history (company_id, account_id, offer_id, summary, event, shop_id, resource_id)
+        values (1, 1, 1, '', 'shop_left', 3, null),
+          (1, 1, 1, '', 'resource_left', null, 4), (1, 1, 1, '', 'resource_left', null, 5)
+        """,
+      completion(),
+    ]
+    expect are_refused(
+      moves + ["update shop set is_open = false where id = 3"],
+      "handover_closes_the_approved_shops",
+    )
+    expect refusal(moves) is none
+  })
+}
+
+test "the database lets nothing change company outside its handover" {
+  with_server(() => {
+    _ = agree_on_market()
+    expect are_refused([move_dalia], "resource_moves_only_in_its_handover")
+    expect are_refused([move_dalia, dalia_left], "resource_moves_only_in_its_handover")
+
+    // An old offer doesn't cover what it never named.
+    _ = approve(admin(), 1)
+    wait(1s)
+    expect are_refused([move_dalia, dalia_left], "resource_moves_only_in_its_handover")
+    expect are_refused([hold_kiosk, move_kiosk], "shop_moves_only_in_its_handover")
+  })
+}
+
+test "the database doesn't carry out an old offer again, once its shop has been sold back" {
+  with_server(() => {
+    (tala, zuri) = (add_company("Tala"), add_company("Zuri"))
+    (kiosk, amina) = (tala.add_shop("Kiosk"), tala.add_attendant("Amina", 1))
+    tala.link(kiosk, [amina])
+    _ = (tala.sell(zuri, [kiosk]), zuri.sell(tala, [kiosk]))
+    _ = tala.client.delete("/shops/{kiosk}/resources/{amina}")
+    wait(1s)
+    expect is_refused("update resource set company_id = 2", "resource_moves_only_in_its_handover")
+    expect are_refused(
+      ["update shop set offer_id = 1", "update shop set company_id = 2, branch_id = 2"],
+      "shop_moves_only_in_its_handover",
+    )
   })
 }
