@@ -346,5 +346,41 @@ pub Migrations is db.Schema {
           execute function check_handover()
         """,
     ),
+    db.step(
+      "check_staff_codes",
+      """
+        create function check_staff_code() returns trigger language plpgsql as $$
+        begin
+          if new.company_id = old.company_id or not exists (
+            select 1 from resource where company_id = new.company_id and staff_code = old.staff_code
+          ) then
+            raise check_violation using constraint = tg_name;
+          end if;
+
+          return null;
+        end $$;
+        create constraint trigger staff_code_changes_only_on_a_clash after update on resource
+          initially deferred for each row when (new.staff_code is distinct from old.staff_code)
+          execute function check_staff_code()
+        """,
+    ),
+    // The earlier rule let a handover write anything to anyone's history. All that it may write
+    // about another company's rows is that they've left the seller.
+    db_rules.on_insert(
+      "history_stops_at_the_handover",
+      "history",
+      """
+        not exists (
+            select 1 from shop where shop.id = new.shop_id and shop.company_id <> new.company_id)
+          and not exists (
+            select 1 from resource
+            where resource.id = new.resource_id and resource.company_id <> new.company_id)
+          or new.event in ('shop_left', 'resource_left', 'unlinked') and exists (
+            select 1 from offer
+            where offer.id = new.offer_id and offer.completed_at = now()
+              and offer.seller_id = new.company_id)
+        """,
+    ),
+    db_rules.drop("history_goes_to_current_company"),
   ]
 }

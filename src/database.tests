@@ -162,14 +162,15 @@ test "the database refuses a later entry in the seller's history" {
     town = set_up_town()
     _ = town.tala.sell(town.zuri, [town.market])
     wait(1s)
+    event = each("linked", "unlinked")
     subjects: List<(Int?, Int?)> = [(town.market, none), (none, town.baraka)]
     for (shop_id, resource_id) in subjects {
       expect is_refused(
         """
           insert into history (company_id, account_id, event, summary, offer_id, shop_id, resource_id)
-          values (1, 1, 'linked', '', 1, {shop_id}, {resource_id})
+          values (1, 1, {event}, '', 1, {shop_id}, {resource_id})
           """,
-        "history_goes_to_current_company",
+        "history_stops_at_the_handover",
       )
     }
   })
@@ -302,5 +303,41 @@ test "the database doesn't carry out an old offer again, once its shop has been 
       ["update shop set offer_id = 1", "update shop set company_id = 2, branch_id = 2"],
       "shop_moves_only_in_its_handover",
     )
+  })
+}
+
+test "the database changes a staff code only if it clashes in a handover" {
+  with_server(() => {
+    town = agree_on_market()
+    rule = "staff_code_changes_only_on_a_clash"
+    expect is_refused("update resource set staff_code = 9 where id = 1", rule)
+
+    renumbering: List<Sql> = ["update resource set company_id = 2, staff_code = 9 where id = 2"]
+    expect are_refused(renumbering + handover_and([]), rule)
+
+    _ = town.zuri.add_attendant("Zawadi", 2)
+    expect are_refused(handover_and([]), "staff_code_is_unique")
+    expect refusal(renumbering + handover_and([])) is none
+  })
+}
+
+test "the database doesn't let a handover tell a company of another's shops and staff" {
+  with_server(() => {
+    town = agree_on_market()
+    (tala, zuri, neema) = (town.tala.id, town.zuri.id, add_company("Neema").id)
+    entries: List<(Int, Text, Int?, Int?)> = [
+      (tala, "renumbered", none, town.baraka),
+      (tala, "shop_closed", town.market, none),
+      (zuri, "shop_closed", town.pier, none),
+      (zuri, "unlinked", town.market, town.amina),
+      (neema, "unlinked", town.market, none),
+    ]
+    for (company_id, event, shop_id, resource_id) in entries {
+      entry: Sql = """
+        insert into history (company_id, account_id, event, summary, offer_id, shop_id, resource_id)
+        values ({company_id}, 1, {event}, '', 1, {shop_id}, {resource_id})
+        """
+      expect are_refused(handover_and([entry]), "history_stops_at_the_handover")
+    }
   })
 }
