@@ -43,6 +43,20 @@ fn take_turn(edit tx: Tx, viewer: Viewer, id: OfferId, action: Action) -> Turn {
 data Approval is Json { revision: Int, branch_id: BranchId? = none }
 
 fn approve_offer(viewer: Viewer, edit tx: Tx, id: OfferId, approval: Approval) -> OfferView {
+  // Nobody approves out of turn, or a revision that they didn't name.
+  claim if succeeds {
+    any offers.find(_, _, found_id) returned offer {
+      found_id == id
+        and offer.heading.revision == approval.revision
+        and match offer.heading.status {
+          :awaiting_seller => viewer.company_id == some(offer.heading.seller_id)
+          :awaiting_buyer => viewer.company_id == some(offer.heading.buyer_id)
+          :awaiting_network => viewer.company_id is none
+          :completed | :canceled => false
+        }
+    }
+  }
+
   Turn { offer, party, status } = take_turn(edit tx, viewer, id, :approve)
   if (party is :buyer) != (approval.branch_id is not none) {
     fail error.bad_request("the buyer has to send a branch_id, and nobody else may")

@@ -10,15 +10,46 @@ import server/db { Db }
 import server/http
 import ./access { Role }
 import ./accounts
+import ./assembly
 import ./branches
 import ./companies
 import ./database
 import ./decisions
+import ./handover
 import ./history
 import ./links
 import ./offers
 import ./resources
 import ./shops
+
+// Whichever route calls for a handover, the caller is network staff, the offer only lacks their
+// approval, and the deal is that offer's. The same transaction has found it to be up to date.
+claim before handover.carry_out(_, deal) inside db.change {
+  any offers.find(_, viewer, _) returned offer {
+    viewer.company_id is none
+      and offer.heading.status is :awaiting_network
+      and deal.offer_id == offer.heading.id
+      and deal.seller.company_id == offer.heading.seller_id
+      and deal.buyer.company_id == offer.heading.buyer_id
+      and some(deal.buyer_branch_id) == offer.heading.buyer_branch_id
+      and identical(deal.contents, offer.contents.value)
+  }
+}
+
+claim before handover.carry_out(_, deal) inside db.change {
+  any assembly.is_out_of_date(_, seller, contents) returned false {
+    seller.company_id == some(deal.seller.company_id) and identical(contents, deal.contents)
+  }
+}
+
+// A caller acts for a company only once it has found an offer, which that company is a party to.
+claim before access.Viewer.acting_for(viewer, company_id) {
+  any offers.find(_, finder, _) returned offer {
+    finder.account_id == viewer.account_id
+      and finder.company_id == viewer.company_id
+      and (company_id == offer.heading.seller_id or company_id == offer.heading.buyer_id)
+  }
+}
 
 fn add_routes(edit router: http.Router<Text>) {
   companies.add_routes(edit router)

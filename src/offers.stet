@@ -51,6 +51,13 @@ pub fn find(edit tx: Tx, viewer: Viewer, id: OfferId) -> Offer {
 }
 
 pub fn Offer.party_of(self, viewer: Viewer) -> Party {
+  claim match result {
+    :seller => viewer.company_id == some(@heading.seller_id)
+    :buyer =>
+      viewer.company_id == some(@heading.buyer_id) and @heading.buyer_id != @heading.seller_id
+    :network => viewer.company_id is none
+  }
+
   company_id = viewer.company_id else return :network
   if company_id == @heading.seller_id { return :seller }
   if company_id == @heading.buyer_id { return :buyer }
