@@ -99,14 +99,42 @@ pub data OfferView is Json {
   handover: Report?,
 }
 
-pub fn show_offer(viewer: Viewer, edit tx: Tx, id: OfferId) -> OfferView {
-  offer = find(edit tx, viewer, id)
+fn Offer.view(self, viewer: Viewer, is_stale: Bool) -> OfferView {
   OfferView {
-    heading: format.Flat(offer.heading),
-    is_out_of_date: is_out_of_date(edit tx, viewer, offer),
-    contents: format.Flat(offer.contents.value),
-    handover: offer.report(offer.party_of(viewer)),
+    heading: format.Flat(@heading),
+    is_out_of_date: is_stale,
+    contents: format.Flat(@contents.value),
+    handover: @report(@party_of(viewer)),
   }
+}
+
+// What the seller is shown of an offer is the same whichever codes the handover changed. Nothing
+// calls this, since it's only here to be proved.
+pub fn hides_new_codes_from_seller(
+  offer: Offer,
+  viewer: Viewer,
+  is_stale: Bool,
+  others: json.AsText<List<Renumbering>>,
+) -> ProofOnly<Bool> fails nothing {
+  claim result
+
+  if viewer.company_id != some(offer.heading.seller_id) { return proof_only(true) }
+  shown = offer.view(viewer, is_stale)
+  otherwise = Offer { ..offer, renumbered: others }.view(viewer, is_stale)
+  proof_only(identical(shown, otherwise))
+}
+
+pub fn show_offer(viewer: Viewer, edit tx: Tx, id: OfferId) -> OfferView {
+  // Once an offer has ended, the reply is made from its saved row alone, and is never refused. So
+  // it can't tell the seller of anything that has happened since.
+  claim every find(_, _, _) returned offer {
+    if offer.heading.status is :completed | :canceled {
+      succeeds and identical(result, offer.view(viewer, false))
+    }
+  }
+
+  offer = find(edit tx, viewer, id)
+  offer.view(viewer, is_out_of_date(edit tx, viewer, offer))
 }
 
 data Filter is http.Query { status: Status? = none }
