@@ -93,13 +93,15 @@ test "two sellers' attendants who reach one buyer at once get different codes" {
 fn set_up_company(name: Str) -> Customer {
   firm = add_company(name)
   partner = add_company("Partner {firm.id}")
-  (attendant, device) = (firm.add_attendant("{name} clerk", 1), firm.add_device("{name} phone"))
-  shops = ["a", "b", "c"].map(letter => firm.open_shop("{name} {letter}", [attendant, device]))
+  attendants = [1, 2].map(code => firm.add_attendant("{name} clerk", code))
+  devices = ["phone", "till"].map(kind => firm.add_device("{name} {kind}"))
+  shops = ["a", "b", "c"].map(letter => firm.open_shop("{name} {letter}", attendants + devices))
   _ = firm.sell(partner, [shops[2]])
 
-  draft = firm.offer(partner, shops[..2]).int_at("id")
-  terms = json.object().put("shop_ids", shops[..2]).put("send", [attendant]).put("keep", [device])
+  draft = firm.offer(partner, shops[..2], send: attendants, keep: devices).int_at("id")
+  terms = json.object().put("shop_ids", shops[..2]).put("send", devices).put("keep", attendants)
   _ = firm.client.post("/offers/{draft}/revise", terms.finish())
+  _ = admin().post("/accounts", `{"name":"Noor","role":"network"}`)
 
   spare = firm.add_device("{name} spare")
   firm.link(shops[0], [spare])
@@ -116,8 +118,30 @@ test "each route keeps companies apart" {
   set_time_limit(10m)
   access_test.run(with_server, set_up_company, [
     :shared_reply("GET /companies"),
-    // These work only once for a serial or a shop, so resources.tests and offers.tests cover them.
+    // The next test has these, since this set-up's requests to them can't be sent twice.
     :untested("POST /devices"),
     :untested("POST /offers"),
+  ])
+}
+
+// With no device, and no resource in the offer, the test can make up new requests for both.
+fn set_up_small_company(name: Str) -> Customer {
+  firm = add_company(name)
+  shops = ["a", "b"].map(letter => firm.add_shop("{name} {letter}"))
+  firm.link(shops[0], [firm.add_attendant("{name} clerk", 1)])
+  _ = firm.offer(add_company("Partner {firm.id}"), shops)
+  Customer { people: [firm.client], staff: [admin()] }
+}
+
+test "adding a device and making an offer keep companies apart" {
+  set_time_limit(10m)
+  access_test.run(with_server, set_up_small_company, [
+    :shared_reply("GET /companies"),
+    :shared_input("POST /offers", "buyer_id"),  // Any company can be offered a shop.
+    // The test above has these.
+    :untested("POST /companies"),
+    :untested("/accounts/*"),
+    :untested("/offers/:id/*"),
+    :untested("/shops/:id/*"),
   ])
 }
