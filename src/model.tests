@@ -1,159 +1,240 @@
-// Runs generated actions on the server and on a plain model, and compares the two. The model is
-// written from the spec and NOTES.md, and calls none of the server's code.
-import server/scenarios
-import ./scenes { Firm, add_company, admin, column, with_server }
+// A plain model of the register, for agreement.tests. It's written from the spec and NOTES.md, and
+// calls none of the server's code.
+import json { Json }
 
-with scenarios
+// Company n's account is n + 1, and its branches are n and n + 3. Account 1 is the network's.
+pub type CompanyId = Int where 1 <= it <= 3
+pub type ShopId = Int where 1 <= it <= 4
+pub type ResourceId = Int where 1 <= it <= 6
 
-// There are three shops and four resources. The first two of those are attendants.
-type ShopAt = Int where 0 <= it < 3
-type ResourceAt = Int where 0 <= it < 4
-type Wish = leave | send | keep
+// These have the fields of the server's replies, so that a reply can be read as one.
+pub data Shop is Json { id: Int, company_id: Int, name: Text, branch_id: Int, is_open: Bool = true }
 
-type Action =
-  | link(ShopAt, ResourceAt)
-  | unlink(ShopAt, ResourceAt)
-  | open(ShopAt)
-  | sell(first: ShopAt, second: ShopAt, wishes: [Wish; 4])
-
-type Actions = List<Action> where it.size <= 8
-
-// Company 0 starts with everything, apart from an attendant of company 1's who has code 1.
-data Model {
-  shop_owner: [Int; 3] = [0; 3],
-  is_open: [Bool; 3] = [true; 3],
-  resource_owner: [Int; 4] = [0; 4],
-  codes: [Int; 2] = [1, 2],
-  links: List<(Int, Int)> = [(0, 0), (0, 2), (1, 0), (1, 3), (2, 1), (2, 3)],
+pub data Resource is Json {
+  id: Int,
+  company_id: Int,
+  kind: Text,
+  name: Text = "a",
+  staff_code: Int? = none,
+  is_active: Bool = true,
 }
 
-fn Model.is_equipped(self, shop: Int) -> Bool {
-  (@links.has((shop, 0)) or @links.has((shop, 1)))
-    and (@links.has((shop, 2)) or @links.has((shop, 3)))
+pub data Entry is Json {
+  company_id: Int,
+  account_id: Int,
+  event: Text,
+  shop_id: Int? = none,
+  resource_id: Int? = none,
+  offer_id: Int? = none,
+}
+
+pub data Model {
+  shops: List<Shop> = [
+    Shop { id: 1, company_id: 1, name: "a", branch_id: 1 },
+    Shop { id: 2, company_id: 1, name: "a", branch_id: 1 },
+    Shop { id: 3, company_id: 1, name: "a", branch_id: 1 },
+    Shop { id: 4, company_id: 2, name: "a", branch_id: 2, is_open: false },
+  ],
+  resources: List<Resource> = [
+    Resource { id: 1, company_id: 1, kind: "attendant", staff_code: 1 },
+    Resource { id: 2, company_id: 1, kind: "attendant", staff_code: 2 },
+    Resource { id: 3, company_id: 1, kind: "device" },
+    Resource { id: 4, company_id: 1, kind: "device" },
+    Resource { id: 5, company_id: 2, kind: "attendant", staff_code: 1 },
+    Resource { id: 6, company_id: 3, kind: "attendant", staff_code: 2 },
+  ],
+  links: List<(Int, Int)> = [(1, 1), (1, 3), (2, 1), (2, 4), (3, 2), (3, 4), (4, 5)],
+  offer_count: Int = 0,
+  history: List<Entry> = [],  // This leaves out the set-up.
+}
+
+pub fn Model.shop(self, id: Int) -> read Shop { @shops[id - 1] }
+pub fn Model.resource(self, id: Int) -> read Resource { @resources[id - 1] }
+
+pub fn Model.served_by(self, resource: Int) -> List<Int> {
+  @links.filter(link => link.1 == resource).map(link => link.0).sorted()
+}
+
+pub fn Model.serving(self, shop: Int) -> List<Int> {
+  @links.filter(link => link.0 == shop).map(link => link.1).sorted()
+}
+
+pub fn Model.needs(self, shop: Int) -> List<Text> {
+  kinds: List<Text> = ["attendant", "device"]
+  kinds.filter(kind => not @serving(shop).any(id => @resource(id).kind == kind))
 }
 
 fn Model.close_short_shops(edit self) {
-  for shop in 0..3 {
-    if not @is_equipped(shop) { @is_open[shop] = false }
+  for id in 1..=@shops.size {
+    if not @needs(id).is_empty() { @shops[id - 1].is_open = false }
   }
 }
 
-fn Model.served_by(self, resource: Int) -> List<Int> {
-  @links.filter(link => link.1 == resource).map(link => link.0)
+// ## History
+
+// Records how the register differs from `before`, for whichever company owns each row.
+fn Model.record_changes(edit self, before: Model, account_id: Int, offer_id: Int? = none) {
+  var changes = List<(Int, Text, Int?, Int?)>()
+  for shop in @shops {
+    was = before.shop(shop.id)
+    var events = List<Text>()
+    if shop.company_id != was.company_id {
+      changes.push((was.company_id, "shop_left", shop.id, none))
+      events.push("shop_arrived")
+      for id in @serving(shop.id) { changes.push((shop.company_id, "linked", shop.id, id)) }
+    } else if shop.branch_id != was.branch_id {
+      events.push("branch_changed")
+    }
+
+    if shop.name != was.name { events.push("shop_renamed") }
+    if shop.is_open and not was.is_open { events.push("shop_opened") }
+    if was.is_open and not shop.is_open { events.push("shop_closed") }
+    for event in events { changes.push((shop.company_id, event, shop.id, none)) }
+  }
+
+  for resource in @resources {
+    was = before.resource(resource.id)
+    var events = List<Text>()
+    if resource.company_id != was.company_id {
+      changes.push((was.company_id, "resource_left", none, resource.id))
+      events.push("resource_arrived")
+    }
+
+    if resource.name != was.name { events.push("resource_renamed") }
+    if resource.staff_code != was.staff_code { events.push("renumbered") }
+    if resource.is_active and not was.is_active { events.push("resource_activated") }
+    if was.is_active and not resource.is_active { events.push("resource_deactivated") }
+    for event in events {
+      changes.push((resource.company_id, event, none, resource.id))
+    }
+  }
+
+  for (shop, resource) in @links.filter(link => not before.links.has(link)) {
+    changes.push((@shop(shop).company_id, "linked", shop, resource))
+  }
+
+  for (shop, resource) in before.links.filter(link => not @links.has(link)) {
+    changes.push((before.shop(shop).company_id, "unlinked", shop, resource))
+  }
+
+  for (company_id, event, shop_id, resource_id) in changes {
+    @history.push(Entry { company_id, account_id, event, shop_id, resource_id, offer_id })
+  }
 }
 
-fn Model.sell(edit self, buyer: Int, sold: [Int], wishes: [Wish]) {
-  var taken: List<Int> = if buyer == 1 { [1] } else { [] }
-  taken += [0, 1].filter(each => @resource_owner[each] == buyer).map(each => @codes[each])
+// ## Daily work
 
-  moving = [0, 1, 2, 3].filter(resource => {
-    served = @served_by(resource)
-    served.any(shop => sold.has(shop)) and match wishes[resource] {
-      :leave => served.all(shop => sold.has(shop))
-      :send => true
-      :keep => false
+// The last four switch between two values, so that doing one twice undoes it.
+pub type Work =
+  | link(ShopId, ResourceId)
+  | unlink(ShopId, ResourceId)
+  | open(ShopId)
+  | close(ShopId)
+  | rename_shop(ShopId)
+  | change_branch(ShopId)
+  | rename_resource(ResourceId)
+  | switch_active(ResourceId)
+
+pub fn other_name(name: Str) -> Text {
+  if name == "a" { "b" } else { "a" }
+}
+
+pub fn other_branch(id: Int) -> Int {
+  if id <= 3 { id + 3 } else { id - 3 }
+}
+
+pub fn Model.owner(self, work: Work) -> Int {
+  match work {
+    :link(id, _) | :unlink(id, _) => @shop(id).company_id
+    :open(id) | :close(id) | :rename_shop(id) | :change_branch(id) => @shop(id).company_id
+    :rename_resource(id) | :switch_active(id) => @resource(id).company_id
+  }
+}
+
+// Returns the status of the reply.
+pub fn Model.work(edit self, company: Int, work: Work) -> Int {
+  if company != @owner(work) { return 404 }
+
+  before = copy self
+  match work {
+    :link(shop, resource) => {
+      if @resource(resource).company_id != company { return 404 }
+      if not @resource(resource).is_active { return 409 }
+      @links.push_unique((shop, resource))
     }
+    :unlink(shop, resource) => {
+      if not @links.has((shop, resource)) { return 404 }
+      @links.retain(link => link != (shop, resource))
+    }
+    :open(id) => {
+      if not @needs(id).is_empty() { return 409 }
+      @shops[id - 1].is_open = true
+    }
+    :close(id) => @shops[id - 1].is_open = false
+    :rename_shop(id) => @shops[id - 1].name = other_name(@shop(id).name)
+    :change_branch(id) => @shops[id - 1].branch_id = other_branch(@shop(id).branch_id)
+    :rename_resource(id) => @resources[id - 1].name = other_name(@resource(id).name)
+    :switch_active(id) => {
+      @resources[id - 1].is_active = not @resource(id).is_active
+      @links.retain(link => link.1 != id)
+    }
+  }
+
+  @close_short_shops()
+  @record_changes(before, company + 1)
+  if work is :link(_, _) | :unlink(_, _) { 204 } else { 200 }
+}
+
+// ## Sales
+
+pub data Terms is Json { shop_ids: List<Int>, send: List<Int>, keep: List<Int> }
+
+pub fn Model.involved(self, shop_ids: [Int]) -> List<Int> {
+  @resources.map(each => each.id).filter(id => @served_by(id).any(shop => shop_ids.has(shop)))
+}
+
+fn Model.hand_over(edit self, terms: Terms, buyer: Int, branch_id: Int) {
+  moving = @involved(terms.shop_ids).filter(id => {
+    is_shared = @served_by(id).any(shop => not terms.shop_ids.has(shop))
+    if is_shared { terms.send.has(id) } else { not terms.keep.has(id) }
   })
 
-  attendants = moving.filter(resource => resource < 2)
-  var in_use = taken + attendants.map(each => @codes[each])
-  for attendant in attendants {
-    if taken.has(@codes[attendant]) {
+  taken = @resources.filter(each => each.company_id == buyer).filter_map(each => each.staff_code)
+  var in_use = taken + moving.filter_map(id => @resource(id).staff_code)
+  for id in moving {
+    @resources[id - 1].company_id = buyer
+    if @resource(id).staff_code is some(old_code) and taken.has(old_code) {
       var code = 1
       while in_use.has(code) { code += 1 }
-      @codes[attendant] = code
+      @resources[id - 1].staff_code = code
       in_use.push(code)
     }
   }
 
-  for shop in sold { @shop_owner[shop] = buyer }
-  for resource in moving { @resource_owner[resource] = buyer }
-  @links = @links.filter(link => @shop_owner[link.0] == @resource_owner[link.1])
+  for id in terms.shop_ids {
+    @shops[id - 1].company_id = buyer
+    @shops[id - 1].branch_id = branch_id
+  }
+
+  @links = @links.filter(link => @shop(link.0).company_id == @resource(link.1).company_id)
   @close_short_shops()
 }
 
-// Ids are handed out in order, from 1.
-fn set_up() -> List<Firm> {
-  (tala, zuri) = (add_company("Tala"), add_company("Zuri"))
-  _ = (tala.add_attendant("0", 1), tala.add_attendant("1", 2))
-  _ = (tala.add_device("2"), tala.add_device("3"), zuri.add_attendant("4", 1))
-  _ = (tala.open_shop("0", [1, 3]), tala.open_shop("1", [1, 4]), tala.open_shop("2", [2, 4]))
-  [tala, zuri]
-}
-
-fn act(firms: [Firm], edit model: Model, action: Action) {
-  match action {
-    :link(shop, resource) => {
-      owner = model.shop_owner[shop]
-      is_allowed = model.resource_owner[resource] == owner
-      reply = firms[owner].client.put("/shops/{shop + 1}/resources/{resource + 1}", "")
-      expect reply.status() == if is_allowed { 204 } else { 404 }
-      if is_allowed { model.links.push_unique((shop, resource)) }
-    }
-    :unlink(shop, resource) => {
-      owner = model.shop_owner[shop]
-      reply = firms[owner].client.delete("/shops/{shop + 1}/resources/{resource + 1}")
-      expect reply.status() == if model.links.has((shop, resource)) { 204 } else { 404 }
-      model.links.retain(link => link != (shop, resource))
-      model.close_short_shops()
-    }
-    :open(shop) => {
-      reply = firms[model.shop_owner[shop]].client.post("/shops/{shop + 1}/open", "")
-      expect reply.status() == if model.is_equipped(shop) { 200 } else { 409 }
-      if model.is_equipped(shop) { model.is_open[shop] = true }
-    }
-    :sell(first, second, wishes) => {
-      seller = model.shop_owner[first]
-      var sold: List<Int> = [first]
-      if model.shop_owner[second] == seller { sold.push_unique(second) }
-      sell(firms, edit model, seller, sold, wishes)
+// Returns the shops that the sale leaves in need.
+pub fn Model.sell(edit self, seller: Int, buyer: Int, terms: Terms) -> List<Int> {
+  @offer_count += 1
+  offer_id = @offer_count
+  @history.push(Entry { company_id: seller, account_id: seller + 1, event: "offer_made", offer_id })
+  for account_id in [seller + 1, buyer + 1, 1] {
+    for company_id in [seller, buyer] {
+      @history.push(Entry { company_id, account_id, event: "offer_approved", offer_id })
     }
   }
-}
 
-fn sell(firms: [Firm], edit model: Model, seller: Int, sold: [Int], wishes: [Wish]) {
-  involved = [0, 1, 2, 3].filter(each => model.served_by(each).any(shop => sold.has(shop)))
-  done = firms[seller].sell(
-    firms[1 - seller],
-    sold.map(shop => shop + 1),
-    send: involved.filter(each => wishes[each] is :send).map(each => each + 1),
-    keep: involved.filter(each => wishes[each] is :keep).map(each => each + 1),
-  )
-
-  earlier_links = copy model.links
-  model.sell(1 - seller, sold, wishes)
-  losing = earlier_links.filter(link => not model.links.has(link)).map(link => link.0)
-  in_need =
-    [0, 1, 2].filter(shop => (sold.has(shop) or losing.has(shop)) and not model.is_equipped(shop))
-  expect column(done, "handover.shops_in_need", "name") == in_need.map(shop => "{shop}")
-}
-
-fn expect_agreement(firms: [Firm], model: Model) {
-  (shops, resources) = (admin().get("/shops"), admin().get("/resources"))
-  for shop in 0..3 {
-    owner = firms[model.shop_owner[shop]]
-    expect shops.int_at("items.{shop}.company_id") == owner.id
-    expect shops.int_at("items.{shop}.branch_id") == owner.branch_id
-    expect shops.json_at("items.{shop}.is_open") == "{model.is_open[shop]}"
-    expect owner.serving(shop + 1)
-      == model.links.filter(link => link.0 == shop).map(link => "{link.1}").sorted()
-  }
-
-  for at, owner in model.resource_owner {
-    expect resources.int_at("items.{at}.company_id") == firms[owner].id
-  }
-
-  for at, code in model.codes { expect resources.int_at("items.{at}.staff_code") == code }
-}
-
-test "the server agrees with a plain model" (actions: Actions) {
-  set_time_limit(5m)
-  with_server(() => {
-    firms = set_up()
-    var model = Model {}
-    for action in actions {
-      act(firms, edit model, action)
-      expect_agreement(firms, model)
-    }
+  before = copy self
+  @hand_over(terms, buyer, buyer)
+  @record_changes(before, 1, offer_id)
+  @shops.map(shop => shop.id).filter(id => {
+    (terms.shop_ids.has(id) or @serving(id) != before.serving(id)) and not @needs(id).is_empty()
   })
 }
