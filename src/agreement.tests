@@ -1,14 +1,23 @@
 // Runs generated actions on the server and on the model, and compares what each company sees.
 import json { Json }
+import random
 import server/scenarios { Reply, TestClient }
 import ./model { CompanyId, Entry, Model, Resource, Shop, ShopId, Terms, Work }
-import ./scenes { Firm, add_company, admin, column, named, with_server }
+import ./model_offers { Offer, Report, Shown }
+import ./scenes { Firm, add_company, admin, approve, column, named, with_server }
 
 with scenarios
 
 data Network { firms: List<Firm> }
 
 fn Network.firm(self, id: Int) -> read Firm { @firms[id - 1] }
+
+// A company's id, or 0 for network staff.
+type Caller = Int where 0 <= it <= 3
+
+fn Network.client(self, caller: Int) -> TestClient {
+  if caller == 0 { admin() } else { @firm(caller).client }
+}
 
 fn set_up(start: Model) -> Network {
   network = Network { firms: ["Tala", "Zuri", "Neema"].map(name => add_company(name)) }
@@ -42,7 +51,26 @@ data Wishes { first: ShopId, second: ShopId, for_resources: [Wish; 6] }
 // Either of the two other companies.
 type Other = Int where 1 <= it <= 2
 
-type Action = work(Work) | trespass(Work, Other) | sell(Wishes, Other)
+// Which offer: the newest is first, and those that have ended come after those that wait.
+type OfferAt = Int where 0 <= it < 3
+
+type Decision =
+  | approve_in_turn(is_new_branch: Bool)
+  | approve_as(Caller)
+  | approve_last_revision
+  | refresh  // The seller revises it, on the same terms.
+  | revise(Wishes)
+  | revise_as(Caller)
+  | cancel_as(Caller)
+
+// How many of the parties approve a new offer at once.
+type Approvals = Int where 0 <= it <= 3
+
+type Action =
+  | work(Work)
+  | trespass(Work, Other)
+  | offer(Wishes, Other, Approvals)
+  | decide(OfferAt, Decision)
 
 fn company_after(id: Int, other: Other) -> Int { (id - 1 + other) % 3 + 1 }
 
@@ -81,18 +109,69 @@ fn Network.work(self, edit now: Model, company: Int, work: Work) {
   expect reply.status() == now.work(company, work)
 }
 
-fn Network.act(self, edit now: Model, action: Action) {
+// Expects the model's answer, and returns it.
+fn expect_answer(reply: Reply, expected: Str) -> Text {
+  var answer = "{reply.status()}"
+  if reply.status() is 409 | 422 { answer.add(" {reply.text_at("code")}") }
+  expect answer == expected
+  answer
+}
+
+fn Network.approve(
+  self,
+  edit now: Model,
+  offer: Offer,
+  caller: Int,
+  revision: Int,
+  is_new_branch: Bool = false,
+) -> Text {
+  branch = if is_new_branch { model.other_branch(caller) } else { caller }
+  branch_id = if caller == offer.buyer { some(branch) } else { none }
+  reply = approve(@client(caller), offer.id, revision, branch_id)
+  expect_answer(reply, model_offers.approve(edit now, offer, caller, revision, branch_id))
+}
+
+fn Network.revise(self, edit now: Model, offer: Offer, caller: Int, terms: Terms) -> Text {
+  reply = @client(caller).post("/offers/{offer.id}/revise", json.encode(terms))
+  expect_answer(reply, model_offers.revise(edit now, offer, caller, terms))
+}
+
+fn Network.decide(self, edit now: Model, at: OfferAt, decision: Decision) -> Text {
+  if now.offers.is_empty() { return "" }
+  offer = copy now.offers.sorted_by(each => (each.has_ended(), -each.id))[at % now.offers.size]
+  match decision {
+    :approve_in_turn(is_new_branch) =>
+      @approve(edit now, offer, offer.whose_turn(), offer.revision, is_new_branch)
+    :approve_as(caller) => @approve(edit now, offer, caller, offer.revision)
+    :approve_last_revision => @approve(edit now, offer, offer.whose_turn(), offer.revision - 1)
+    :refresh => @revise(edit now, offer, offer.seller, offer.terms)
+    :revise(wishes) => @revise(edit now, offer, offer.seller, terms_of(now, wishes))
+    :revise_as(caller) => @revise(edit now, offer, caller, offer.terms)
+    :cancel_as(caller) => {
+      reply = @client(caller).post("/offers/{offer.id}/cancel", "")
+      expect_answer(reply, model_offers.cancel(edit now, offer, caller))
+    }
+  }
+}
+
+// Returns the answer, if the action is about an offer.
+fn Network.act(self, edit now: Model, action: Action) -> Text {
   match action {
     :work(work) => @work(edit now, now.owner(work), work)
     :trespass(work, other) => @work(edit now, company_after(now.owner(work), other), work)
-    :sell(wishes, other) => {
+    :decide(at, decision) => return @decide(edit now, at, decision)
+    :offer(wishes, other, approvals) => {
       (seller, terms) = (now.shop(wishes.first).company_id, terms_of(now, wishes))
       buyer = company_after(seller, other)
-      done = @firm(seller).sell(@firm(buyer), terms.shop_ids, terms.send, terms.keep)
-      expect column(done, "handover.shops_in_need", "id")
-        == now.sell(seller, buyer, terms).map(id => "{id}")
+      reply = @firm(seller).offer(@firm(buyer), terms.shop_ids, terms.send, terms.keep)
+      id = if reply.status() == 201 { reply.int_at("id") } else { 0 }
+      answer = expect_answer(reply, model_offers.make(edit now, id, seller, buyer, terms))
+      if answer != "201" { return answer }
+      for _ in 0..approvals { _ = @decide(edit now, 0, :approve_in_turn(false)) }
     }
   }
+
+  ""
 }
 
 // ## Comparing
@@ -115,6 +194,37 @@ fn Network.expect_register(self, now: Model) {
   }
 }
 
+data Heading is Json { id: Int, status: Text, revision: Int }
+data Standing is Json { is_out_of_date: Bool, handover: Report? = none }
+
+fn Network.expect_offer(self, now: Model, offer: Offer) {
+  for caller in 0..=3 {
+    reply = @client(caller).get("/offers/{offer.id}")
+    expect reply.status() == if offer.is_seen_by(caller) { 200 } else { 404 }
+    if offer.is_seen_by(caller) {
+      expect json.decode<Shown>(reply.body) == offer.shown
+      expect json.decode<Standing>(reply.body) == Standing {
+        is_out_of_date: offer.is_out_of_date(now),
+        handover: offer.report_for(caller),
+      }
+    }
+  }
+}
+
+fn Network.expect_offers(self, now: Model, before: Model) {
+  for firm in @firms {
+    expect items<Heading>(firm.client, "/offers")
+      == now.offers
+        .filter(offer => offer.is_seen_by(firm.id))
+        .map(offer => Heading { id: offer.id, status: offer.status(), revision: offer.revision })
+  }
+
+  // One that had already ended is read again at the end of the run.
+  for offer in now.offers {
+    if not offer.has_ended() or not before.offers.has(offer) { @expect_offer(now, offer) }
+  }
+}
+
 data HistoryPage is Json { items: List<Entry>, next: Text? = none }
 
 fn history_of(client: TestClient) -> List<Entry> {
@@ -129,28 +239,117 @@ fn history_of(client: TestClient) -> List<Entry> {
 // The order of one request's entries is left to the scenes.
 fn in_any_order(entries: [Entry]) -> List<Text> { entries.map(each => json.encode(each)).sorted() }
 
-fn expect_agreement(actions: [Action]) {
-  with_server(() => {
-    var now = Model {}
-    network = set_up(now)
-    earlier = network.firms.map(firm => history_of(firm.client))
-    for action in actions {
-      network.act(edit now, action)
-      network.expect_register(now)
-    }
+// Adds to `answers` those that the offers got, and returns the model as it ended.
+fn expect_agreement(steps: Int, edit answers: Set<Text>, next: fn(Int, Model) -> Action) -> Model {
+  var now = Model {}
+  network = set_up(now)
+  earlier = network.firms.map(firm => history_of(firm.client))
+  for step in 0..steps {
+    before = copy now
+    answers.add(network.act(edit now, next(step, before)))
+    network.expect_register(now)
+    network.expect_offers(now, before)
+  }
 
-    for at, firm in network.firms {
-      (entries, kept) = (history_of(firm.client), earlier[at].size)
-      expect entries[..kept] == earlier[at]
-      expect in_any_order(entries[kept..])
-        == in_any_order(now.history.filter(entry => entry.company_id == firm.id))
-    }
-  })
+  for offer in now.offers { network.expect_offer(now, offer) }
+  for at, firm in network.firms {
+    (entries, kept) = (history_of(firm.client), earlier[at].size)
+    expect entries[..kept] == earlier[at]
+    expect in_any_order(entries[kept..])
+      == in_any_order(now.history.filter(entry => entry.company_id == firm.id))
+  }
+
+  now
 }
 
 type Actions = List<Action> where it.size <= 12
 
 test "the server agrees with a plain model" (actions: Actions) {
   set_time_limit(5m)
-  expect_agreement(actions)
+  with_server(() => {
+    var answers = Set<Text>()
+    _ = expect_agreement(actions.size, edit answers, (step, _) => actions[step])
+  })
+}
+
+// ## Long runs
+// A short list seldom takes an offer through a change to the register, a revision and a handover.
+
+// Moves on one of the offers that wait. If it's out of date, it's usually revised.
+fn next_step(edit rng: random.Rng, now: Model) -> Action? {
+  waiting = now.offers.filter(offer => not offer.has_ended()).reversed()
+  if waiting.is_empty() { return none }
+
+  at = rng.below(min(waiting.size, 3))
+  is_revised = waiting[at].is_out_of_date(now) and rng.below(3) > 0
+  Action.decide(at, if is_revised { :refresh } else { :approve_in_turn(rng.below(2) == 0) })
+}
+
+fn any_action(edit rng: random.Rng, now: Model) -> Action {
+  (shop, resource, other) = (1 + rng.below(4), 1 + rng.below(6), 1 + rng.below(2))
+  (at, caller) = (rng.below(3), rng.below(4))
+  var wishes = Wishes { first: shop, second: 1 + rng.below(4), for_resources: [:leave; 6] }
+  for edit wish in wishes.for_resources { wish = Wish.all[rng.below(3)] }
+
+  works: List<Work> = [
+    :link(shop, resource),
+    :unlink(shop, resource),
+    :open(shop),
+    :open(shop),
+    :close(shop),
+    :rename_shop(shop),
+    :change_branch(shop),
+    :rename_resource(resource),
+    :switch_active(resource),
+  ]
+  work = works[rng.below(works.size)]
+
+  // Without this, the shops would soon have no links left to untangle.
+  own = now.resources.filter(each => each.company_id == now.shop(shop).company_id)
+  chosen = rng.choice(own) else now.resource(resource)
+  equipping: Work = if chosen.is_active {
+    :link(shop, chosen.id)
+  } else {
+    :switch_active(chosen.id)
+  }
+
+  match rng.below(36) {
+    0..=4 => :work(equipping)
+    5..=10 => :work(work)
+    11 => :trespass(work, other)
+    12..=14 => :offer(wishes, other, rng.below(3))
+    15..=29 => next_step(edit rng, now) else :offer(wishes, other, rng.below(3))
+    30 => :decide(at, :approve_in_turn(false))
+    31 => :decide(at, :revise(wishes))
+    32 => :decide(at, :revise_as(caller))
+    33 => :decide(at, :approve_as(caller))
+    34 => :decide(at, :approve_last_revision)
+    else => :decide(at, :cancel_as(caller))
+  }
+}
+
+test "the server agrees with the model while offers wait, change and overlap" {
+  set_time_limit(10m)
+  var answers = Set<Text>(), offers = List<Offer>()
+  for seed in 1..=4 {
+    var rng = random.new(seed)
+    with_server(() => {
+      last = expect_agreement(150, edit answers, (_, now) => any_action(edit rng, now))
+      offers.extend(last.offers)
+    })
+  }
+
+  // Between them, the runs got as far as they're meant to.
+  expect answers.has_all(Set.of<Text>([
+    "403",
+    "404",
+    "409 already_offered",
+    "409 ended",
+    "409 out_of_date",
+    "409 out_of_turn",
+    "409 wrong_revision",
+  ]))
+  expect offers.count(offer => offer.approvals == 3) >= 20
+  expect offers.count(offer => offer.approvals == 3 and offer.revision > 1) >= 5
+  expect offers.count(offer => not offer.renumbered.is_empty()) >= 3
 }

@@ -1,6 +1,7 @@
 // A plain model of the register, for agreement.tests. It's written from the spec and NOTES.md, and
 // calls none of the server's code.
 import json { Json }
+import ./model_offers { Offer }
 
 // Company n's account is n + 1, and its branches are n and n + 3. Account 1 is the network's.
 pub type CompanyId = Int where 1 <= it <= 3
@@ -8,7 +9,14 @@ pub type ShopId = Int where 1 <= it <= 4
 pub type ResourceId = Int where 1 <= it <= 6
 
 // These have the fields of the server's replies, so that a reply can be read as one.
-pub data Shop is Json { id: Int, company_id: Int, name: Text, branch_id: Int, is_open: Bool = true }
+pub data Shop is Json {
+  id: Int,
+  company_id: Int,
+  name: Text,
+  branch_id: Int,
+  is_open: Bool = true,
+  offer_id: Int? = none,
+}
 
 pub data Resource is Json {
   id: Int,
@@ -44,7 +52,7 @@ pub data Model {
     Resource { id: 6, company_id: 3, kind: "attendant", staff_code: 2 },
   ],
   links: List<(Int, Int)> = [(1, 1), (1, 3), (2, 1), (2, 4), (3, 2), (3, 4), (4, 5)],
-  offer_count: Int = 0,
+  offers: List<Offer> = [],
   history: List<Entry> = [],  // This leaves out the set-up.
 }
 
@@ -73,7 +81,7 @@ fn Model.close_short_shops(edit self) {
 // ## History
 
 // Records how the register differs from `before`, for whichever company owns each row.
-fn Model.record_changes(edit self, before: Model, account_id: Int, offer_id: Int? = none) {
+pub fn Model.record_changes(edit self, before: Model, account_id: Int, offer_id: Int? = none) {
   var changes = List<(Int, Text, Int?, Int?)>()
   for shop in @shops {
     was = before.shop(shop.id)
@@ -193,7 +201,7 @@ pub fn Model.involved(self, shop_ids: [Int]) -> List<Int> {
   @resources.map(each => each.id).filter(id => @served_by(id).any(shop => shop_ids.has(shop)))
 }
 
-fn Model.hand_over(edit self, terms: Terms, buyer: Int, branch_id: Int) {
+pub fn Model.hand_over(edit self, terms: Terms, buyer: Int, branch_id: Int) {
   moving = @involved(terms.shop_ids).filter(id => {
     is_shared = @served_by(id).any(shop => not terms.shop_ids.has(shop))
     if is_shared { terms.send.has(id) } else { not terms.keep.has(id) }
@@ -218,23 +226,4 @@ fn Model.hand_over(edit self, terms: Terms, buyer: Int, branch_id: Int) {
 
   @links = @links.filter(link => @shop(link.0).company_id == @resource(link.1).company_id)
   @close_short_shops()
-}
-
-// Returns the shops that the sale leaves in need.
-pub fn Model.sell(edit self, seller: Int, buyer: Int, terms: Terms) -> List<Int> {
-  @offer_count += 1
-  offer_id = @offer_count
-  @history.push(Entry { company_id: seller, account_id: seller + 1, event: "offer_made", offer_id })
-  for account_id in [seller + 1, buyer + 1, 1] {
-    for company_id in [seller, buyer] {
-      @history.push(Entry { company_id, account_id, event: "offer_approved", offer_id })
-    }
-  }
-
-  before = copy self
-  @hand_over(terms, buyer, buyer)
-  @record_changes(before, 1, offer_id)
-  @shops.map(shop => shop.id).filter(id => {
-    (terms.shop_ids.has(id) or @serving(id) != before.serving(id)) and not @needs(id).is_empty()
-  })
 }
