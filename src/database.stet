@@ -250,7 +250,8 @@ pub Migrations is db.Schema {
     ),
     // These checks are triggers of our own, so that only a handover pays for them. As db_rules,
     // they would slow every write to the tables that they read. They only rely on rows that the
-    // transaction has itself changed, so overlapping ones can't break them.
+    // transaction has itself changed, so overlapping ones can't break them. They raise db_rules'
+    // SQLSTATE, so that a caller gets 500 for the server's mistake, and not 400.
     //
     // A row changes company only in the transaction that completes an offer which names it. Reading
     // a large offer again for each row would be far too slow. So this looks for the row in the
@@ -275,7 +276,7 @@ pub Migrations is db.Schema {
             where id = any(offer_ids) and completed_at = now()
               and seller_id = old.company_id and buyer_id = new.company_id
           ) then
-            raise check_violation using constraint = tg_name;
+            raise sqlstate '23R01' using constraint = tg_name;
           end if;
 
           return null;
@@ -298,7 +299,7 @@ pub Migrations is db.Schema {
           resources jsonb = new.contents -> 'resources';
         begin
           if new.completed_at <> now() then
-            raise check_violation using constraint = 'handover_is_dated_now';
+            raise sqlstate '23R01' using constraint = 'handover_is_dated_now';
           end if;
 
           if array(
@@ -310,7 +311,7 @@ pub Migrations is db.Schema {
                 and company_id = new.buyer_id and branch_id = new.buyer_branch_id)
             from history where offer_id = new.id and event = 'shop_left' order by 1
           ) then
-            raise check_violation using constraint = 'handover_moves_the_approved_shops';
+            raise sqlstate '23R01' using constraint = 'handover_moves_the_approved_shops';
           end if;
 
           if array(
@@ -321,7 +322,7 @@ pub Migrations is db.Schema {
               select id from resource where id = history.resource_id and company_id = new.buyer_id)
             from history where offer_id = new.id and event = 'resource_left' order by 1
           ) then
-            raise check_violation using constraint = 'handover_moves_the_approved_resources';
+            raise sqlstate '23R01' using constraint = 'handover_moves_the_approved_resources';
           end if;
 
           if exists (
@@ -329,14 +330,14 @@ pub Migrations is db.Schema {
             where (kept_shop_ids <@ array(select shop_id from link where resource_id = shown.id))
               is not true
           ) then
-            raise check_violation using constraint = 'handover_keeps_the_approved_links';
+            raise sqlstate '23R01' using constraint = 'handover_keeps_the_approved_links';
           end if;
 
           if exists (
             select 1 from jsonb_to_recordset(shops) shown (id bigint, stays_open boolean)
             where stays_open is distinct from (select is_open from shop where shop.id = shown.id)
           ) then
-            raise check_violation using constraint = 'handover_closes_the_approved_shops';
+            raise sqlstate '23R01' using constraint = 'handover_closes_the_approved_shops';
           end if;
 
           return null;
@@ -354,7 +355,7 @@ pub Migrations is db.Schema {
           if new.company_id = old.company_id or not exists (
             select 1 from resource where company_id = new.company_id and staff_code = old.staff_code
           ) then
-            raise check_violation using constraint = tg_name;
+            raise sqlstate '23R01' using constraint = tg_name;
           end if;
 
           return null;

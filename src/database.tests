@@ -341,3 +341,12 @@ test "the database doesn't let a handover tell a company of another's shops and 
     }
   })
 }
+
+test "a handover that the database refuses is the server's fault, and changes nothing" {
+  with_server(() => {
+    town = agree_on_market()
+    expect refusal([dalia_left]) is none  // The offer's history now names someone who isn't sold.
+    expect approve(admin(), 1).status() == 500
+    expect town.tala.serving(town.market) == ["Amina", "Baraka", "Shared phone"]
+  })
+}
