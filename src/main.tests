@@ -44,6 +44,26 @@ test "when the seller cancels as network staff approve, only one of them succeed
   })
 }
 
+test "when the seller revises as the buyer approves, the new terms have no approval" {
+  with_server(() => {
+    town = set_up_town()
+    id = town.tala.offer(town.zuri, [town.market]).int_at("id")
+    _ = approve(town.tala.client, id)
+    (accepted, revised) = simulate(
+      only: [],
+      () => tasks.all(
+        () => town.zuri.accept(id).status(),
+        () => town.tala.client.post("/offers/{id}/revise", "\{\"shop_ids\":[{town.hill}]}")
+          .status(),
+      ),
+    )
+    expect accepted is 200 | 404 and revised == 200
+
+    offer = admin().get("/offers/{id}")
+    expect offer.text_at("status") == "awaiting_seller" and not offer.contains("approved_by")
+  })
+}
+
 test "a link that's made during a handover either stops it or is refused" {
   with_server(() => {
     town = set_up_town()
