@@ -12,6 +12,9 @@ The spec is silent on these. Each has the answer that the program follows today.
   the offer shows, nobody can approve until the seller revises it, and the approvals start again.
 - **May the buyer see the shops that are left behind?** It sees those that share an attendant or a
   device with a sold shop, as the offer shows them, since all three parties approve one document.
+- **Do gaps in ids count as seeing something?** No. Ids come from counters that all companies share,
+  so gaps show how busy the network is. On a quiet one, a seller can work out from its history's ids
+  how many codes a handover changed, and how many entries have been recorded since.
 
 ## Rules that must always hold
 1. My shop has one managing company, and its attendants, devices and branch are that company's.
@@ -44,4 +47,3 @@ The spec is silent on these. Each has the answer that the program follows today.
 - The buyer loses sight of an offer when it's revised, until the seller approves it again.
 - Clashing codes are renumbered in the order of the attendants' ids. If the buyer has too few codes
   left, the last approval is refused and nothing changes.
-- Ids come from counters that all companies share, so gaps show how busy the network is.

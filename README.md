@@ -98,22 +98,69 @@ may have 20,000 links in all. A handover of that size takes 10 to 15 seconds.
 
 ## What's checked, and how
 
-**Proved,** of the functions that make the decisions:
-- A sale's plan keeps a link exactly when both ends finish with the same company. It moves only what
-  serves a sold shop, and a shop that's left behind loses only what the seller chose to send.
-- The plan keeps an open shop open exactly when it retains an attendant and a device, and says which
-  it lacks. A shop that it doesn't mention loses nothing. The report has each of its shops in need.
-- If renumbering succeeds, no new code clashes, and only codes that clashed have changed.
-- An offer's status reaches completed only by the seller's, the buyer's and the network's approvals
-  in a row, with no revision between them, and never changes once it has ended.
+The numbers are those of the rules in NOTES.md.
 
-**Checked by the database** at every commit:
-- A shop's links, resources and branch are its own company's, and only active resources are linked.
-- An open shop has an attendant and a device, and a company's staff codes are unique.
-- A shop changes company only through a completed offer, which has three approvals.
-- History is never changed or deleted. After a handover, the seller's gets no entry about what it sold.
+### Proved
 
-**Only tested:** reading the register for a plan and applying the plan in SQL, choosing the lowest
-free code, noticing that an offer is out of date, telling which party a caller is, and who may see
-what. The tests compare the server with a plain model, race callers against each other, inject
-failures during a handover, try routes as another company, and run the largest sale.
+Of a sale's plan, given the shops and links that were read for it (2, 4, 7):
+- It keeps a link exactly when both ends finish with the same company. It moves only what serves a
+  sold shop, and a shop that's left behind loses only what the seller chose to send.
+- It keeps an open shop open exactly when that retains an attendant and a device, and says which it
+  lacks. A shop that it doesn't mention loses nothing. The report has each of its shops in need.
+- It names only the shops that are sold or lose a link, and only the attendants and devices that
+  serve a sold shop. Renaming, opening or closing any other shop makes no difference to it. Such a
+  shop's id does show, if it shares one of those attendants or devices.
+
+Of renumbering, given the buyer's codes and the arriving ones (5):
+- No new code clashes, and only codes that clashed change. Those get the lowest free codes, in order.
+- It refuses exactly when there are more clashes than free codes. That can't happen if the buyer
+  would have no more than 999,999 attendants.
+
+Of offers, given the row that was read for one (3, 4, 6, 7):
+- A status reaches completed only by the seller's, the buyer's and the network's approvals in a row,
+  with no revision between them, and never changes once it has ended.
+- An approval succeeds only if it's from the party whose turn it is, and names the latest revision.
+- On every route, a handover starts only for network staff, on an offer that lacks just their
+  approval, and with that offer's companies, branch and contents. The same transaction has assembled
+  the offer again, and found nothing different.
+- A caller acts for another company only once it has found an offer that the company is a party to.
+- An offer that has ended is shown from its saved row alone, so no later change to a register shows
+  in it. What the seller is shown of it doesn't depend on which codes were renumbered.
+
+The proofs stop at SQL. They don't say which rows a statement reads or writes, that sign-in found
+the right account, or that a reply is sent as it was made. Nor do they rule out a panic, or show
+that a valid request is accepted.
+
+### Checked by the database, at every commit
+
+These are checked as the program runs, and hold for plain SQL too, unless it turns the checks off.
+- A shop's links, resources and branch are its own company's, and only active resources are
+  linked (1).
+- An open shop has an attendant and a device (2).
+- An offer begins unapproved, and gains one approval at a time, in order, each in the name of an
+  account of that party. New contents undo the approvals, and its parties never change (3).
+- A shop, an attendant or a device changes company only in the transaction that completes an offer
+  which sends it. That transaction moves all that the offer sends, puts the shops under the buyer's
+  chosen branch, keeps each link that the offer keeps, and leaves each shop that it shows open or
+  closed as it says (3, 4).
+- A company's staff codes are unique. One changes only as its attendant changes company, and only if
+  someone there has it (5).
+- History is never changed or deleted. A company gets no entry about another's shop or resource,
+  apart from the seller's entries, in the handover, that they left or were unlinked (6, 7).
+
+The database doesn't know who really sent an approval, whether an offer is up to date, or what an
+entry's summary says.
+
+### Only tested
+
+That leaves reading the register for a plan, what's written to history, sign-in, that valid requests
+work, and which rows each caller can see or change, which is most of rules 6 and 7.
+- The server is compared with a plain model of three companies, on generated actions and four long
+  runs. Offers wait, overlap, go out of date, and are revised and canceled. The test compares each
+  company's register, offers and history, apart from the entries' wording and order.
+- Each route is tried as another company. Four scenes are played with two different secrets, and an
+  outsider has to get the same replies in both. Gaps in ids do give something away (NOTES.md).
+- Callers race each other, and failures are injected during a handover. A run tries only some of the
+  orders and faults.
+- The database's rules are sent plain SQL that breaks them, and the built program runs the largest
+  sale.
