@@ -1,9 +1,15 @@
 #!/usr/bin/env python3
-"""Sells the largest offer that the limits allow through the built program, and checks the result."""
+"""Sells the largest offer that the limits allow through the built program, and checks the result.
+
+The seller, the buyer and a third company all go on with their daily work meanwhile.
+"""
+import concurrent.futures
+import contextlib
 import http.client
 import json
 import os
 import subprocess
+import threading
 import time
 
 ADMIN = "a token for the largest sale"
@@ -60,9 +66,29 @@ def fill_register():
         analyze shop, resource, link""")
 
 
-def sell():
-    seller, buyer = add_company("Tala"), add_company("Zuri")
-    fill_register()
+@contextlib.contextmanager
+def daily_work(tokens):
+    """Each company adds two devices a second, which no offer shows. None may be refused."""
+    stop = threading.Event()
+
+    def work(company, token):
+        count = 0
+        while not stop.wait(0.5):
+            count += 1
+            device = {"name": "Spare", "serial": f"SPARE-{company}-{count}"}
+            call(token, "POST", "/devices", device, 201)
+
+    with concurrent.futures.ThreadPoolExecutor(len(tokens)) as pool:
+        workers = [pool.submit(work, company, token) for company, token in enumerate(tokens)]
+        try:
+            yield
+        finally:
+            stop.set()
+        for worker in workers:
+            worker.result()
+
+
+def sell(seller, buyer):
     count = SHOPS * PER_SHOP
     terms = {"shop_ids": list(range(1, SHOPS + 1)), "keep": [1], "send": list(range(2, count + 1))}
 
@@ -89,7 +115,10 @@ def sell():
 server = subprocess.Popen([os.environ["PROGRAM"]], env={**os.environ, "ADMIN_TOKEN": ADMIN})
 try:
     wait_for_server()
-    sell()
+    seller, buyer, bystander = add_company("Tala"), add_company("Zuri"), add_company("Neema")
+    fill_register()
+    with daily_work([seller, buyer, bystander]):
+        sell(seller, buyer)
 finally:
     server.terminate()
     server.wait()
