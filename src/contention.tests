@@ -1,0 +1,88 @@
+// A large sale takes seconds. If other callers' work could make the server undo it and start again,
+// it would never finish on a busy network. Nothing takes time in a scene, so a retry would soon win
+// here, and these tests look for the retry itself.
+import tasks
+import server/scenarios { Reply }
+import server/test_db
+import ./scenes { Firm, Town, add_company, admin, approve, named, set_up_town, with_server }
+
+with scenarios
+
+// An entry that's rolled back leaves a gap in the history's ids.
+fn has_undone_work() -> Bool {
+  test_db.rows("select max(id) - count(*) from history") != [[some("0")]]
+}
+
+// The writes whose time grows with the number of shops that they touch.
+type LongWrite = offer | revise | approve | hand_over | cancel | deactivate
+
+// Takes the town's first offer as far as the write needs it to be.
+fn LongWrite.prepare(self, town: Town) {
+  match self {
+    :offer | :deactivate => {}
+    :revise | :approve => _ = town.tala.offer(town.zuri, [town.market])
+    :hand_over | :cancel => _ = town.tala.agree(town.zuri, [town.market])
+  }
+}
+
+fn LongWrite.send(self, town: Town) -> Reply {
+  seller = town.tala.client
+  match self {
+    :offer => town.tala.offer(town.zuri, [town.market])
+    :revise => seller.post("/offers/1/revise", "\{\"shop_ids\":[{town.pier}]}")
+    :approve => approve(seller, 1)
+    :hand_over => approve(admin(), 1)
+    :cancel => seller.post("/offers/1/cancel", "")
+    :deactivate => seller.patch("/resources/{town.amina}", `{"is_active":false}`)
+  }
+}
+
+test "no company's daily work makes a long write start again" {
+  set_time_limit(5m)
+  write = each(LongWrite.all)
+  with_server(() => {
+    town = set_up_town()
+    firms = [town.tala, town.zuri, add_company("Neema")]
+    spares = firms.map(firm => firm.add_device("Spare"))
+    write.prepare(town)
+
+    (long, daily) = simulate(
+      only: [],
+      () => tasks.all(
+        () => write.send(town).status(),
+        () => tasks.map_index(3, at => {
+          firms[at].client.patch("/resources/{spares[at]}", named("Till")).status()
+        }),
+      ),
+    )
+
+    expect long is 200 | 201 and daily == [200, 200, 200]
+    expect not has_undone_work()
+  })
+}
+
+// Returns the id of an offer of a new shop, which only lacks the network's approval. Its branch is
+// shared already, so a shop that arrives there doesn't put the offer out of date.
+fn agree_on_kiosk(seller: Firm, buyer: Firm, staff_code: Int) -> Int {
+  _ = seller.add_shop("Market")
+  shop = seller.add_shop("Kiosk")
+  seller.link(shop, [seller.add_attendant("Amina", staff_code)])
+  seller.agree(buyer, [shop])
+}
+
+test "no handover makes another start again, even if their companies sell to each other" {
+  set_time_limit(5m)
+  with_server(() => {
+    (tala, zuri, neema) = (add_company("Tala"), add_company("Zuri"), add_company("Neema"))
+    ids = [
+      agree_on_kiosk(tala, zuri, 1),
+      agree_on_kiosk(zuri, tala, 2),
+      agree_on_kiosk(neema, tala, 3),
+    ]
+    statuses =
+      simulate(only: [], () => tasks.map_index(3, at => approve(admin(), ids[at]).status()))
+
+    expect statuses == [200, 200, 200]
+    expect not has_undone_work()
+  })
+}
