@@ -28,6 +28,10 @@ The spec is silent on these. Each has the answer that the program follows today.
 7. No other company sees or changes my register, apart from what I show it in an offer.
 
 ## Other rules
+- A company's writes take turns, so other people's work can delay one but never makes it start again.
+  A request is given up after 2 minutes.
+- History is listed in the order that each company's changes were made. An entry's time is when its
+  request began. Across companies, an entry can turn up behind one that network staff have read.
 - A company that buys a shop back doesn't get the history of the time between.
 - History has who did what. Adding a branch, a company or an account isn't recorded.
 - A company's people all have the same rights. Network staff can't edit a company's register, but

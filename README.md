@@ -94,7 +94,9 @@ The buyer sees an offer once the seller has approved it. A shop can be in only o
 A shop closes as soon as it loses its last attendant or device, by a sale or otherwise.
 
 A shop has at most 100 links, and an offer 1,000 shops. Those, and the shops that share with them,
-may have 20,000 links in all. A handover of that size takes 10 to 15 seconds.
+may have 20,000 links in all. A handover of that size takes 10 to 15 seconds. The seller's and the
+buyer's writes wait for it, and everyone else's wait for its last few seconds. If those fill the
+database connections (SQL_POOL, which is 16), reads wait too.
 
 ## What's checked, and how
 

@@ -8,6 +8,7 @@ import sql { Row }
 import server/auth
 import server/db { Tx }
 import server/http { SignedIn, Staff }
+import server/owned
 import server/row_ids { Id }
 import server/tables
 import server/verbs
@@ -56,7 +57,8 @@ pub Viewer is verbs.Caller<Text> {
   fn admit(take by: SignedIn<Text>, _given: (), edit tx: Tx) -> Viewer { viewer_of(edit tx, by) }
 }
 
-// Someone who may change one company's register.
+// Someone who may change one company's register. Their transaction has locked the company, so
+// nobody else changes it until they commit.
 pub check Manager { pub account_id: AccountId, pub company_id: CompanyId }
 
 pub Manager is verbs.Caller<Text> {
@@ -65,6 +67,7 @@ pub Manager is verbs.Caller<Text> {
   fn admit(take by: SignedIn<Text>, _given: (), edit tx: Tx) -> Manager {
     viewer = viewer_of(edit tx, by)
     company_id = viewer.company_id else fail error.forbidden("only a company's people may do that")
+    lock_company(edit tx, company_id)
     Manager { account_id: viewer.account_id, company_id }
   }
 }
@@ -73,8 +76,14 @@ pub fn Manager.as_viewer(self) -> Viewer {
   Viewer { account_id: @account_id, company_id: @company_id }
 }
 
-// Lets a party to an offer reach the seller's or the buyer's register, to do what its decision
-// calls for. This checks nothing, so package.stet limits who may call it.
+// Lets a party to an offer read the seller's register. This checks nothing, so package.stet limits
+// who may call it.
+pub fn Viewer.looking_at(self, company_id: CompanyId) -> Viewer {
+  Viewer { account_id: @account_id, company_id }
+}
+
+// Lets a party to an offer change the seller's or the buyer's register, to do what its decision
+// calls for. This checks and locks nothing, so package.stet limits who may call it.
 pub fn Viewer.acting_for(self, company_id: CompanyId) -> Manager {
   Manager { account_id: @account_id, company_id }
 }
@@ -96,6 +105,15 @@ pub fn companies() -> sql.Rows<Companies> { Companies.rows().read_only() }
 pub fn companies_for_staff(_: Staff<Text>) -> sql.Writable<Companies, sql.Everyone> {
   Companies.rows()
 }
+
+// The library locks by tenant. These tenants own no table, so one is only the name of a lock.
+type CompanyLock {}
+CompanyLock is auth.TenantKind { name = "company" }
+
+// Waits until nobody else is changing the company's register, and keeps others out until the
+// commit. What was read before the wait may have changed. In a snapshot this does nothing, and the
+// library does admit a caller in one, before it reads a large body.
+pub fn lock_company(edit tx: Tx, id: CompanyId) { tx.lock(owned.any_tenant<CompanyLock>("{id}")) }
 
 // ## Accounts
 
@@ -218,10 +236,10 @@ pub Offers is row_ids.Table {
 }
 
 // A buyer reaches an offer only while it has the seller's approval.
-pub fn Viewer.offers(self) -> sql.Writable<Offers, sql.Everyone> {
-  id = @company_id else return Offers.rows()
-  Offers.rows()
-    .where_any(["seller_id = {id}", "buyer_id = {id} and seller_approved_by is not null"])
+pub fn Viewer.offers(self) -> sql.Rows<Offers> {
+  rows = Offers.rows().read_only()
+  id = @company_id else return rows
+  rows.where_any(["seller_id = {id}", "buyer_id = {id} and seller_approved_by is not null"])
 }
 
 pub fn Manager.offers(self) -> sql.Writable<Offers, sql.Everyone> {

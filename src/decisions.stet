@@ -27,7 +27,7 @@ pub fn add_routes(edit router: http.Router<Text>) {
 data Turn { offer: Offer, party: Party, status: Status }
 
 fn take_turn(edit tx: Tx, viewer: Viewer, id: OfferId, action: Action) -> Turn {
-  offer = offers.find(edit tx, viewer, id)
+  offer = offers.find_for_update(edit tx, viewer, id)
   if offer.heading.status.has_ended() { fail error.conflict("the offer has ended", code: "ended") }
 
   party = offer.party_of(viewer)
@@ -45,7 +45,7 @@ data Approval is Json { revision: Int, branch_id: BranchId? = none }
 fn approve_offer(viewer: Viewer, edit tx: Tx, id: OfferId, approval: Approval) -> OfferView {
   // Nobody approves out of turn, or a revision that they didn't name.
   claim if succeeds {
-    any offers.find(_, _, found_id) returned offer {
+    any offers.find_for_update(_, _, found_id) returned offer {
       found_id == id
         and offer.heading.revision == approval.revision
         and match offer.heading.status {
@@ -91,7 +91,8 @@ fn approve_offer(viewer: Viewer, edit tx: Tx, id: OfferId, approval: Approval) -
     changes.add("completed_at = now(), renumbered = {json.AsText(renumbered)}")
   }
 
-  tx.must_change("update {viewer.offers()} set {changes} where id = {id}")
+  seller = viewer.acting_for(offer.heading.seller_id)
+  tx.must_change("update {seller.offers()} set {changes} where id = {id}")
   offers.show_offer(viewer, edit tx, id)
 }
 
@@ -110,14 +111,14 @@ fn deal_of(viewer: Viewer, offer: Offer) -> Deal {
 fn revise_offer(viewer: Viewer, edit tx: Tx, id: OfferId, terms: Terms) -> OfferView {
   Turn { offer, status, .. } = take_turn(edit tx, viewer, id, :revise)
   contents = assembly.propose(edit tx, viewer, terms)
+  seller = viewer.acting_for(offer.heading.seller_id)
   tx.must_change("""
-    update {viewer.offers()}
+    update {seller.offers()}
     set status = {status}, revision = revision + 1, contents = {json.AsText(contents)},
       seller_approved_by = null, buyer_approved_by = null, buyer_branch_id = null
     where id = {id}
     """)
 
-  seller = viewer.acting_for(offer.heading.seller_id)
   offers.release_shops(edit tx, seller, id)
   offers.hold_shops(edit tx, seller, id, terms)
   record(edit tx, viewer, offer, :offer_revised, "The seller revised the offer")
@@ -126,8 +127,9 @@ fn revise_offer(viewer: Viewer, edit tx: Tx, id: OfferId, terms: Terms) -> Offer
 
 fn cancel_offer(viewer: Viewer, edit tx: Tx, id: OfferId) -> OfferView {
   Turn { offer, party, status } = take_turn(edit tx, viewer, id, :cancel)
-  tx.must_change("update {viewer.offers()} set status = {status} where id = {id}")
-  offers.release_shops(edit tx, viewer.acting_for(offer.heading.seller_id), id)
+  seller = viewer.acting_for(offer.heading.seller_id)
+  tx.must_change("update {seller.offers()} set status = {status} where id = {id}")
+  offers.release_shops(edit tx, seller, id)
   record(edit tx, viewer, offer, :offer_canceled, "The {party.name} canceled the offer")
   offers.show_offer(viewer, edit tx, id)
 }

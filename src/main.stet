@@ -25,7 +25,7 @@ import ./shops
 // Whichever route calls for a handover, the caller is network staff, the offer only lacks their
 // approval, and the deal is that offer's. The same transaction has found it to be up to date.
 claim before handover.carry_out(_, deal) inside db.change {
-  any offers.find(_, viewer, _) returned offer {
+  any offers.find_for_update(_, viewer, _) returned offer {
     viewer.company_id is none
       and offer.heading.status is :awaiting_network
       and deal.offer_id == offer.heading.id
@@ -42,9 +42,18 @@ claim before handover.carry_out(_, deal) inside db.change {
   }
 }
 
-// A caller acts for a company only once it has found an offer, which that company is a party to.
-claim before access.Viewer.acting_for(viewer, company_id) {
+// A caller reads another company's register only once it has found an offer that the company made.
+claim before access.Viewer.looking_at(viewer, company_id) {
   any offers.find(_, finder, _) returned offer {
+    finder.account_id == viewer.account_id
+      and finder.company_id == viewer.company_id
+      and company_id == offer.heading.seller_id
+  }
+}
+
+// A caller acts for a company only once it has found an offer, which that company is a party to.
+claim before access.Viewer.acting_for(viewer, company_id) inside db.change {
+  any offers.find_for_update(_, finder, _) returned offer {
     finder.account_id == viewer.account_id
       and finder.company_id == viewer.company_id
       and (company_id == offer.heading.seller_id or company_id == offer.heading.buyer_id)
@@ -74,14 +83,19 @@ fn main() {
     fail config.invalid("ADMIN_TOKEN", "it's under 16 bytes, so it could be guessed")
   }
 
-  http_config = http.Config { max_body: 65_536, staff_role: Int(Role.network) }
+  http_config = http.Config {
+    max_body: 65_536,
+    staff_role: Int(Role.network),
+    time_limit: offers.time_limit,
+  }
 
   // Check the settings first, since a migration can't be undone.
   http_config.validate(host)
 
-  // Transactions behave as if they ran one at a time, across all copies of the server. So what a
-  // handler has checked is still true when it commits.
-  var opened = db.open_from_settings(db.all_serializable())
+  // A write locks the companies that it changes before it reads their registers, across all copies
+  // of the server. So what a handler has checked is still true when it commits. Serializable
+  // transactions would need no locks, but a large handover would lose to every shorter write.
+  var opened = db.open_from_settings(db.all_read_committed())
   opened.migrate<database.Migrations>()
 
   // Up to four cores serve requests. They share what's created above, and the database's

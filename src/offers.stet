@@ -16,8 +16,11 @@ import ./handover { Renumbering }
 import ./history { Happening }
 import ./untangling { Outcome, Terms }
 
+// Any write may have to wait for a handover, so every route has as long as a handover does.
+pub const time_limit = 2m
+
 // For the routes that take time in proportion to the size of the sale.
-pub const limits = http.Options { max_body: 1 << 20, memory: 512 << 20, cpu: 5s, time_limit: 2m }
+pub const limits = http.Options { max_body: 1 << 20, memory: 512 << 20, cpu: 5s, time_limit }
 
 pub fn add_routes(edit router: http.Router<Text>) {
   router.query("GET /offers", list_offers)
@@ -50,6 +53,16 @@ pub fn find(edit tx: Tx, viewer: Viewer, id: OfferId) -> Offer {
   tx.find<Offer>(viewer.offers(), id) else fail error.not_found("there's no such offer")
 }
 
+// Locks the seller and the buyer, and returns the offer as it is once they're locked.
+pub fn find_for_update(edit tx: Tx, viewer: Viewer, id: OfferId) -> Offer {
+  parties = find(edit tx, viewer, id).heading  // An offer's parties never change.
+
+  // Everyone locks in the same order, so companies that sell to each other can't deadlock.
+  access.lock_company(edit tx, min(parties.seller_id, parties.buyer_id))
+  access.lock_company(edit tx, max(parties.seller_id, parties.buyer_id))
+  find(edit tx, viewer, id)
+}
+
 pub fn Offer.party_of(self, viewer: Viewer) -> Party {
   claim match result {
     :seller => viewer.company_id == some(@heading.seller_id)
@@ -66,7 +79,7 @@ pub fn Offer.party_of(self, viewer: Viewer) -> Party {
 
 // An offer that has ended is never compared with the register again.
 pub fn is_out_of_date(edit tx: Tx, viewer: Viewer, offer: Offer) -> Bool {
-  seller = viewer.acting_for(offer.heading.seller_id).as_viewer()
+  seller = viewer.looking_at(offer.heading.seller_id)
   not offer.heading.status.has_ended()
     and assembly.is_out_of_date(edit tx, seller, offer.contents.value)
 }
