@@ -129,6 +129,11 @@ Of offers, given the row that was read for one (3, 4, 6, 7):
 - An offer that has ended is shown from its saved row alone, so no later change to a register shows
   in it. What the seller is shown of it doesn't depend on which codes were renumbered.
 
+Of callers who act at once (2, 4, 5):
+- Whoever is let in to change their own register has locked their company first.
+- A decision on an offer locks both parties, lower id first, before it reads the offer that it acts
+  on. A handover is found to be up to date after that. That the locks keep others out is only tested.
+
 The proofs stop at SQL. They don't say which rows a statement reads or writes, that sign-in found
 the right account, or that a reply is sent as it was made. Nor do they rule out a panic, or show
 that a valid request is accepted.
@@ -162,7 +167,7 @@ work, and which rows each caller can see or change, which is most of rules 6 and
   company's register, offers and history, apart from the entries' wording and order.
 - Each route is tried as another company. Four scenes are played with two different secrets, and an
   outsider has to get the same replies in both. Gaps in ids do give something away (NOTES.md).
-- Callers race each other, and failures are injected during a handover. A run tries only some of the
-  orders and faults.
+- Callers race each other, and none may make a long write start again. Failures are injected during a
+  handover. A run tries only some of the orders and faults.
 - The database's rules are sent plain SQL that breaks them, and the built program runs the largest
-  sale.
+  sale while three companies work.

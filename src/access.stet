@@ -65,6 +65,8 @@ pub Manager is verbs.Caller<Text> {
   checks = ["company"]
 
   fn admit(take by: SignedIn<Text>, _given: (), edit tx: Tx) -> Manager {
+    claim if succeeds { lock_company(id: result.company_id) returned _ }
+
     viewer = viewer_of(edit tx, by)
     company_id = viewer.company_id else fail error.forbidden("only a company's people may do that")
     lock_company(edit tx, company_id)

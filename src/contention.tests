@@ -2,6 +2,7 @@
 // it would never finish on a busy network. Nothing takes time in a scene, so a retry would soon win
 // here, and these tests look for the retry itself.
 import tasks
+import server/db
 import server/scenarios { Reply }
 import server/test_db
 import ./scenes { Firm, Town, add_company, admin, approve, named, set_up_town, with_server }
@@ -84,5 +85,64 @@ test "no handover makes another start again, even if their companies sell to eac
 
     expect statuses == [200, 200, 200]
     expect not has_undone_work()
+  })
+}
+
+// ## Taking turns
+// Each of these relies on a company's lock to keep what a handler has checked true until it
+// commits.
+
+test "when six attendants race for a shop's last place, only one gets it" {
+  with_server(() => {
+    tala = add_company("Tala")
+    market = tala.add_shop("Market")
+
+    // Sending 200 requests instead would leave time for only a few orders of the race.
+    with db.Pool = db.new_pool(), db.Db = test_db.of_scene() {
+      _ = db.execute("""
+        insert into resource (company_id, kind, name, staff_code)
+        select 1, 'attendant', 'Clerk', code from generate_series(1, 105) code
+        """)
+      _ = db.execute("insert into link select 1, 1, id from resource where id <= 99")
+    }
+
+    statuses = simulate(only: [], () => tasks.map_index(6, at => {
+      tala.client.put("/shops/{market}/resources/{100 + at}", "").status()
+    }))
+
+    expect statuses.sorted() == [204, 409, 409, 409, 409, 409]
+  })
+}
+
+test "a shop that's renamed during its handover either stops it or is refused" {
+  with_server(() => {
+    town = set_up_town()
+    id = town.tala.agree(town.zuri, [town.market])
+    statuses = simulate(
+      only: [],
+      () => tasks.all(
+        () => approve(admin(), id).status(),
+        () => town.tala.client.patch("/shops/{town.market}", named("Bazaar")).status(),
+      ),
+    )
+
+    expect statuses is (200, 404) | (409, 200)
+  })
+}
+
+test "a code that the buyer gives out during a handover is either passed over or refused" {
+  with_server(() => {
+    town = set_up_town()
+    id = town.tala.agree(town.zuri, [town.market])
+    (approved, added) = simulate(
+      only: [],
+      () => tasks.all(
+        () => approve(admin(), id).status(),
+        () => town.zuri.client.post("/attendants", `{"name":"Zawadi","staff_code":2}`).status(),
+      ),
+    )
+
+    baraka = town.zuri.client.get("/resources/{town.baraka}")
+    expect approved == 200 and (added, baraka.int_at("staff_code")) is (201, 1) | (409, 2)
   })
 }

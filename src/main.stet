@@ -42,6 +42,15 @@ claim before handover.carry_out(_, deal) inside db.change {
   }
 }
 
+// It did that with both companies locked, so the register can't have changed since.
+claim before handover.carry_out(_, deal) inside db.change {
+  after offers.find_for_update(_, _, _) returned _ {
+    any assembly.is_out_of_date(_, _, contents) returned false {
+      identical(contents, deal.contents)
+    }
+  }
+}
+
 // A caller reads another company's register only once it has found an offer that the company made.
 claim before access.Viewer.looking_at(viewer, company_id) {
   any offers.find(_, finder, _) returned offer {

@@ -55,9 +55,26 @@ pub fn find(edit tx: Tx, viewer: Viewer, id: OfferId) -> Offer {
 
 // Locks the seller and the buyer, and returns the offer as it is once they're locked.
 pub fn find_for_update(edit tx: Tx, viewer: Viewer, id: OfferId) -> Offer {
-  parties = find(edit tx, viewer, id).heading  // An offer's parties never change.
+  // It returns what it read last, and it reads again after each lock.
+  claim if succeeds {
+    last find(_, _, found_id) returned offer and found_id == id and identical(offer, result)
+  }
+
+  claim after access.lock_company(_, _) returned _ { fails or find called }
+
+  claim if succeeds {
+    any find(_, _, _) returned offer {
+      access.lock_company(id: offer.heading.seller_id) returned _
+        and access.lock_company(id: offer.heading.buyer_id) returned _
+    }
+  }
 
   // Everyone locks in the same order, so companies that sell to each other can't deadlock.
+  claim before access.lock_company(_, later) {
+    every access.lock_company(_, earlier) returned _ { earlier <= later }
+  }
+
+  parties = find(edit tx, viewer, id).heading  // An offer's parties never change.
   access.lock_company(edit tx, min(parties.seller_id, parties.buyer_id))
   access.lock_company(edit tx, max(parties.seller_id, parties.buyer_id))
   find(edit tx, viewer, id)
