@@ -15,6 +15,19 @@ The spec is silent on these. Each has the answer that the program follows today.
 - **Do gaps in ids count as seeing something?** No. Ids come from counters that all companies share,
   so gaps show how busy the network is. On a quiet one, a seller can work out from its history's ids
   how many codes a handover changed, and how many entries have been recorded since.
+- **Should network staff be able to complete a sale alone?** They can. They issue every token, so one
+  of them can approve as the seller and as the buyer, and history then names those companies' people.
+  Issuing a token isn't in the history. The alternative is for each company to issue its own.
+- **Do hyphens make a serial different?** Yes, so `35-2099` and `352099` are two devices, and two
+  companies can each register one handset. The alternative is to compare serials without hyphens.
+- **Can a device change company outside a sale?** No. Its serial stays taken even once it's inactive,
+  so whoever buys a retired handset, or owns one that another company entered by mistake, can't
+  register it. The alternative is for network staff to be able to release a serial.
+- **Are `Tala`, `tala` and `Tala ` different companies?** Yes, though a seller picks its buyer from a
+  list of those names. The alternative is to refuse a name that differs only in case or spacing.
+- **Should the limit on links count shops that lose nothing?** It does. If a shop's attendant also
+  serves shops that have over 20,000 links in all, even that one shop can't be offered until the
+  seller unlinks them, though the refusal says to split the sale.
 
 ## Rules that must always hold
 1. My shop has one managing company, and its attendants, devices and branch are that company's.
@@ -34,8 +47,7 @@ The spec is silent on these. Each has the answer that the program follows today.
   request began. Across companies, an entry can turn up behind one that network staff have read.
 - A company that buys a shop back doesn't get the history of the time between.
 - History has who did what. Adding a branch, a company or an account isn't recorded.
-- A company's people all have the same rights. Network staff can't edit a company's register, but
-  they issue its tokens, so they're trusted not to sign in with one.
+- A company's people all have the same rights. Network staff can't edit a company's register.
 - Revoking account 1's token doesn't stop ADMIN_TOKEN. Change the setting to do that.
 - Company names are unique, and anyone who's signed in can list them.
 - A serial is unique in the whole network, even once its device is inactive. So a company can tell
