@@ -5,50 +5,11 @@ The seller, the buyer and a third company all go on with their daily work meanwh
 """
 import concurrent.futures
 import contextlib
-import http.client
-import json
-import os
-import subprocess
 import threading
-import time
 
-ADMIN = "a token for the largest sale"
+from built_program import ADMIN, add_company, call, serving, sql
+
 SHOPS, PER_SHOP = 1000, 20  # Together these reach the limit on links.
-
-
-def call(token, method, path, body=None, expect=200):
-    connection = http.client.HTTPConnection("127.0.0.1", int(os.environ["PORT"]), timeout=120)
-    headers = {"Authorization": f"Bearer {token}", "Content-Type": "application/json"}
-    began = time.monotonic()
-    connection.request(method, path, body and json.dumps(body), headers)
-    reply = connection.getresponse()
-    text = reply.read()
-    print(f"{method} {path}: {reply.status}, {len(text)} bytes, {time.monotonic() - began:.2f} s")
-    assert reply.status == expect, text[:500]
-    return json.loads(text) if text else None
-
-
-def sql(statement):
-    command = ["psql", os.environ["DATABASE_URL"], "-qAt", "-v", "ON_ERROR_STOP=1", "-c", statement]
-    return subprocess.check_output(command, text=True).strip()
-
-
-def wait_for_server():
-    for _ in range(300):
-        try:
-            return call(ADMIN, "GET", "/companies")
-        except ConnectionError:
-            time.sleep(0.1)
-    raise SystemExit("the server didn't start")
-
-
-def add_company(name):
-    company = call(ADMIN, "POST", "/companies", {"name": name}, 201)
-    person = {"name": name, "role": "company", "company_id": company["id"]}
-    account = call(ADMIN, "POST", "/accounts", person, 201)
-    token = call(ADMIN, "POST", f"/accounts/{account['id']}/token", expect=201)["token"]
-    call(token, "POST", "/branches", {"name": name}, 201)
-    return token
 
 
 def fill_register():
@@ -112,13 +73,8 @@ def sell(seller, buyer):
     call(buyer, "GET", "/history")
 
 
-server = subprocess.Popen([os.environ["PROGRAM"]], env={**os.environ, "ADMIN_TOKEN": ADMIN})
-try:
-    wait_for_server()
+with serving():
     seller, buyer, bystander = add_company("Tala"), add_company("Zuri"), add_company("Neema")
     fill_register()
     with daily_work([seller, buyer, bystander]):
         sell(seller, buyer)
-finally:
-    server.terminate()
-    server.wait()
