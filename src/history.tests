@@ -1,5 +1,9 @@
-import server/scenarios
-import ./scenes { add_company, admin, column, named, with_server }
+import json { Json }
+import tasks
+import server/db
+import server/scenarios { Call, TestClient, wait }
+import server/test_db
+import ./scenes { Town, add_company, admin, approve, column, named, set_up_town, with_server }
 
 with scenarios
 
@@ -22,5 +26,113 @@ test "a shop's history says who did what, under the names of the time" {
 
     expect admin().get("/history?shop_id={market}").body == history.body
     expect zuri.client.get("/history?shop_id={market}").int_at("items.size") == 0
+  })
+}
+
+// ## Following the history
+
+data Listed is Json { id: Int }
+data Listing is Json { items: List<Listed>, next: Text? = none }
+
+// Someone who always goes on from the last `next` that they were given.
+data Follower { client: TestClient, query: Text, after: Text = "", ids: List<Int> = [] }
+
+fn Follower.caught_up(self, limit: Int) -> Follower {
+  var reader = copy self
+  loop {
+    reply = @client.get("/history?{@query}&limit={limit}&after={reader.after}")
+    page = json.decode<Listing>(reply.body)
+    for item in page.items { reader.ids.push_unique(item.id) }
+    reader.after = page.next else return reader
+  }
+}
+
+const stalling: List<Sql> = [
+  "create sequence stalled",
+  """
+    create function stall() returns trigger language plpgsql as $$
+    begin
+      if nextval('stalled') = 1 then perform pg_advisory_xact_lock(1); end if;
+      return null;
+    end $$
+    """,
+  "create trigger stall after insert on history execute function stall()",
+]
+
+// Sends a write, and stalls it just after it has added to the history, until `meanwhile` returns.
+fn while_stalled<T: Owned>(write: Call, meanwhile: concurrent fn() -> T) -> T {
+  with db.Pool = db.new_pool(), db.Db = test_db.of_scene() {
+    for statement in stalling { _ = db.execute(db.unchecked(statement)) }
+    (status, result) = tasks.all(
+      () => {
+        wait(100ms)
+        write.send().status()
+      },
+      () => db.transaction_no_retry(tx => {
+        _ = tx.execute_and_count("select pg_advisory_xact_lock(1)")
+        wait(500ms)
+        expect test_db.rows("select is_called from stalled") == [[some("t")]]
+        meanwhile()
+      }),
+    )
+
+    expect status is 200 | 201 | 204
+    result
+  }
+}
+
+// Returns a request to each route that adds to the history.
+fn recorded_writes(town: Town) -> List<Call> {
+  (tala, market, pier) = (town.tala, town.market, town.pier)
+  kiosk = tala.add_shop("Kiosk")
+  _ = tala.client.post("/shops/{pier}/close", "")
+  agreed = tala.agree(town.zuri, [town.hill])
+  draft = tala.offer(town.zuri, [kiosk]).int_at("id")
+  [
+    tala.client.new_request("POST", "/shops", `{"name":"Depot","branch_id":1}`),
+    tala.client.new_request("PATCH", "/shops/{market}", named("Bazaar")),
+    tala.client.new_request("POST", "/shops/{pier}/open", ""),
+    tala.client.new_request("POST", "/shops/{market}/close", ""),
+    tala.client.new_request("POST", "/attendants", `{"name":"Dalia","staff_code":4}`),
+    tala.client.new_request("POST", "/devices", `{"name":"Till","serial":"T"}`),
+    tala.client.new_request("PATCH", "/resources/{town.amina}", `{"is_active":false}`),
+    tala.client.new_request("PUT", "/shops/{pier}/resources/{town.baraka}", ""),
+    tala.client.new_request("DELETE", "/shops/{market}/resources/{town.phone}", ""),
+    tala.client.new_request("POST", "/offers", "\{\"buyer_id\":2,\"shop_ids\":[{market}]}"),
+    tala.client.new_request("POST", "/offers/{draft}/revise", "\{\"shop_ids\":[{pier}]}"),
+    tala.client.new_request("POST", "/offers/{draft}/approve", `{"revision":1}`),
+    town.zuri.client.new_request("POST", "/offers/{agreed}/cancel", ""),
+    admin().new_request("POST", "/offers/{agreed}/approve", `{"revision":1}`),
+  ]
+}
+
+test "whichever write is slow to commit, nobody who follows the history misses an entry" {
+  set_time_limit(5m)
+  with_server(() => {
+    town = set_up_town()
+    firms = [town.tala, town.zuri, add_company("Neema")]
+    writes = recorded_writes(town)
+    slow = writes[each(0..writes.size)]
+
+    queries: List<Text> = ["", "company_id=1", "company_id=2", "company_id=3", "offer_id=1"]
+    readers = queries.map(query => Follower { client: admin(), query })
+      + firms.map(firm => Follower { client: firm.client, query: "" })
+    ready = readers.map(reader => reader.caught_up(limit: 10))
+
+    // The companies that the write has locked only get their turn once it goes on.
+    (followers, _) = tasks.all(
+      () => while_stalled(slow, () => {
+        wait(1s)
+        ready.map(reader => reader.caught_up(limit: 1))
+      }),
+      () => {
+        wait(1s)
+        tasks.map_index(3, at => ["One", "Two"].map(name => firms[at].add_device(name)))
+      },
+    )
+
+    for at, follower in followers {
+      expect follower.caught_up(limit: 100).ids == readers[at].caught_up(limit: 100).ids
+    }
   })
 }
