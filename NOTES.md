@@ -39,12 +39,15 @@ The spec is silent on these. Each has the answer that the program follows today.
 5. No two of my attendants have the same staff code, and a handover changes only codes that clash.
 6. When I sell a shop I keep my history of it, and see nothing that's recorded afterward.
 7. No other company sees or changes my register, apart from what I show it in an offer.
+8. When I page through the history, from any `next` and with any filters, I miss no entry that I may
+   see, whatever else is going on.
 
 ## Other rules
 - A company's writes take turns, so other people's work can delay one but never makes it start again.
   A request is given up after 2 minutes.
 - History is listed in the order that each company's changes were made. An entry's time is when its
-  request began. Across companies, an entry can turn up behind one that network staff have read.
+  request began. A company sees its entries at once. Network staff may see one late, but it's there
+  once the requests that were then under way have ended.
 - A company that buys a shop back doesn't get the history of the time between.
 - History has who did what. Adding a branch, a company or an account isn't recorded.
 - A company's people all have the same rights. Network staff can't edit a company's register.

@@ -74,9 +74,10 @@ own register, and network staff read every company's. Another company's row gets
 | `GET /history` | All | `company_id`, `shop_id`, `resource_id`, `offer_id` |
 | `GET /healthz` | Anyone | |
 
-A list has up to 100 `items`. Pass its `next` as `after` for more. A write that's repeated with the
-same `Idempotency-Key` header is done once, apart from issuing a token. An error has an `error`
-message, and a conflict a `code` too.
+A list has up to 100 `items`. Pass its `next` as `after` for more. To follow the history, keep going
+on from the last `next` that you were given. A write that's repeated with the same `Idempotency-Key`
+header is done once, apart from issuing a token. An error has an `error` message, and a conflict a
+`code` too.
 
 ## Offers
 
@@ -169,5 +170,7 @@ work, and which rows each caller can see or change, which is most of rules 6 and
   outsider has to get the same replies in both. Gaps in ids do give something away (NOTES.md).
 - Callers race each other, and none may make a long write start again. Failures are injected during a
   handover. A run tries only some of the orders and faults.
+- Staff and companies follow the history while each kind of write is stalled before its commit, and
+  staff follow it through a real handover of 300 shops (8).
 - The database's rules are sent plain SQL that breaks them, and the built program runs the largest
   sale while three companies work.

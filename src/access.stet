@@ -9,6 +9,7 @@ import server/auth
 import server/db { Tx }
 import server/http { SignedIn, Staff }
 import server/owned
+import server/row
 import server/row_ids { Id }
 import server/tables
 import server/verbs
@@ -253,9 +254,15 @@ pub fn Manager.offers(self) -> sql.Writable<Offers, sql.Everyone> {
 pub type History {}
 History is tables.Shared { name = "history" }
 
+// No entry can turn up later behind one of these, so paging by id misses none. A company's entries
+// are committed in order, under its lock. Staff see every company's, so theirs stop short of any
+// that's still being written. Read the rows in a snapshot that begins after this call.
 pub fn Viewer.history(self) -> sql.Rows<History> {
   rows = History.rows().read_only()
-  if @company_id is some(id) { rows.where("company_id = {id}") } else { rows }
+  if @company_id is some(id) { return rows.where("company_id = {id}") }
+
+  settled = row.required(db.one<Int>("select last_settled_history_id()"))
+  rows.where("id <= {settled}")
 }
 
 pub fn Manager.history(self) -> sql.Writable<History, sql.Everyone> {

@@ -383,5 +383,37 @@ pub Migrations is db.Schema {
         """,
     ),
     db_rules.drop("history_goes_to_current_company"),
+    // An entry gets its id before it's committed, so it can turn up behind a later one. An id is
+    // settled once nothing more can turn up at or below it.
+    //
+    // Before a transaction takes any ids, it marks the highest that's committed, which its own will
+    // be above. The mark is a shared advisory lock, since others can see that at once, it ends with
+    // the transaction, and nobody waits for it. Its key is the id plus an arbitrary offset, to keep
+    // it apart from other locks. A statement's snapshot is taken before it reads pg_locks, so the
+    // writer of any id up to max(id) has either ended or still has its mark there.
+    db.step(
+      "mark_unsettled_history",
+      """
+        create function mark_unsettled_history() returns trigger language plpgsql as $$
+        begin
+          perform pg_advisory_xact_lock_shared(
+            7400000000000000000 + (select coalesce(max(id), 0) from history));
+          return null;
+        end $$;
+        create trigger history_is_marked_before_it_gets_ids before insert on history
+          for each statement execute function mark_unsettled_history();
+        create function last_settled_history_id() returns bigint language sql as $$
+          select least(
+            (select coalesce(max(id), 0) from history),
+            (select min(key) - 7400000000000000000
+              from (
+                select (classid::bigint << 32) | objid::bigint as key from pg_locks
+                where locktype = 'advisory'
+                  and database = (select oid from pg_database where datname = current_database())
+              ) held
+              where key >= 7400000000000000000))
+        $$
+        """,
+    ),
   ]
 }

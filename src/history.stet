@@ -8,7 +8,8 @@ import server/verbs { Verbs }
 import ./access { AccountId, CompanyId, Manager, OfferId, ResourceId, ShopId, Viewer }
 import ./fields { Paging }
 
-pub fn add_routes(edit router: http.Router<Text>) { router.query("GET /history", list_history) }
+// This isn't a `query`, whose snapshot would begin too early for `Viewer.history`.
+pub fn add_routes(edit router: http.Router<Text>) { router.read("GET /history", list_history) }
 
 pub type Event =
   | shop_added
@@ -73,11 +74,11 @@ data Filter is http.Query {
   offer_id: OfferId? = none,
 }
 
-fn list_history(viewer: Viewer, edit tx: Tx, filter: Filter, paging: Paging) -> Page<Entry> {
+fn list_history(viewer: Viewer, filter: Filter, paging: Paging) -> Page<Entry> {
   var rows = viewer.history()
   if filter.company_id is some(id) { rows = rows.where("company_id = {id}") }
   if filter.shop_id is some(id) { rows = rows.where("shop_id = {id}") }
   if filter.resource_id is some(id) { rows = rows.where("resource_id = {id}") }
   if filter.offer_id is some(id) { rows = rows.where("offer_id = {id}") }
-  tx.page<Entry>(rows, "id", paging.page())
+  db.page<Entry>(rows, "id", paging.page())
 }
