@@ -1,5 +1,5 @@
 import server/scenarios { anonymous }
-import ./scenes { add_company, admin, named, with_server }
+import ./scenes { add_company, add_staff, admin, named, with_server }
 
 with scenarios
 
@@ -43,5 +43,21 @@ test "an account is a company's or the network's, and never both" {
     ] {
       expect admin().post("/accounts", body).status() == status
     }
+  })
+}
+
+test "only account 1 adds network staff and issues their tokens" {
+  with_server(() => {
+    _ = (add_company("Tala"), add_company("Zuri"))
+    (noor, omar) = (add_staff("Noor"), add_staff("Omar"))
+    expect noor.post("/accounts", `{"name":"Eve","role":"network"}`).status() == 403
+    for id in [1, 4, 5] { expect noor.post("/accounts/{id}/token", "").status() == 403 }
+    expect omar.get("/accounts").int_at("items.size") == 5
+
+    expect noor.post("/accounts", `{"name":"Eve","role":"company","company_id":1}`).status() == 201
+    expect noor.post("/accounts/999/token", "").status() == 404
+    expect noor.delete("/accounts/999/token").status() == 404
+    expect noor.delete("/accounts/5/token").status() == 204
+    expect omar.get("/accounts").status() == 401
   })
 }

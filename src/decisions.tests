@@ -1,5 +1,5 @@
 import server/scenarios
-import ./scenes { add_company, admin, approve, column, named, set_up_town, with_server }
+import ./scenes { add_company, add_staff, admin, approve, column, named, set_up_town, with_server }
 
 with scenarios
 
@@ -81,5 +81,59 @@ test "the buyer never hears of a draft" {
     expect town.tala.client.post("/offers/{id}/cancel", "").status() == 200
     expect town.zuri.client.get("/offers").int_at("items.size") == 0
     expect town.zuri.client.get("/history").int_at("items.size") == 0
+  })
+}
+
+// ## Staff who issued a party's token
+
+test "staff can't complete a sale that was approved with tokens which they issued" {
+  with_server(() => {
+    town = set_up_town()
+    (noor, omar) = (add_staff("Noor"), add_staff("Omar"))
+    (tala, zuri) = (town.tala.with_token_from(noor), town.zuri.with_token_from(noor))
+    id = tala.agree(zuri, [town.market])
+    history = admin().get("/history").body
+
+    expect approve(noor, id, revision: 2).text_at("code") == "wrong_revision"
+    refused = approve(noor, id)
+    expect refused.status() == 409 and refused.text_at("code") == "issued_token"
+    expect admin().get("/offers/{id}").text_at("status") == "awaiting_network"
+    expect admin().get("/shops/{town.market}").int_at("company_id") == tala.id
+    expect admin().get("/history").body == history
+
+    expect approve(omar, id).text_at("status") == "completed"
+  })
+}
+
+test "replacing the token doesn't lift the bar, but a revision does" {
+  with_server(() => {
+    town = set_up_town()
+    (tala, noor, omar) = (town.tala, add_staff("Noor"), add_staff("Omar"))
+    id = tala.agree(town.zuri.with_token_from(noor), [town.market])
+    zuri = town.zuri.with_token_from(omar)
+    expect approve(noor, id).text_at("code") == "issued_token"
+
+    _ = tala.client.post("/offers/{id}/revise", "\{\"shop_ids\":[{town.market}]}")
+    _ = (approve(tala.client, id, revision: 2), zuri.accept(id, revision: 2))
+    expect approve(omar, id, revision: 2).text_at("code") == "issued_token"
+    expect approve(noor, id, revision: 2).text_at("status") == "completed"
+  })
+}
+
+test "staff who are barred get the other refusals first, and may still cancel" {
+  with_server(() => {
+    town = set_up_town()
+    noor = add_staff("Noor")
+    tala = town.tala.with_token_from(noor)
+    id = tala.offer(town.zuri, [town.market]).int_at("id")
+    _ = approve(tala.client, id)
+    expect approve(noor, id).text_at("code") == "out_of_turn"
+
+    _ = (town.zuri.accept(id), tala.client.post("/shops/{town.market}/close", ""))
+    expect approve(noor, id).text_at("code") == "out_of_date"
+
+    _ = (tala.client.post("/shops/{town.market}/open", ""), noor.delete("/accounts/2/token"))
+    expect approve(noor, id).text_at("code") == "issued_token"
+    expect noor.post("/offers/{id}/cancel", "").text_at("status") == "canceled"
   })
 }

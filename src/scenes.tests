@@ -18,6 +18,18 @@ pub fn with_token(name: Str, token: Str) -> TestClient {
 
 pub fn admin() -> TestClient { with_token("admin", admin_token) }
 
+// Has `staff` issue a new token for the account, and returns a client who sends it.
+pub fn issue_token(staff: TestClient, account_id: Int) -> TestClient {
+  token = staff.post("/accounts/{account_id}/token", "").text_at("token")
+  with_token("account {account_id}", token)
+}
+
+// Adds a member of network staff.
+pub fn add_staff(name: Str) -> TestClient {
+  body = json.object().put("name", name).put("role", "network").finish()
+  issue_token(admin(), admin().post("/accounts", body).int_at("id"))
+}
+
 pub fn named(name: Str) -> Text { json.object().put("name", name).finish() }
 
 // Returns one field of each item of a list in the reply.
@@ -35,6 +47,11 @@ pub fn add_company(name: Str) -> Firm {
   token = admin().post("/accounts/{account_id}/token", "").text_at("token")
   client = with_token(name, token)
   Firm { id, branch_id: client.post("/branches", named("{name} House")).int_at("id"), client }
+}
+
+// Returns the firm with a new token from `staff`. Company n's account has to be n + 1.
+pub fn Firm.with_token_from(self, staff: TestClient) -> Firm {
+  Firm { ..copy self, client: issue_token(staff, @id + 1) }
 }
 
 pub fn Firm.add_shop(self, name: Str) -> Int {
