@@ -2,25 +2,24 @@
 import json { Json }
 import random
 import server/scenarios { Reply, TestClient }
-import ./model { CompanyId, Entry, Model, Resource, Shop, ShopId, Terms, Work }
+import ./model { Caller, CompanyId, Entry, Model, Resource, Shop, ShopId, Terms, Work }
 import ./model_offers { Offer, Report, Shown }
-import ./scenes { Firm, add_company, admin, approve, column, named, with_server }
+import ./scenes { Firm, add_company, add_staff, admin, approve, column, named, with_server }
 
 with scenarios
 
-data Network { firms: List<Firm> }
+// `staff` has a client for each of the model's.
+data Network { firms: List<Firm>, staff: List<TestClient> }
 
 fn Network.firm(self, id: Int) -> read Firm { @firms[id - 1] }
 
-// A company's id, or 0 for network staff.
-type Caller = Int where 0 <= it <= 3
-
 fn Network.client(self, caller: Int) -> TestClient {
-  if caller == 0 { admin() } else { @firm(caller).client }
+  if model.staff.find(caller) is some(at) { @staff[at] } else { @firm(caller).client }
 }
 
 fn set_up(start: Model) -> Network {
-  network = Network { firms: ["Tala", "Zuri", "Neema"].map(name => add_company(name)) }
+  firms = ["Tala", "Zuri", "Neema"].map(name => add_company(name))
+  network = Network { firms, staff: [admin(), add_staff("Noor"), add_staff("Omar")] }
   for firm in network.firms { _ = firm.client.post("/branches", named("Coast")) }
   for resource in start.resources {
     firm = network.firm(resource.company_id)
@@ -54,8 +53,11 @@ type Other = Int where 1 <= it <= 2
 // Which offer: the newest is first, and those that have ended come after those that wait.
 type OfferAt = Int where 0 <= it < 3
 
+// Which member of network staff.
+type StaffAt = Int where 0 <= it < 3
+
 type Decision =
-  | approve_in_turn(is_new_branch: Bool)
+  | approve_in_turn(is_new_branch: Bool, member: StaffAt)
   | approve_as(Caller)
   | approve_last_revision
   | refresh  // The seller revises it, on the same terms.
@@ -71,6 +73,7 @@ type Action =
   | trespass(Work, Other)
   | offer(Wishes, Other, Approvals)
   | decide(OfferAt, Decision)
+  | issue_token(StaffAt, Caller)
 
 fn company_after(id: Int, other: Other) -> Int { (id - 1 + other) % 3 + 1 }
 
@@ -109,6 +112,19 @@ fn Network.work(self, edit now: Model, company: Int, work: Work) {
   expect reply.status() == now.work(company, work)
 }
 
+fn Network.issue_token(edit self, edit now: Model, issuer: Int, holder: Int) {
+  reply = @client(issuer).post("/accounts/{holder + 1}/token", "")
+  expect reply.status() == now.issue_token(issuer, holder)
+  if reply.status() != 201 { return }
+
+  client = scenes.with_token("caller {holder}", reply.text_at("token"))
+  if model.staff.find(holder) is some(at) {
+    @staff[at] = client
+  } else {
+    @firms[holder - 1].client = client
+  }
+}
+
 // Expects the model's answer, and returns it.
 fn expect_answer(reply: Reply, expected: Str) -> Text {
   var answer = "{reply.status()}"
@@ -140,10 +156,15 @@ fn Network.decide(self, edit now: Model, at: OfferAt, decision: Decision) -> Tex
   if now.offers.is_empty() { return "" }
   offer = copy now.offers.sorted_by(each => (each.has_ended(), -each.id))[at % now.offers.size]
   match decision {
-    :approve_in_turn(is_new_branch) =>
-      @approve(edit now, offer, offer.whose_turn(), offer.revision, is_new_branch)
+    :approve_in_turn(is_new_branch, member) => @approve(
+      edit now,
+      offer,
+      offer.whose_turn(model.staff[member]),
+      offer.revision,
+      is_new_branch,
+    )
     :approve_as(caller) => @approve(edit now, offer, caller, offer.revision)
-    :approve_last_revision => @approve(edit now, offer, offer.whose_turn(), offer.revision - 1)
+    :approve_last_revision => @approve(edit now, offer, offer.whose_turn(0), offer.revision - 1)
     :refresh => @revise(edit now, offer, offer.seller, offer.terms)
     :revise(wishes) => @revise(edit now, offer, offer.seller, terms_of(now, wishes))
     :revise_as(caller) => @revise(edit now, offer, caller, offer.terms)
@@ -155,11 +176,12 @@ fn Network.decide(self, edit now: Model, at: OfferAt, decision: Decision) -> Tex
 }
 
 // Returns the answer, if the action is about an offer.
-fn Network.act(self, edit now: Model, action: Action) -> Text {
+fn Network.act(edit self, edit now: Model, action: Action) -> Text {
   match action {
     :work(work) => @work(edit now, now.owner(work), work)
     :trespass(work, other) => @work(edit now, company_after(now.owner(work), other), work)
     :decide(at, decision) => return @decide(edit now, at, decision)
+    :issue_token(member, holder) => @issue_token(edit now, model.staff[member], holder)
     :offer(wishes, other, approvals) => {
       (seller, terms) = (now.shop(wishes.first).company_id, terms_of(now, wishes))
       buyer = company_after(seller, other)
@@ -167,7 +189,7 @@ fn Network.act(self, edit now: Model, action: Action) -> Text {
       id = if reply.status() == 201 { reply.int_at("id") } else { 0 }
       answer = expect_answer(reply, model_offers.make(edit now, id, seller, buyer, terms))
       if answer != "201" { return answer }
-      for _ in 0..approvals { _ = @decide(edit now, 0, :approve_in_turn(false)) }
+      for _ in 0..approvals { _ = @decide(edit now, 0, :approve_in_turn(false, 0)) }
     }
   }
 
@@ -242,7 +264,7 @@ fn in_any_order(entries: [Entry]) -> List<Text> { entries.map(each => json.encod
 // Adds to `answers` those that the offers got, and returns the model as it ended.
 fn expect_agreement(steps: Int, edit answers: Set<Text>, next: fn(Int, Model) -> Action) -> Model {
   var now = Model {}
-  network = set_up(now)
+  var network = set_up(now)
   earlier = network.firms.map(firm => history_of(firm.client))
   for step in 0..steps {
     before = copy now
@@ -282,12 +304,15 @@ fn next_step(edit rng: random.Rng, now: Model) -> Action? {
 
   at = rng.below(min(waiting.size, 3))
   is_revised = waiting[at].is_out_of_date(now) and rng.below(3) > 0
-  Action.decide(at, if is_revised { :refresh } else { :approve_in_turn(rng.below(2) == 0) })
+  Action.decide(
+    at,
+    if is_revised { :refresh } else { :approve_in_turn(rng.below(2) == 0, rng.below(3)) },
+  )
 }
 
 fn any_action(edit rng: random.Rng, now: Model) -> Action {
   (shop, resource, other) = (1 + rng.below(4), 1 + rng.below(6), 1 + rng.below(2))
-  (at, caller) = (rng.below(3), rng.below(4))
+  (at, caller, member) = (rng.below(3), rng.below(6), rng.below(3))
   var wishes = Wishes { first: shop, second: 1 + rng.below(4), for_resources: [:leave; 6] }
   for edit wish in wishes.for_resources { wish = Wish.all[rng.below(3)] }
 
@@ -313,17 +338,18 @@ fn any_action(edit rng: random.Rng, now: Model) -> Action {
     :switch_active(chosen.id)
   }
 
-  match rng.below(36) {
+  match rng.below(40) {
     0..=4 => :work(equipping)
     5..=10 => :work(work)
     11 => :trespass(work, other)
     12..=14 => :offer(wishes, other, rng.below(3))
     15..=29 => next_step(edit rng, now) else :offer(wishes, other, rng.below(3))
-    30 => :decide(at, :approve_in_turn(false))
+    30 => :decide(at, :approve_in_turn(false, member))
     31 => :decide(at, :revise(wishes))
     32 => :decide(at, :revise_as(caller))
     33 => :decide(at, :approve_as(caller))
     34 => :decide(at, :approve_last_revision)
+    35..=38 => :issue_token(member, caller)
     else => :decide(at, :cancel_as(caller))
   }
 }
@@ -334,7 +360,7 @@ test "the server agrees with the model while offers wait, change and overlap" {
   for seed in 1..=4 {
     var rng = random.new(seed)
     with_server(() => {
-      last = expect_agreement(150, edit answers, (_, now) => any_action(edit rng, now))
+      last = expect_agreement(180, edit answers, (_, now) => any_action(edit rng, now))
       offers.extend(last.offers)
     })
   }
@@ -345,11 +371,13 @@ test "the server agrees with the model while offers wait, change and overlap" {
     "404",
     "409 already_offered",
     "409 ended",
+    "409 issued_token",
     "409 out_of_date",
     "409 out_of_turn",
     "409 wrong_revision",
   ]))
   expect offers.count(offer => offer.approvals == 3) >= 20
   expect offers.count(offer => offer.approvals == 3 and offer.revision > 1) >= 5
+  expect offers.count(offer => offer.approvals == 3 and offer.issuers[..2] != [0, 0]) >= 10
   expect offers.count(offer => not offer.renumbered.is_empty()) >= 3
 }

@@ -1,4 +1,5 @@
-import server/scenarios
+import tasks
+import server/scenarios { wait }
 import ./scenes { add_company, add_staff, admin, approve, column, named, set_up_town, with_server }
 
 with scenarios
@@ -135,5 +136,31 @@ test "staff who are barred get the other refusals first, and may still cancel" {
     _ = (tala.client.post("/shops/{town.market}/open", ""), noor.delete("/accounts/2/token"))
     expect approve(noor, id).text_at("code") == "issued_token"
     expect noor.post("/offers/{id}/cancel", "").text_at("status") == "canceled"
+  })
+}
+
+// The approval has signed in by the time that the token changes, and its body is still arriving.
+test "an approval counts against the issuer of its own token, even if that's gone when it's saved" {
+  (is_sellers, method) = (each(true, false), each("POST", "DELETE"))
+  with_server(() => {
+    town = set_up_town()
+    (noor, omar) = (add_staff("Noor"), add_staff("Omar"))
+    id = town.tala.offer(town.zuri, [town.market]).int_at("id")
+    if not is_sellers { _ = approve(town.tala.client, id) }
+
+    firm = (if is_sellers { town.tala } else { town.zuri }).with_token_from(noor)
+    branch_id = if is_sellers { none } else { some(firm.branch_id) }
+    (approved, changed) = tasks.all(
+      () => approve(firm.client.with_slow_body(2s), id, branch_id: branch_id).status(),
+      () => {
+        wait(1s)
+        omar.call(method, "/accounts/{firm.id + 1}/token", "").status()
+      },
+    )
+    expect approved == 200 and changed is 201 | 204
+
+    if is_sellers { _ = town.zuri.accept(id) }
+    expect approve(noor, id).text_at("code") == "issued_token"
+    expect approve(omar, id).text_at("status") == "completed"
   })
 }

@@ -3,10 +3,16 @@
 import json { Json }
 import ./model_offers { Offer }
 
-// Company n's account is n + 1, and its branches are n and n + 3. Account 1 is the network's.
+// Company n's account is n + 1, and its branches are n and n + 3.
 pub type CompanyId = Int where 1 <= it <= 3
 pub type ShopId = Int where 1 <= it <= 4
 pub type ResourceId = Int where 1 <= it <= 6
+
+// Caller n's account is n + 1. So 0 is the admin and 1 to 3 are the companies. The last two are
+// other network staff.
+pub type Caller = Int where 0 <= it <= 5
+
+pub const staff: List<Caller> = [0, 4, 5]
 
 // These have the fields of the server's replies, so that a reply can be read as one.
 pub data Shop is Json {
@@ -53,6 +59,7 @@ pub data Model {
   ],
   links: List<(Int, Int)> = [(1, 1), (1, 3), (2, 1), (2, 4), (3, 2), (3, 4), (4, 5)],
   offers: List<Offer> = [],
+  issuers: List<Int> = [0, 0, 0, 0, 0, 0],  // Who issued each caller's token.
   history: List<Entry> = [],  // This leaves out the set-up.
 }
 
@@ -128,6 +135,15 @@ pub fn Model.record_changes(edit self, before: Model, account_id: Int, offer_id:
   for (company_id, event, shop_id, resource_id) in changes {
     @history.push(Entry { company_id, account_id, event, shop_id, resource_id, offer_id })
   }
+}
+
+// ## Tokens
+
+// Returns the status of the reply.
+pub fn Model.issue_token(edit self, issuer: Int, holder: Int) -> Int {
+  if staff.has(holder) and issuer != 0 { return 403 }
+  @issuers[holder] = issuer
+  201
 }
 
 // ## Daily work

@@ -1,7 +1,7 @@
-// The model's offers. A caller is a company's id, or 0 for network staff. An action returns the
-// status of its reply, followed by the error's code if it has one.
+// The model's offers. An action returns the status of its reply, followed by the error's code if it
+// has one.
 import json { Json }
-import ./model { Entry, Model, Terms }
+import ./model { Entry, Model, Terms, staff }
 
 // ## What an offer shows
 
@@ -83,6 +83,7 @@ pub data Offer {
   shown: Shown,
   revision: Int = 1,
   approvals: Int = 0,
+  issuers: List<Int> = [],  // Who issued the token that each approval was given with.
   is_canceled: Bool = false,
   renumbered: List<Renumbering> = [],
   branch_id: Int = 0,  // The one that the buyer named.
@@ -95,10 +96,11 @@ pub fn Offer.status(self) -> Text {
   if @is_canceled { "canceled" } else { statuses[@approvals] }
 }
 
-pub fn Offer.whose_turn(self) -> Int { [@seller, @buyer, 0, 0][@approvals] }
+// On the network's turn, that's this member of its staff.
+pub fn Offer.whose_turn(self, member: Int) -> Int { [@seller, @buyer, member, member][@approvals] }
 
 pub fn Offer.is_seen_by(self, caller: Int) -> Bool {
-  caller == 0 or caller == @seller or caller == @buyer and @approvals > 0
+  staff.has(caller) or caller == @seller or caller == @buyer and @approvals > 0
 }
 
 pub fn Offer.report_for(self, caller: Int) -> Report? {
@@ -162,7 +164,7 @@ pub fn revise(edit now: Model, offer: Offer, caller: Int, terms: Terms) -> Text 
 
   record(edit now, offer, caller, "offer_revised")
   shown = preview(now, terms, offer.buyer)
-  save(edit now, Offer { ..offer, terms, shown, revision: offer.revision + 1, approvals: 0 })
+  save(edit now, Offer { ..offer, terms, shown, revision: offer.revision + 1, approvals: 0, issuers: [] })
   "200"
 }
 
@@ -176,13 +178,15 @@ pub fn cancel(edit now: Model, offer: Offer, caller: Int) -> Text {
 
 pub fn approve(edit now: Model, offer: Offer, caller: Int, revision: Int, branch_id: Int?) -> Text {
   if refusal(offer, caller) is some(why) { return why }
-  if caller != offer.whose_turn() { return "409 out_of_turn" }
+  if caller != offer.whose_turn(if staff.has(caller) { caller } else { 0 }) { return "409 out_of_turn" }
   if revision != offer.revision { return "409 wrong_revision" }
   if offer.is_out_of_date(now) { return "409 out_of_date" }
+  if caller != 0 and offer.issuers.has(caller) { return "409 issued_token" }
 
   var approved = Offer {
     ..offer,
     approvals: offer.approvals + 1,
+    issuers: offer.issuers + [now.issuers[caller]],
     branch_id: branch_id else offer.branch_id,
   }
 
