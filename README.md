@@ -52,9 +52,10 @@ own register, and network staff read every company's. Another company's row gets
 |-|-|-|
 | `POST /companies` | Network | `name` |
 | `GET /companies` | All | |
-| `POST /accounts` | Network | `name`, `role` (`company` or `network`), and a company's `company_id` |
+| `POST /accounts` | Network, and only account 1 for the role `network` | `name`, `role` (`company` or `network`), and a company's `company_id` |
 | `GET /accounts` | Network | |
-| `POST`, `DELETE /accounts/:id/token` | Network | |
+| `POST /accounts/:id/token` | Network, and only account 1 for a network account | |
+| `DELETE /accounts/:id/token` | Network | |
 | `POST /branches` | Company | `name` |
 | `GET /branches` | All | `company_id` |
 | `POST /shops`, `PATCH /shops/:id` | Company | `name`, `branch_id` |

@@ -22,24 +22,32 @@ pub Role is Json
 pub Role is Row
 
 // A migration adds this account, which is network staff.
-const admin_id: Str = "1"
+pub const admin_id = AccountId(1)
 
-data TokenOwner is Row { id: Int, role: Role }
+// What a request's token says of whoever sent it.
+pub data Bearer { account_id: AccountId }
+
+fn Bearer.id(self) -> Text { "{@account_id}" }
+
+data TokenOwner is Row { id: AccountId, role: Role }
 
 // The admin's token is a setting. Every other is stored, as its hash.
-pub fn sign_in(request: http.SignInRequest, admin_token: keys.Key) -> auth.SignIn<Text> {
+pub fn sign_in(request: http.SignInRequest, admin_token: keys.Key) -> auth.SignIn<Bearer> {
   proof = auth.verify_key("ADMIN_TOKEN", request.bearer(), admin_token) catch e {
     return auth.key_unavailable(e)
   }
 
   if proof is not none {
-    return auth.by_proof_lookup(proof, _ => :found(copy admin_id, Int(Role.network)))
+    admin = Bearer { account_id: admin_id }
+    return auth.by_proof_lookup_with_id(proof, _ => :found(admin, Int(Role.network)), Bearer.id)
   }
 
-  auth.by_hash(request.bearer(), hash => {
-    owner = Accounts.whole().find_by_token<TokenOwner>("token_hash", hash) else return :unknown
-    :found("{owner.id}", Int(owner.role))
-  })
+  auth.by_hash_with_id(request.bearer(), hash => bearer_of(hash), Bearer.id)
+}
+
+fn bearer_of(token_hash: [u8; 32]) -> auth.LookupResult<Bearer> {
+  owner = Accounts.whole().find_by_token<TokenOwner>("token_hash", token_hash) else return :unknown
+  :found(Bearer { account_id: owner.id }, Int(owner.role))
 }
 
 // Someone who reads the register. Network staff have no company, and may read every company's.
@@ -47,25 +55,25 @@ pub check Viewer { pub account_id: AccountId, pub company_id: CompanyId? }
 
 data Employment is Row { id: AccountId, company_id: CompanyId? }
 
-fn viewer_of(edit tx: Tx, by: SignedIn<Text>) -> Viewer {
-  id = by.id.to_int() else panic("sign_in only returns accounts' ids")
-  account = tx.find<Employment>(Accounts.rows(), id) else panic("an account is never deleted")
+fn viewer_of(edit tx: Tx, by: SignedIn<Bearer>) -> Viewer {
+  account = tx.find<Employment>(Accounts.rows(), by.id.account_id)
+    else panic("an account is never deleted")
   Viewer { account_id: account.id, company_id: account.company_id }
 }
 
-pub Viewer is verbs.Caller<Text> {
+pub Viewer is verbs.Caller<Bearer> {
   checks = ["account"]
-  fn admit(take by: SignedIn<Text>, _given: (), edit tx: Tx) -> Viewer { viewer_of(edit tx, by) }
+  fn admit(take by: SignedIn<Bearer>, _given: (), edit tx: Tx) -> Viewer { viewer_of(edit tx, by) }
 }
 
 // Someone who may change one company's register. Their transaction has locked the company, so
 // nobody else changes it until they commit.
 pub check Manager { pub account_id: AccountId, pub company_id: CompanyId }
 
-pub Manager is verbs.Caller<Text> {
+pub Manager is verbs.Caller<Bearer> {
   checks = ["company"]
 
-  fn admit(take by: SignedIn<Text>, _given: (), edit tx: Tx) -> Manager {
+  fn admit(take by: SignedIn<Bearer>, _given: (), edit tx: Tx) -> Manager {
     claim if succeeds { lock_company(id: result.company_id) returned _ }
 
     viewer = viewer_of(edit tx, by)
@@ -105,7 +113,7 @@ pub Companies is row_ids.Table {
 // Anyone who's signed in may see the companies' names, as a seller has to name its buyer.
 pub fn companies() -> sql.Rows<Companies> { Companies.rows().read_only() }
 
-pub fn companies_for_staff(_: Staff<Text>) -> sql.Writable<Companies, sql.Everyone> {
+pub fn companies_for_staff(_: Staff<Bearer>) -> sql.Writable<Companies, sql.Everyone> {
   Companies.rows()
 }
 
@@ -133,7 +141,7 @@ pub Accounts is row_ids.Table {
   fn column() -> row_ids.Column { Accounts.whole().ids_in("id") }
 }
 
-pub fn accounts_for_staff(_: Staff<Text>) -> sql.Writable<Accounts, sql.Everyone> {
+pub fn accounts_for_staff(_: Staff<Bearer>) -> sql.Writable<Accounts, sql.Everyone> {
   Accounts.rows()
 }
 

@@ -7,11 +7,11 @@ import server/db { Page, Tx }
 import server/http { Created, Staff }
 import server/row
 import server/verbs { Verbs }
-import ./access { AccountId, CompanyId, Role }
+import ./access { AccountId, Bearer, CompanyId, Role }
 import ./companies
 import ./fields { Name, Paging }
 
-pub fn add_routes(edit router: http.Router<Text>) {
+pub fn add_routes(edit router: http.Router<Bearer>) {
   router.change("POST /accounts", add_account)
   router.read("GET /accounts", list_accounts)
 
@@ -22,14 +22,22 @@ pub fn add_routes(edit router: http.Router<Text>) {
 
 data Account is Json, Row { id: AccountId, name: Text, role: Role, company_id: CompanyId? }
 
+// Any other member of staff could otherwise act as a second one, and so approve a sale alone.
+fn check_may_let_in(staff: Staff<Bearer>, role: Role) {
+  if role is :network and staff.id.account_id != access.admin_id {
+    fail error.forbidden("only account 1 may add network staff, or issue their tokens")
+  }
+}
+
 // The role has to be sent, so that leaving out the company can't make someone network staff.
 data NewAccount is Json { name: Name, role: Role, company_id: CompanyId? = none }
 
-fn add_account(staff: Staff<Text>, edit tx: Tx, new: NewAccount) -> Created<Account> {
+fn add_account(staff: Staff<Bearer>, edit tx: Tx, new: NewAccount) -> Created<Account> {
   if (new.role is :company) != (new.company_id is not none) {
     fail error.bad_request("send a company_id for the role company, and for no other")
   }
 
+  check_may_let_in(staff, new.role)
   if new.company_id is some(id) { _ = companies.find(edit tx, id) }
   Created(row.required(tx.execute_one<Account>("""
     insert into {access.accounts_for_staff(staff)} (name, role, company_id)
@@ -37,12 +45,14 @@ fn add_account(staff: Staff<Text>, edit tx: Tx, new: NewAccount) -> Created<Acco
     """)))
 }
 
-fn list_accounts(staff: Staff<Text>, paging: Paging) -> Page<Account> {
+fn list_accounts(staff: Staff<Bearer>, paging: Paging) -> Page<Account> {
   db.page<Account>(access.accounts_for_staff(staff), "id", paging.page())
 }
 
 // The account's last token stops working.
-fn replace_token(staff: Staff<Text>, edit tx: Tx, id: AccountId) -> http.Response {
+fn replace_token(staff: Staff<Bearer>, edit tx: Tx, id: AccountId) -> http.Response {
+  account = error.found(tx.find<Account>(access.accounts_for_staff(staff), id))
+  check_may_let_in(staff, account.role)
   token = auth.new_token()
   tx.must_change(
     "update {access.accounts_for_staff(staff)} set token_hash = {token.hash} where id = {id}"
@@ -50,6 +60,6 @@ fn replace_token(staff: Staff<Text>, edit tx: Tx, id: AccountId) -> http.Respons
   http.json_with_token(201, "token", token)
 }
 
-fn revoke_token(staff: Staff<Text>, edit tx: Tx, id: AccountId) {
+fn revoke_token(staff: Staff<Bearer>, edit tx: Tx, id: AccountId) {
   tx.must_change("update {access.accounts_for_staff(staff)} set token_hash = null where id = {id}")
 }

@@ -6,10 +6,10 @@ import server/db { Page, Tx }
 import server/http { Created }
 import server/row
 import server/verbs { Verbs }
-import ./access { BranchId, CompanyId, Manager, Viewer }
+import ./access { Bearer, BranchId, CompanyId, Manager, Viewer }
 import ./fields { Name, Paging }
 
-pub fn add_routes(edit router: http.Router<Text>) {
+pub fn add_routes(edit router: http.Router<Bearer>) {
   router.change("POST /branches", add_branch)
   router.query("GET /branches", list_branches)
 }

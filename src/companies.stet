@@ -5,10 +5,10 @@ import sql { Row }
 import server/db { Page, Tx }
 import server/http { Created, SignedIn, Staff }
 import server/verbs { Verbs }
-import ./access { CompanyId }
+import ./access { Bearer, CompanyId }
 import ./fields { Name, Paging }
 
-pub fn add_routes(edit router: http.Router<Text>) {
+pub fn add_routes(edit router: http.Router<Bearer>) {
   router.change("POST /companies", add_company)
   router.read("GET /companies", list_companies)
 }
@@ -16,7 +16,7 @@ pub fn add_routes(edit router: http.Router<Text>) {
 pub data Company is Json, Row { id: CompanyId, name: Text }
 data NewCompany is Json { name: Name }
 
-fn add_company(staff: Staff<Text>, edit tx: Tx, new: NewCompany) -> Created<Company> {
+fn add_company(staff: Staff<Bearer>, edit tx: Tx, new: NewCompany) -> Created<Company> {
   added = tx.execute_one<Company>("""
     insert into {access.companies_for_staff(staff)} (name) values ({new.name})
     on conflict (name) do nothing returning *
@@ -24,7 +24,7 @@ fn add_company(staff: Staff<Text>, edit tx: Tx, new: NewCompany) -> Created<Comp
   Created(added else fail error.conflict("another company has that name", code: "name_taken"))
 }
 
-fn list_companies(_: SignedIn<Text>, paging: Paging) -> Page<Company> {
+fn list_companies(_: SignedIn<Bearer>, paging: Paging) -> Page<Company> {
   db.page<Company>(access.companies(), "id", paging.page())
 }
 

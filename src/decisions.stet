@@ -5,7 +5,7 @@ import sql
 import server/db { Tx }
 import server/http
 import server/verbs { Verbs }
-import ./access { BranchId, OfferId, Viewer }
+import ./access { Bearer, BranchId, OfferId, Viewer }
 import ./approvals { Action, Party, Status }
 import ./assembly
 import ./branches
@@ -15,7 +15,7 @@ import ./history { Event, Happening }
 import ./offers { Offer, OfferView }
 import ./untangling { Terms }
 
-pub fn add_routes(edit router: http.Router<Text>) {
+pub fn add_routes(edit router: http.Router<Bearer>) {
   router.with(offers.limits, group => {
     group.change("POST /offers/:id/approve", approve_offer)
     group.change("POST /offers/:id/revise", revise_offer)

@@ -5,11 +5,11 @@ import sql { Row }
 import server/db { Page, Tx }
 import server/http
 import server/verbs { Verbs }
-import ./access { AccountId, CompanyId, Manager, OfferId, ResourceId, ShopId, Viewer }
+import ./access { AccountId, Bearer, CompanyId, Manager, OfferId, ResourceId, ShopId, Viewer }
 import ./fields { Paging }
 
 // This isn't a `query`, whose snapshot would begin too early for `Viewer.history`.
-pub fn add_routes(edit router: http.Router<Text>) { router.read("GET /history", list_history) }
+pub fn add_routes(edit router: http.Router<Bearer>) { router.read("GET /history", list_history) }
 
 pub type Event =
   | shop_added

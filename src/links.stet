@@ -4,7 +4,7 @@ import server/db { Tx }
 import server/http
 import server/row
 import server/verbs { Verbs }
-import ./access { Manager, ResourceId, ShopId }
+import ./access { Bearer, Manager, ResourceId, ShopId }
 import ./history { Happening }
 import ./resources { Resource }
 import ./shops { Shop }
@@ -13,7 +13,7 @@ import ./shops { Shop }
 // square of this.
 const max_links_of_shop = 100
 
-pub fn add_routes(edit router: http.Router<Text>) {
+pub fn add_routes(edit router: http.Router<Bearer>) {
   router.change("PUT /shops/:shop_id/resources/:resource_id", link)
   router.change("DELETE /shops/:shop_id/resources/:resource_id", unlink)
 }

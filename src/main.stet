@@ -8,7 +8,7 @@ import system
 import server/config
 import server/db { Db }
 import server/http
-import ./access { Role }
+import ./access { Bearer, Role }
 import ./accounts
 import ./assembly
 import ./branches
@@ -69,7 +69,7 @@ claim before access.Viewer.acting_for(viewer, company_id) inside db.change {
   }
 }
 
-fn add_routes(edit router: http.Router<Text>) {
+fn add_routes(edit router: http.Router<Bearer>) {
   companies.add_routes(edit router)
   accounts.add_routes(edit router)
   branches.add_routes(edit router)

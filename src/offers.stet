@@ -7,7 +7,7 @@ import server/db { Page, Tx }
 import server/http { Created }
 import server/row
 import server/verbs { Verbs }
-import ./access { AccountId, BranchId, CompanyId, Manager, OfferId, ResourceId, ShopId, Viewer }
+import ./access { AccountId, Bearer, BranchId, CompanyId, Manager, OfferId, ResourceId, ShopId, Viewer }
 import ./approvals { Party, Status }
 import ./assembly { Contents }
 import ./companies
@@ -22,7 +22,7 @@ pub const time_limit = 2m
 // For the routes that take time in proportion to the size of the sale.
 pub const limits = http.Options { max_body: 1 << 20, memory: 512 << 20, cpu: 5s, time_limit }
 
-pub fn add_routes(edit router: http.Router<Text>) {
+pub fn add_routes(edit router: http.Router<Bearer>) {
   router.query("GET /offers", list_offers)
   router.with(limits, group => {
     group.change("POST /offers", make_offer)

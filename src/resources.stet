@@ -6,12 +6,12 @@ import sql { Row }
 import server/db { Page, Tx }
 import server/http { Created }
 import server/verbs { Verbs }
-import ./access { CompanyId, Manager, ResourceId, ShopId, Viewer }
+import ./access { Bearer, CompanyId, Manager, ResourceId, ShopId, Viewer }
 import ./fields { Kind, Name, Paging, Serial, StaffCode }
 import ./history { Event, Happening }
 import ./links
 
-pub fn add_routes(edit router: http.Router<Text>) {
+pub fn add_routes(edit router: http.Router<Bearer>) {
   router.change("POST /attendants", add_attendant)
   router.change("POST /devices", add_device)
   router.query("GET /resources", list_resources)

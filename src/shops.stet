@@ -7,12 +7,12 @@ import server/db { Page, Tx }
 import server/http { Created }
 import server/row
 import server/verbs { Verbs }
-import ./access { BranchId, CompanyId, Manager, OfferId, ResourceId, ShopId, Shops, Viewer }
+import ./access { Bearer, BranchId, CompanyId, Manager, OfferId, ResourceId, ShopId, Shops, Viewer }
 import ./branches
 import ./fields { Kind, Name, Paging }
 import ./history { Event, Happening }
 
-pub fn add_routes(edit router: http.Router<Text>) {
+pub fn add_routes(edit router: http.Router<Bearer>) {
   router.change("POST /shops", add_shop)
   router.query("GET /shops", list_shops)
   router.query("GET /shops/:id", show_shop)
