@@ -15,9 +15,6 @@ The spec is silent on these. Each has the answer that the program follows today.
 - **Do gaps in ids count as seeing something?** No. Ids come from counters that all companies share,
   so gaps show how busy the network is. On a quiet one, a seller can work out from its history's ids
   how many codes a handover changed, and how many entries have been recorded since.
-- **Should network staff be able to complete a sale alone?** They can. They issue every token, so one
-  of them can approve as the seller and as the buyer, and history then names those companies' people.
-  Issuing a token isn't in the history. The alternative is for each company to issue its own.
 - **Do hyphens make a serial different?** Yes, so `35-2099` and `352099` are two devices, and two
   companies can each register one handset. The alternative is to compare serials without hyphens.
 - **Can a device change company outside a sale?** No. Its serial stays taken even once it's inactive,
@@ -41,6 +38,8 @@ The spec is silent on these. Each has the answer that the program follows today.
 7. No other company sees or changes my register, apart from what I show it in an offer.
 8. When I page through the history, from any `next` and with any filters, I miss no entry that I may
    see, whatever else is going on.
+9. Apart from account 1, no member of network staff can complete a sale on an approval that was given
+   with a token which they issued.
 
 ## Other rules
 - A company's writes take turns, so other people's work can delay one but never makes it start again.
@@ -51,6 +50,7 @@ The spec is silent on these. Each has the answer that the program follows today.
 - A company that buys a shop back doesn't get the history of the time between.
 - History has who did what. Adding a branch, a company or an account isn't recorded.
 - A company's people all have the same rights. Network staff can't edit a company's register.
+- A token or an approval from before issuers were recorded counts as issued by account 1.
 - Revoking account 1's token doesn't stop ADMIN_TOKEN. Change the setting to do that.
 - Company names are unique, and anyone who's signed in can list them.
 - A serial is unique in the whole network, even once its device is inactive. So a company can tell

@@ -95,6 +95,12 @@ An offer shows:
 The buyer sees an offer once the seller has approved it. A shop can be in only one offer at a time.
 A shop closes as soon as it loses its last attendant or device, by a sale or otherwise.
 
+A member of network staff who issued the token that was sent with the seller's or the buyer's approval
+can't give the last one. They get 409 `issued_token`, unless it's out of turn, for the wrong revision
+or out of date, and they may still cancel. Replacing or revoking the token makes no difference, but a
+revision clears the bar along with the approvals. Account 1 is exempt, so **whoever holds ADMIN_TOKEN
+can still act as anyone.**
+
 A shop has at most 100 links, and an offer 1,000 shops. Those, and the shops that share with them,
 may have 20,000 links in all. A handover of that size takes 10 to 15 seconds. The seller's and the
 buyer's writes wait for it, and everyone else's wait for its last few seconds. If those fill the
@@ -120,13 +126,15 @@ Of renumbering, given the buyer's codes and the arriving ones (5):
 - It refuses exactly when there are more clashes than free codes. That can't happen if the buyer
   would have no more than 999,999 attendants.
 
-Of offers, given the row that was read for one (3, 4, 6, 7):
+Of offers, given the row that was read for one (3, 4, 6, 7, 9):
 - A status reaches completed only by the seller's, the buyer's and the network's approvals in a row,
   with no revision between them, and never changes once it has ended.
 - An approval succeeds only if it's from the party whose turn it is, and names the latest revision.
 - On every route, a handover starts only for network staff, on an offer that lacks just their
   approval, and with that offer's companies, branch and contents. The same transaction has assembled
   the offer again, and found nothing different.
+- On every route, a handover starts only for account 1, or for staff whom the offer doesn't name as
+  the issuer of either approval's token. That it names the right issuers is only tested.
 - A caller acts for another company only once it has found an offer that the company is a party to.
 - An offer that has ended is shown from its saved row alone, so no later change to a register shows
   in it. What the seller is shown of it doesn't depend on which codes were renumbered.
@@ -148,6 +156,8 @@ These are checked as the program runs, and hold for plain SQL too, unless it tur
 - An open shop has an attendant and a device (2).
 - An offer begins unapproved, and gains one approval at a time, in order, each in the name of an
   account of that party. New contents undo the approvals, and its parties never change (3).
+- Every token has an issuer. Each new approval by a seller or a buyer names one, which can't change
+  while it stands. Neither of those can give the last approval, unless it's account 1 (9).
 - A shop, an attendant or a device changes company only in the transaction that completes an offer
   which sends it. That transaction moves all that the offer sends, puts the shops under the buyer's
   chosen branch, keeps each link that the offer keeps, and leaves each shop that it shows open or
@@ -157,16 +167,17 @@ These are checked as the program runs, and hold for plain SQL too, unless it tur
 - History is never changed or deleted. A company gets no entry about another's shop or resource,
   apart from the seller's entries, in the handover, that they left or were unlinked (6, 7).
 
-The database doesn't know who really sent an approval, whether an offer is up to date, or what an
-entry's summary says.
+The database doesn't know who really sent an approval or with which token, whether an offer is up to
+date, or what an entry's summary says.
 
 ### Only tested
 
 That leaves reading the register for a plan, what's written to history, sign-in, that valid requests
 work, and which rows each caller can see or change, which is most of rules 6 and 7.
-- The server is compared with a plain model of three companies, on generated actions and four long
-  runs. Offers wait, overlap, go out of date, and are revised and canceled. The test compares each
-  company's register, offers and history, apart from the entries' wording and order.
+- The server is compared with a plain model of three companies and three members of staff, on
+  generated actions and four long runs. Offers wait, overlap, go out of date, and are revised and
+  canceled, while staff issue tokens. The test compares each company's register, offers and history,
+  apart from the entries' wording and order.
 - Each route is tried as another company. Four scenes are played with two different secrets, and an
   outsider has to get the same replies in both. Gaps in ids do give something away (NOTES.md).
 - Callers race each other, and none may make a long write start again. Failures are injected during a

@@ -24,12 +24,13 @@ pub Role is Row
 // A migration adds this account, which is network staff.
 pub const admin_id = AccountId(1)
 
-// What a request's token says of whoever sent it.
-pub data Bearer { account_id: AccountId }
+// What a request's token says of whoever sent it. The issuer is read along with the token, since
+// the account may have another by the time that the request is handled.
+pub data Bearer { account_id: AccountId, token_issued_by: AccountId }
 
 fn Bearer.id(self) -> Text { "{@account_id}" }
 
-data TokenOwner is Row { id: AccountId, role: Role }
+data TokenOwner is Row { id: AccountId, role: Role, token_issued_by: AccountId? }
 
 // The admin's token is a setting. Every other is stored, as its hash.
 pub fn sign_in(request: http.SignInRequest, admin_token: keys.Key) -> auth.SignIn<Bearer> {
@@ -38,7 +39,7 @@ pub fn sign_in(request: http.SignInRequest, admin_token: keys.Key) -> auth.SignI
   }
 
   if proof is not none {
-    admin = Bearer { account_id: admin_id }
+    admin = Bearer { account_id: admin_id, token_issued_by: admin_id }
     return auth.by_proof_lookup_with_id(proof, _ => :found(admin, Int(Role.network)), Bearer.id)
   }
 
@@ -47,7 +48,8 @@ pub fn sign_in(request: http.SignInRequest, admin_token: keys.Key) -> auth.SignI
 
 fn bearer_of(token_hash: [u8; 32]) -> auth.LookupResult<Bearer> {
   owner = Accounts.whole().find_by_token<TokenOwner>("token_hash", token_hash) else return :unknown
-  :found(Bearer { account_id: owner.id }, Int(owner.role))
+  token_issued_by = owner.token_issued_by else panic("the database gives every token an issuer")
+  :found(Bearer { account_id: owner.id, token_issued_by }, Int(owner.role))
 }
 
 // Someone who reads the register. Network staff have no company, and may read every company's.
@@ -56,14 +58,25 @@ pub check Viewer { pub account_id: AccountId, pub company_id: CompanyId? }
 data Employment is Row { id: AccountId, company_id: CompanyId? }
 
 fn viewer_of(edit tx: Tx, by: SignedIn<Bearer>) -> Viewer {
-  account = tx.find<Employment>(Accounts.rows(), by.id.account_id)
-    else panic("an account is never deleted")
+  account =
+    tx.find<Employment>(Accounts.rows(), by.id.account_id) else panic("an account is never deleted")
   Viewer { account_id: account.id, company_id: account.company_id }
 }
 
 pub Viewer is verbs.Caller<Bearer> {
   checks = ["account"]
   fn admit(take by: SignedIn<Bearer>, _given: (), edit tx: Tx) -> Viewer { viewer_of(edit tx, by) }
+}
+
+// Someone who approves an offer, and the member of staff who issued the token that they sent.
+pub check Approver { pub viewer: Viewer, pub token_issued_by: AccountId }
+
+pub Approver is verbs.Caller<Bearer> {
+  checks = ["account"]
+
+  fn admit(take by: SignedIn<Bearer>, _given: (), edit tx: Tx) -> Approver {
+    Approver { viewer: viewer_of(edit tx, by), token_issued_by: by.id.token_issued_by }
+  }
 }
 
 // Someone who may change one company's register. Their transaction has locked the company, so

@@ -54,9 +54,10 @@ fn replace_token(staff: Staff<Bearer>, edit tx: Tx, id: AccountId) -> http.Respo
   account = error.found(tx.find<Account>(access.accounts_for_staff(staff), id))
   check_may_let_in(staff, account.role)
   token = auth.new_token()
-  tx.must_change(
-    "update {access.accounts_for_staff(staff)} set token_hash = {token.hash} where id = {id}"
-  )
+  tx.must_change("""
+    update {access.accounts_for_staff(staff)}
+    set token_hash = {token.hash}, token_issued_by = {staff.id.account_id} where id = {id}
+    """)
   http.json_with_token(201, "token", token)
 }
 

@@ -415,5 +415,39 @@ pub Migrations is db.Schema {
         $$
         """,
     ),
+    // Earlier tokens count as account 1's. So do earlier approvals, which bar nobody. An older
+    // build would issue tokens in the last issuer's name, so it mustn't start.
+    db.step(
+      "add_issuers_of_tokens",
+      """
+        alter table account
+          add column token_issued_by bigint default 1 references account,
+          add constraint token_has_an_issuer check (token_hash is null or token_issued_by is not null);
+        alter table account alter column token_issued_by drop default
+        """,
+    ).block_rollback(),
+    db.step(
+      "add_issuers_of_approvals",
+      """
+        alter table offer
+          add column seller_token_issued_by bigint references account,
+          add column buyer_token_issued_by bigint references account,
+          add constraint issuer_does_not_complete_the_sale check (network_approved_by = 1
+            or network_approved_by not in (seller_token_issued_by, buyer_token_issued_by))
+        """,
+    ),
+    // A new approval says who issued its token, and that stays for as long as the approval does.
+    db_rules.on_update(
+      "approval_keeps_its_issuer",
+      "offer",
+      """
+        (new.seller_approved_by is null or case
+          when old.seller_approved_by is null then new.seller_token_issued_by is not null
+          else new.seller_token_issued_by is not distinct from old.seller_token_issued_by end)
+        and (new.buyer_approved_by is null or case
+          when old.buyer_approved_by is null then new.buyer_token_issued_by is not null
+          else new.buyer_token_issued_by is not distinct from old.buyer_token_issued_by end)
+        """,
+    ),
   ]
 }

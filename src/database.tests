@@ -2,7 +2,7 @@
 import sql
 import server/scenarios { wait }
 import server/test_db
-import ./scenes { Town, add_company, admin, approve, named, set_up_town, with_server }
+import ./scenes { Town, add_company, add_staff, admin, approve, named, set_up_town, with_server }
 
 with scenarios
 
@@ -218,6 +218,33 @@ fn handover_and(more: [Sql], approver: Int = 1) -> List<Sql> {
     completion(approver),
   ]
   correct + more
+}
+
+test "the database doesn't let staff complete a sale on a token that they issued" {
+  with_server(() => {
+    town = set_up_town()
+    (noor, omar, _) = (add_staff("Noor"), add_staff("Omar"), add_staff("Pendo"))
+    (tala, zuri) = (town.tala.with_token_from(noor), town.zuri.with_token_from(omar))
+    expect is_refused("update account set token_issued_by = null", "token_has_an_issuer")
+
+    rule = "approval_keeps_its_issuer"
+    id = tala.offer(zuri, [town.market]).int_at("id")
+    expect is_refused("update offer set status = 'awaiting_buyer', seller_approved_by = 2", rule)
+    _ = approve(tala.client, id)
+    expect is_refused(
+      "update offer set status = 'awaiting_network', buyer_approved_by = 3, buyer_branch_id = 2",
+      rule,
+    )
+
+    _ = zuri.accept(id)
+    expect is_refused("update offer set seller_token_issued_by = 1", rule)
+    expect is_refused("update offer set buyer_token_issued_by = null", rule)
+    for approver in [4, 5] {
+      expect are_refused(handover_and([], approver), "issuer_does_not_complete_the_sale")
+    }
+
+    expect refusal(handover_and([], approver: 6)) is none
+  })
 }
 
 test "the database takes a handover only as it was approved, and whole" {

@@ -5,7 +5,7 @@ import sql
 import server/db { Tx }
 import server/http
 import server/verbs { Verbs }
-import ./access { Bearer, BranchId, OfferId, Viewer }
+import ./access { Approver, Bearer, BranchId, OfferId, Viewer }
 import ./approvals { Action, Party, Status }
 import ./assembly
 import ./branches
@@ -42,21 +42,22 @@ fn take_turn(edit tx: Tx, viewer: Viewer, id: OfferId, action: Action) -> Turn {
 // The revision is the one that the caller read. The buyer also names its supervising branch.
 data Approval is Json { revision: Int, branch_id: BranchId? = none }
 
-fn approve_offer(viewer: Viewer, edit tx: Tx, id: OfferId, approval: Approval) -> OfferView {
+fn approve_offer(approver: Approver, edit tx: Tx, id: OfferId, approval: Approval) -> OfferView {
   // Nobody approves out of turn, or a revision that they didn't name.
   claim if succeeds {
     any offers.find_for_update(_, _, found_id) returned offer {
       found_id == id
         and offer.heading.revision == approval.revision
         and match offer.heading.status {
-          :awaiting_seller => viewer.company_id == some(offer.heading.seller_id)
-          :awaiting_buyer => viewer.company_id == some(offer.heading.buyer_id)
-          :awaiting_network => viewer.company_id is none
+          :awaiting_seller => approver.viewer.company_id == some(offer.heading.seller_id)
+          :awaiting_buyer => approver.viewer.company_id == some(offer.heading.buyer_id)
+          :awaiting_network => approver.viewer.company_id is none
           :completed | :canceled => false
         }
     }
   }
 
+  Approver { viewer, token_issued_by } = approver
   Turn { offer, party, status } = take_turn(edit tx, viewer, id, :approve)
   if (party is :buyer) != (approval.branch_id is not none) {
     fail error.bad_request("the buyer has to send a branch_id, and nobody else may")
@@ -70,9 +71,17 @@ fn approve_offer(viewer: Viewer, edit tx: Tx, id: OfferId, approval: Approval) -
     fail error.conflict("the shops have changed, so the seller has to revise", code: "out_of_date")
   }
 
+  if party is :network and offer.is_barred_to(viewer.account_id) {
+    fail error.conflict(
+      "you issued a token that this was approved with, so other staff have to complete it",
+      code: "issued_token",
+    )
+  }
+
   var changes: sql.Assign<access.Offers, sql.Everyone> = match party {
-    :seller => "seller_approved_by = {viewer.account_id}"
-    :buyer => "buyer_approved_by = {viewer.account_id}"
+    :seller =>
+      "seller_approved_by = {viewer.account_id}, seller_token_issued_by = {token_issued_by}"
+    :buyer => "buyer_approved_by = {viewer.account_id}, buyer_token_issued_by = {token_issued_by}"
     :network => "network_approved_by = {viewer.account_id}"
   }
 
@@ -115,7 +124,8 @@ fn revise_offer(viewer: Viewer, edit tx: Tx, id: OfferId, terms: Terms) -> Offer
   tx.must_change("""
     update {seller.offers()}
     set status = {status}, revision = revision + 1, contents = {json.AsText(contents)},
-      seller_approved_by = null, buyer_approved_by = null, buyer_branch_id = null
+      seller_approved_by = null, buyer_approved_by = null, buyer_branch_id = null,
+      seller_token_issued_by = null, buyer_token_issued_by = null
     where id = {id}
     """)
 

@@ -8,7 +8,7 @@ import system
 import server/config
 import server/db { Db }
 import server/http
-import ./access { Bearer, Role }
+import ./access { AccountId, Bearer, Role }
 import ./accounts
 import ./assembly
 import ./branches
@@ -48,6 +48,17 @@ claim before handover.carry_out(_, deal) inside db.change {
     any assembly.is_out_of_date(_, _, contents) returned false {
       identical(contents, deal.contents)
     }
+  }
+}
+
+// Apart from account 1, nobody completes a sale on an approval that came with a token they issued.
+claim before handover.carry_out(_, deal) inside db.change {
+  any offers.find_for_update(_, viewer, _) returned offer {
+    deal.offer_id == offer.heading.id
+      and deal.seller.account_id == viewer.account_id
+      and (viewer.account_id == AccountId(1)
+        or offer.seller_token_issued_by != some(viewer.account_id)
+          and offer.buyer_token_issued_by != some(viewer.account_id))
   }
 }
 

@@ -60,7 +60,7 @@ pub data Model {
   links: List<(Int, Int)> = [(1, 1), (1, 3), (2, 1), (2, 4), (3, 2), (3, 4), (4, 5)],
   offers: List<Offer> = [],
   issuers: List<Int> = [0, 0, 0, 0, 0, 0],  // Who issued each caller's token.
-  history: List<Entry> = [],  // This leaves out the set-up.
+  history: List<Entry> = [],                // This leaves out the set-up.
 }
 
 pub fn Model.shop(self, id: Int) -> read Shop { @shops[id - 1] }

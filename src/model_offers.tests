@@ -164,7 +164,15 @@ pub fn revise(edit now: Model, offer: Offer, caller: Int, terms: Terms) -> Text 
 
   record(edit now, offer, caller, "offer_revised")
   shown = preview(now, terms, offer.buyer)
-  save(edit now, Offer { ..offer, terms, shown, revision: offer.revision + 1, approvals: 0, issuers: [] })
+  save(edit now, Offer {
+    ..offer,
+    terms,
+    shown,
+    revision: offer.revision + 1,
+    approvals: 0,
+    issuers: [],
+  })
+
   "200"
 }
 
@@ -178,7 +186,10 @@ pub fn cancel(edit now: Model, offer: Offer, caller: Int) -> Text {
 
 pub fn approve(edit now: Model, offer: Offer, caller: Int, revision: Int, branch_id: Int?) -> Text {
   if refusal(offer, caller) is some(why) { return why }
-  if caller != offer.whose_turn(if staff.has(caller) { caller } else { 0 }) { return "409 out_of_turn" }
+  if caller != offer.whose_turn(if staff.has(caller) { caller } else { 0 }) {
+    return "409 out_of_turn"
+  }
+
   if revision != offer.revision { return "409 wrong_revision" }
   if offer.is_out_of_date(now) { return "409 out_of_date" }
   if caller != 0 and offer.issuers.has(caller) { return "409 issued_token" }

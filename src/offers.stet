@@ -7,7 +7,9 @@ import server/db { Page, Tx }
 import server/http { Created }
 import server/row
 import server/verbs { Verbs }
-import ./access { AccountId, Bearer, BranchId, CompanyId, Manager, OfferId, ResourceId, ShopId, Viewer }
+import ./access {
+  AccountId, Bearer, BranchId, CompanyId, Manager, OfferId, ResourceId, ShopId, Viewer,
+}
 import ./approvals { Party, Status }
 import ./assembly { Contents }
 import ./companies
@@ -47,6 +49,16 @@ pub data Offer is Row {
   heading: Heading,
   contents: json.AsText<Contents>,
   renumbered: json.AsText<List<Renumbering>>,
+
+  // Who issued the token that was sent with each approval. One from before this was kept has none.
+  seller_token_issued_by: AccountId?,
+  buyer_token_issued_by: AccountId?,
+}
+
+// Whoever issued a token may have used it, so the approval that came with it may be their own.
+pub fn Offer.is_barred_to(self, staff_id: AccountId) -> Bool {
+  staff_id != access.admin_id
+    and (@seller_token_issued_by == some(staff_id) or @buyer_token_issued_by == some(staff_id))
 }
 
 pub fn find(edit tx: Tx, viewer: Viewer, id: OfferId) -> Offer {
