@@ -48,7 +48,10 @@ The spec is silent on these. Each has the answer that the program follows today.
   request began. A company sees its entries at once. Network staff may see one late, but it's there
   once the requests that were then under way have ended.
 - A company that buys a shop back doesn't get the history of the time between.
-- History has who did what. Adding a branch, a company or an account isn't recorded.
+- History has who did what. Adding a branch, a company or an account isn't recorded, and nor is
+  anything about a network account's token.
+- Issuing or revoking a company account's token takes its turn among that company's writes. So it
+  waits for the company's handover, and the old token works until then.
 - A company's people all have the same rights. Network staff can't edit a company's register.
 - A token or an approval from before issuers were recorded counts as issued by account 1.
 - Revoking account 1's token doesn't stop ADMIN_TOKEN. Change the setting to do that.

@@ -80,6 +80,9 @@ on from the last `next` that you were given. A write that's repeated with the sa
 header is done once, apart from issuing a token. An error has an `error` message, and a conflict a
 `code` too.
 
+Issuing or revoking a company account's token adds `token_issued` or `token_revoked` to that
+company's history, in the name of the member of staff. Revoking when there's no token adds nothing.
+
 ## Offers
 
 An offer shows:
@@ -140,7 +143,8 @@ Of offers, given the row that was read for one (3, 4, 6, 7, 9):
   in it. What the seller is shown of it doesn't depend on which codes were renumbered.
 
 Of callers who act at once (2, 4, 5):
-- Whoever is let in to change their own register has locked their company first.
+- Whoever is let in to change their own register has locked their company first. So have staff who
+  are let in to record a token in a company's history.
 - A decision on an offer locks both parties, lower id first, before it reads the offer that it acts
   on. A handover is found to be up to date after that. That the locks keep others out is only tested.
 

@@ -112,6 +112,15 @@ pub fn Viewer.acting_for(self, company_id: CompanyId) -> Manager {
   Manager { account_id: @account_id, company_id }
 }
 
+// Lets network staff add to a company's history. It would let them change its register too, so
+// package.stet limits who may call it.
+pub fn staff_acting_for(edit tx: Tx, staff: Staff<Bearer>, company_id: CompanyId) -> Manager {
+  claim if succeeds { lock_company(id: result.company_id) returned _ }
+
+  lock_company(edit tx, company_id)
+  Manager { account_id: staff.id.account_id, company_id }
+}
+
 // ## Companies
 
 pub type Companies {}

@@ -7,9 +7,10 @@ import server/db { Page, Tx }
 import server/http { Created, Staff }
 import server/row
 import server/verbs { Verbs }
-import ./access { AccountId, Bearer, CompanyId, Role }
+import ./access { AccountId, Bearer, CompanyId, Manager, Role }
 import ./companies
 import ./fields { Name, Paging }
+import ./history { Event, Happening }
 
 pub fn add_routes(edit router: http.Router<Bearer>) {
   router.change("POST /accounts", add_account)
@@ -51,16 +52,38 @@ fn list_accounts(staff: Staff<Bearer>, paging: Paging) -> Page<Account> {
 
 // The account's last token stops working.
 fn replace_token(staff: Staff<Bearer>, edit tx: Tx, id: AccountId) -> http.Response {
-  account = error.found(tx.find<Account>(access.accounts_for_staff(staff), id))
+  (account, manager) = find_for_update(edit tx, staff, id)
   check_may_let_in(staff, account.role)
   token = auth.new_token()
   tx.must_change("""
     update {access.accounts_for_staff(staff)}
     set token_hash = {token.hash}, token_issued_by = {staff.id.account_id} where id = {id}
     """)
+
+  record(edit tx, manager, :token_issued, "A token was issued for {account.name} (account {id})")
   http.json_with_token(201, "token", token)
 }
 
 fn revoke_token(staff: Staff<Bearer>, edit tx: Tx, id: AccountId) {
-  tx.must_change("update {access.accounts_for_staff(staff)} set token_hash = null where id = {id}")
+  (account, manager) = find_for_update(edit tx, staff, id)
+  revoked = tx.execute_and_count("""
+    update {access.accounts_for_staff(staff)} set token_hash = null
+    where id = {id} and token_hash is not null
+    """)
+  if revoked == 0 { return }
+
+  record(edit tx, manager, :token_revoked, "The token of {account.name} (account {id}) was revoked")
+}
+
+// Locks the account's company, if it has one. The account's own writes lock its company and then
+// its row, so changing the row first could deadlock with one.
+fn find_for_update(edit tx: Tx, staff: Staff<Bearer>, id: AccountId) -> (Account, Manager?) {
+  account = error.found(tx.find<Account>(access.accounts_for_staff(staff), id))
+  company_id = account.company_id else return (account, none)
+  (account, access.staff_acting_for(edit tx, staff, company_id))
+}
+
+// Only a company has a history, so nothing is recorded about a network account.
+fn record(edit tx: Tx, manager: Manager?, event: Event, summary: Str) {
+  history.record(edit tx, manager else return, [Happening { event, summary }])
 }

@@ -1,5 +1,6 @@
+import tasks
 import server/scenarios { anonymous }
-import ./scenes { add_company, add_staff, admin, named, with_server }
+import ./scenes { add_company, add_staff, admin, column, issue_token, named, with_server }
 
 with scenarios
 
@@ -59,5 +60,37 @@ test "only account 1 adds network staff and issues their tokens" {
     expect noor.delete("/accounts/999/token").status() == 404
     expect noor.delete("/accounts/5/token").status() == 204
     expect omar.get("/accounts").status() == 401
+  })
+}
+
+test "a company's history says who issued and revoked its people's tokens" {
+  with_server(() => {
+    (tala, zuri) = (add_company("Tala"), add_company("Zuri"))
+    (noor, omar) = (add_staff("Noor"), add_staff("Omar"))
+    _ = issue_token(noor, 2)
+    for _ in 0..2 { expect omar.delete("/accounts/2/token").status() == 204 }
+    history = tala.with_token_from(admin()).client.get("/history")
+
+    // The first entry is the set-up's.
+    expect column(history, "items", "event")[1..]
+      == ["token_issued", "token_revoked", "token_issued"]
+    expect column(history, "items", "account_id")[1..] == ["4", "5", "1"]
+    expect column(history, "items", "summary")[1..3]
+      == ["A token was issued for Tala (account 2)", "The token of Tala (account 2) was revoked"]
+    expect zuri.client.get("/history").int_at("items.size") == 1
+    expect admin().get("/history").int_at("items.size") == 5
+  })
+}
+
+test "when two members of staff revoke a token at once, that's recorded once" {
+  with_server(() => {
+    _ = add_company("Tala")
+    staff = [add_staff("Noor"), add_staff("Omar")]
+    statuses = simulate(
+      only: [],
+      () => tasks.map_index(2, at => staff[at].delete("/accounts/2/token").status()),
+    )
+    expect statuses == [204, 204]
+    expect column(admin().get("/history"), "items", "event") == ["token_issued", "token_revoked"]
   })
 }

@@ -74,6 +74,7 @@ type Action =
   | offer(Wishes, Other, Approvals)
   | decide(OfferAt, Decision)
   | issue_token(StaffAt, Caller)
+  | revoke_token(StaffAt, CompanyId)  // The admin then issues another, so the company can be read.
 
 fn company_after(id: Int, other: Other) -> Int { (id - 1 + other) % 3 + 1 }
 
@@ -182,6 +183,11 @@ fn Network.act(edit self, edit now: Model, action: Action) -> Text {
     :trespass(work, other) => @work(edit now, company_after(now.owner(work), other), work)
     :decide(at, decision) => return @decide(edit now, at, decision)
     :issue_token(member, holder) => @issue_token(edit now, model.staff[member], holder)
+    :revoke_token(member, holder) => {
+      expect @staff[member].delete("/accounts/{holder + 1}/token").status() == 204
+      now.revoke_token(model.staff[member], holder)
+      @issue_token(edit now, 0, holder)
+    }
     :offer(wishes, other, approvals) => {
       (seller, terms) = (now.shop(wishes.first).company_id, terms_of(now, wishes))
       buyer = company_after(seller, other)
@@ -338,7 +344,7 @@ fn any_action(edit rng: random.Rng, now: Model) -> Action {
     :switch_active(chosen.id)
   }
 
-  match rng.below(40) {
+  match rng.below(41) {
     0..=4 => :work(equipping)
     5..=10 => :work(work)
     11 => :trespass(work, other)
@@ -350,6 +356,7 @@ fn any_action(edit rng: random.Rng, now: Model) -> Action {
     33 => :decide(at, :approve_as(caller))
     34 => :decide(at, :approve_last_revision)
     35..=38 => :issue_token(member, caller)
+    39 => :revoke_token(member, now.shop(shop).company_id)
     else => :decide(at, :cancel_as(caller))
   }
 }

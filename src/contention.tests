@@ -62,6 +62,26 @@ test "no company's daily work makes a long write start again" {
   })
 }
 
+test "changing the seller's token doesn't make a long write start again" {
+  set_time_limit(5m)
+  (write, method) = (each(LongWrite.all), each("POST", "DELETE"))
+  with_server(() => {
+    town = set_up_town()
+    write.prepare(town)
+    (long, changed) = simulate(
+      only: [],
+      () => tasks.all(
+        () => write.send(town).status(),
+        () => admin().call(method, "/accounts/2/token", "").status(),
+      ),
+    )
+
+    // The seller's own write may sign in too late.
+    expect long is 200 | 201 or long == 401 and write is not :hand_over
+    expect changed is 201 | 204 and not has_undone_work()
+  })
+}
+
 // Returns the id of an offer of a new shop, which only lacks the network's approval. Its branch is
 // shared already, so a shop that arrives there doesn't put the offer out of date.
 fn agree_on_kiosk(seller: Firm, buyer: Firm, staff_code: Int) -> Int {

@@ -81,7 +81,7 @@ test "the buyer never hears of a draft" {
     expect town.zuri.client.post("/offers/{id}/cancel", "").status() == 404
     expect town.tala.client.post("/offers/{id}/cancel", "").status() == 200
     expect town.zuri.client.get("/offers").int_at("items.size") == 0
-    expect town.zuri.client.get("/history").int_at("items.size") == 0
+    expect column(town.zuri.client.get("/history"), "items", "event") == ["token_issued"]
   })
 }
 

@@ -32,6 +32,8 @@ pub type Event =
   | offer_revised
   | offer_approved
   | offer_canceled
+  | token_issued
+  | token_revoked
 
 pub Event is Json
 pub Event is Row

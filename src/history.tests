@@ -3,7 +3,7 @@ import tasks
 import server/db
 import server/scenarios { Call, TestClient, wait }
 import server/test_db
-import ./scenes { Town, add_company, admin, approve, column, named, set_up_town, with_server }
+import ./scenes { Town, add_company, admin, column, issue_token, named, set_up_town, with_server }
 
 with scenarios
 
@@ -88,7 +88,11 @@ fn recorded_writes(town: Town) -> List<Call> {
   _ = tala.client.post("/shops/{pier}/close", "")
   agreed = tala.agree(town.zuri, [town.hill])
   draft = tala.offer(town.zuri, [kiosk]).int_at("id")
+  clerk = admin().post("/accounts", `{"name":"Tumi","role":"company","company_id":1}`).int_at("id")
+  _ = issue_token(admin(), clerk)
   [
+    admin().new_request("POST", "/accounts/{clerk}/token", ""),
+    admin().new_request("DELETE", "/accounts/{clerk}/token", ""),
     tala.client.new_request("POST", "/shops", `{"name":"Depot","branch_id":1}`),
     tala.client.new_request("PATCH", "/shops/{market}", named("Bazaar")),
     tala.client.new_request("POST", "/shops/{pier}/open", ""),

@@ -143,7 +143,19 @@ pub fn Model.record_changes(edit self, before: Model, account_id: Int, offer_id:
 pub fn Model.issue_token(edit self, issuer: Int, holder: Int) -> Int {
   if staff.has(holder) and issuer != 0 { return 403 }
   @issuers[holder] = issuer
+  @record_token(issuer, holder, "token_issued")
   201
+}
+
+// The holder has a token.
+pub fn Model.revoke_token(edit self, revoker: Int, holder: Int) {
+  @record_token(revoker, holder, "token_revoked")
+}
+
+fn Model.record_token(edit self, caller: Int, holder: Int, event: Str) {
+  if not staff.has(holder) {
+    @history.push(Entry { company_id: holder, account_id: caller + 1, event })
+  }
 }
 
 // ## Daily work
