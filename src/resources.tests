@@ -1,5 +1,7 @@
-import server/scenarios
-import ./scenes { add_company, column, named, with_server }
+import json
+import tasks
+import server/scenarios { Reply }
+import ./scenes { Firm, add_company, column, named, with_server }
 
 with scenarios
 
@@ -42,5 +44,38 @@ test "a company lists and edits its own attendants and devices" {
       "Amina O was made inactive",
       "Amina O was made active",
     ]
+  })
+}
+
+// ## Hyphens in serials
+
+fn register(firm: Firm, serial: Str) -> Reply {
+  firm.client.post("/devices", json.object().put("name", "Phone").put("serial", serial).finish())
+}
+
+test "a handset is registered once, however its serial is hyphenated" {
+  with_server(() => {
+    (tala, zuri) = (add_company("Tala"), add_company("Zuri"))
+    id = register(tala, "35-209900-176148-1").int_at("id")
+    expect tala.client.get("/resources/{id}").text_at("serial") == "35-209900-176148-1"
+    for is_active in [true, false] {
+      expect tala.client.patch("/resources/{id}", "\{\"is_active\":{is_active}}").status() == 200
+      for reply in [register(zuri, "352099001761481"), register(tala, "3-52099001761481-")] {
+        expect reply.status() == 409 and reply.text_at("code") == "serial_taken"
+      }
+    }
+
+    expect register(tala, "---").status() == 400
+    expect register(tala, "35-209900-176148-2").status() == 201
+  })
+}
+
+test "when two companies register one handset at once, only one succeeds" {
+  serials: List<Text> = ["AB-1", each("A-B1", "AB-1")]
+  with_server(() => {
+    firms = [add_company("Tala"), add_company("Zuri")]
+    statuses =
+      simulate(only: [], () => tasks.map_index(2, at => register(firms[at], serials[at]).status()))
+    expect statuses.sorted() == [201, 409]
   })
 }
