@@ -79,3 +79,40 @@ test "when two companies register one handset at once, only one succeeds" {
     expect statuses.sorted() == [201, 409]
   })
 }
+
+// So few characters make most serials a spelling of an earlier one.
+table Mark | text: Str {
+  letter   | "A"
+  digit    | "1"
+  hyphen   | "-"
+}
+
+type Marks = List<Mark> where 1 <= it.size <= 4
+data Registration { marks: Marks, is_talas: Bool, is_retired: Bool }
+type Registrations = List<Registration> where it.size <= 12
+
+test "a serial is accepted exactly when it names a handset that's new" (tries: Registrations) {
+  set_time_limit(5m)
+  with_server(() => {
+    (tala, zuri) = (add_company("Tala"), add_company("Zuri"))
+    var handsets = List<List<Mark>>()
+    for Registration { marks, is_talas, is_retired } in tries {
+      firm = if is_talas { tala } else { zuri }
+      serial = marks.map(mark => mark.text).join("")
+      handset = marks.filter(mark => mark is not :hyphen)
+      reply = register(firm, serial)
+      if handset.is_empty() {
+        expect reply.status() == 400
+      } else if handsets.has(handset) {
+        expect reply.status() == 409 and reply.text_at("code") == "serial_taken"
+      } else {
+        expect reply.status() == 201 and reply.text_at("serial") == serial
+        handsets.push(handset)
+        _ = firm.client.patch(
+          "/resources/{reply.int_at("id")}",
+          "\{\"is_active\":{not is_retired}}",
+        )
+      }
+    }
+  })
+}
