@@ -15,8 +15,6 @@ The spec is silent on these. Each has the answer that the program follows today.
 - **Do gaps in ids count as seeing something?** No. Ids come from counters that all companies share,
   so gaps show how busy the network is. On a quiet one, a seller can work out from its history's ids
   how many codes a handover changed, and how many entries have been recorded since.
-- **Do hyphens make a serial different?** Yes, so `35-2099` and `352099` are two devices, and two
-  companies can each register one handset. The alternative is to compare serials without hyphens.
 - **Can a device change company outside a sale?** No. Its serial stays taken even once it's inactive,
   so whoever buys a retired handset, or owns one that another company entered by mistake, can't
   register it. The alternative is for network staff to be able to release a serial.
@@ -40,6 +38,7 @@ The spec is silent on these. Each has the answer that the program follows today.
    see, whatever else is going on.
 9. Apart from account 1, no member of network staff can complete a sale on an approval that was given
    with a token which they issued.
+10. A handset that's registered can't be registered again, however its serial is hyphenated.
 
 ## Other rules
 - A company's writes take turns, so other people's work can delay one but never makes it start again.
@@ -58,6 +57,8 @@ The spec is silent on these. Each has the answer that the program follows today.
 - Company names are unique, and anyone who's signed in can list them.
 - A serial is unique in the whole network, even once its device is inactive. So a company can tell
   that a serial is registered, but not to whom. A serial can't be edited.
+- Devices from before hyphens were ignored go on working, even if their serials match or have only
+  hyphens.
 - A staff code is unique in its company, and only a handover changes it. An inactive attendant keeps
   theirs. The code of one who went to a buyer is free again at the seller.
 - Making an attendant or a device inactive removes its links, and making it active doesn't restore

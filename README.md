@@ -63,7 +63,7 @@ own register, and network staff read every company's. Another company's row gets
 | `GET /shops/:id`, with what it `needs` | All | |
 | `POST /shops/:id/open`, `/close` | Company | |
 | `POST /attendants` | Company | `name`, `staff_code` (1 to 999999) |
-| `POST /devices` | Company | `name`, `serial` (up to 40 capitals, digits or hyphens) |
+| `POST /devices` | Company | `name`, `serial` (up to 40 capitals, digits or hyphens, and not only hyphens) |
 | `PATCH /resources/:id` | Company | `name`, `is_active` |
 | `GET /resources`, `/resources/:id` | All | `company_id`, `kind`, `shop_id` |
 | `PUT`, `DELETE /shops/:shop_id/resources/:resource_id` | Company | |
@@ -79,6 +79,9 @@ A list has up to 100 `items`. Pass its `next` as `after` for more. To follow the
 on from the last `next` that you were given. A write that's repeated with the same `Idempotency-Key`
 header is done once, apart from issuing a token. An error has an `error` message, and a conflict a
 `code` too.
+
+Serials that match without their hyphens are the same, so the second gets 409 `serial_taken`. Each
+is shown as it was entered.
 
 Issuing or revoking a company account's token adds `token_issued` or `token_revoked` to that
 company's history, in the name of the member of staff. Revoking when there's no token adds nothing.
@@ -168,6 +171,8 @@ These are checked as the program runs, and hold for plain SQL too, unless it tur
   closed as it says (3, 4).
 - A company's staff codes are unique. One changes only as its attendant changes company, and only if
   someone there has it (5).
+- No two serials match without their hyphens, apart from those marked as old duplicates, which only
+  the migration does (10).
 - History is never changed or deleted. A company gets no entry about another's shop or resource,
   apart from the seller's entries, in the handover, that they left or were unlinked (6, 7).
 

@@ -218,7 +218,7 @@ pub type ResourceId = Id<Resources>
 
 Resources is tables.Shared {
   name = "resource"
-  fixed = ["kind", "serial"]
+  fixed = ["kind", "serial", "is_old_duplicate"]
 }
 
 pub Resources is row_ids.Table {

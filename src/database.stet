@@ -449,5 +449,20 @@ pub Migrations is db.Schema {
           else new.buyer_token_issued_by is not distinct from old.buyer_token_issued_by end)
         """,
     ),
+    // Some handsets were already registered twice, with different hyphens. The first of each holds
+    // the serial, since a device is never deleted, and the key leaves out the others.
+    db.step(
+      "compare_serials_without_hyphens",
+      """
+        alter table resource add column is_old_duplicate boolean not null default false;
+        update resource set is_old_duplicate = true where id in (
+          select id from (
+            select id, row_number() over (partition by replace(serial, '-', '') order by id) as nth
+            from resource where serial is not null
+          ) devices where nth > 1);
+        create unique index handset_is_registered_once on resource (replace(serial, '-', ''))
+          where serial is not null and not is_old_duplicate
+        """,
+    ),
   ]
 }

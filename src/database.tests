@@ -1,8 +1,12 @@
 // No route should send these statements. They show that the database would refuse one that did.
+import json
 import sql
 import server/scenarios { wait }
 import server/test_db
-import ./scenes { Town, add_company, add_staff, admin, approve, named, set_up_town, with_server }
+import ./scenes {
+  Town, add_company, add_staff, admin, approve, column, named, set_up_town, with_old_database,
+  with_server, with_token,
+}
 
 with scenarios
 
@@ -48,6 +52,16 @@ test "the database keeps an open shop equipped by its own company" {
     expect is_refused("insert into link values (1, 1, 3)", "link_is_in_resources_company")
     expect is_refused("insert into link values (2, 1, 3)", "link_is_in_shops_company")
     expect is_refused("update shop set branch_id = 2", "shop_company_id_branch_id_fkey")
+  })
+}
+
+test "the database keeps a handset registered once" {
+  with_server(() => {
+    _ = add_company("Tala").add_device("Phone")
+    expect is_refused(
+      "insert into resource (company_id, kind, name, serial) values (1, 'device', '', '1PH-ONE')",
+      "handset_is_registered_once",
+    )
   })
 }
 
@@ -375,5 +389,65 @@ test "a handover that the database refuses is the server's fault, and changes no
     expect refusal([dalia_left]) is none  // The offer's history now names someone who isn't sold.
     expect approve(admin(), 1).status() == 500
     expect town.tala.serving(town.market) == ["Amina", "Baraka", "Shared phone"]
+  })
+}
+
+// ## Older data
+
+// The schema from before issuers were recorded, and serials were compared without their hyphens.
+const first_migrations = 30
+
+// Both companies have approved the sale of shop 1, with two devices that duplicate Zuri's. Each
+// account's token is its name.
+const old_rows: List<Sql> = [
+  "insert into company (name) values ('Tala'), ('Zuri')",
+  """
+    insert into account (name, role, company_id, token_hash) values
+      ('Tumi', 'company', 1, sha256('Tumi')), ('Zola', 'company', 2, sha256('Zola')),
+      ('Noor', 'network', null, sha256('Noor'))
+    """,
+  "insert into branch (company_id, name) values (1, 'Tala'), (2, 'Zuri')",
+  """
+    insert into resource (company_id, kind, name, serial) values
+      (1, 'device', 'Phone', '35-2099'), (2, 'device', 'Phone', '352099'),
+      (2, 'device', 'Till', '-'), (1, 'device', 'Till', '--')
+    """,
+  `
+    insert into offer (seller_id, buyer_id, contents) values (1, 2, '{
+    "terms": {"shop_ids": [1], "send": [], "keep": []},
+    "shops": [{"id": 1, "name": "Market", "goes_to": "buyer",
+      "was_open": false, "stays_open": false, "needs": ["attendant"]}],
+    "resources": [
+      {"id": 1, "kind": "device", "name": "Phone", "serial": "35-2099",
+        "goes_to": "buyer", "is_shared": false, "cut_shop_ids": [], "kept_shop_ids": [1]},
+      {"id": 4, "kind": "device", "name": "Till", "serial": "--",
+        "goes_to": "buyer", "is_shared": false, "cut_shop_ids": [], "kept_shop_ids": [1]}],
+    "supervision": [{"branch_id": 1, "name": "Tala", "cut_shop_ids": [1], "is_shared": false}]}')
+    `,
+  "insert into shop (company_id, name, branch_id, offer_id) values (1, 'Market', 1, 1)",
+  "insert into link values (1, 1, 1), (1, 1, 4)",
+  "update offer set status = 'awaiting_buyer', seller_approved_by = 2",
+  "update offer set status = 'awaiting_network', buyer_approved_by = 3, buyer_branch_id = 2",
+]
+
+test "earlier approvals, tokens and duplicate serials go on working" {
+  with_old_database(first_migrations, old_rows, () => {
+    (tumi, zola, noor) =
+      (with_token("Tumi", "Tumi"), with_token("Zola", "Zola"), with_token("Noor", "Noor"))
+    expect approve(noor, 1).text_at("status") == "completed"
+    expect column(zola.get("/resources"), "items", "serial") == ["35-2099", "352099", "-", "--"]
+    for id in 1..=4 {
+      expect zola.patch("/resources/{id}", named("Spare")).status() == 200
+    }
+
+    for serial in ["3520-99", "35-2099", "352099"] {
+      device = json.object().put("name", "Phone").put("serial", serial).finish()
+      expect zola.post("/devices", device).text_at("code") == "serial_taken"
+    }
+
+    // New approvals with the earlier tokens bar nobody.
+    _ = zola.post("/offers", `{"buyer_id":1,"shop_ids":[1]}`)
+    _ = (approve(zola, 2), approve(tumi, 2, branch_id: 1))
+    expect approve(noor, 2).text_at("status") == "completed"
   })
 }

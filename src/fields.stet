@@ -18,9 +18,13 @@ pub Kind is Row
 pub const max_staff_code = 999_999
 pub type StaffCode = Int where 1 <= it <= max_staff_code
 
-// Lower case and spaces are refused, so that they can't be used to register a device twice.
-pub type Serial = Text where is_serial(it), "must have 1 to 40 capital letters, digits or hyphens"
+// Lower case and spaces are refused, so that they can't be used to register a device twice. Hyphens
+// are kept, and the database ignores them when it compares serials.
+pub type Serial = Text
+  where is_serial(it), "must have 1 to 40 capital letters, digits or hyphens, and not only hyphens"
 
 fn is_serial(text: Str) -> Bool {
-  1 <= text.size <= 40 and text.bytes.all(byte => byte is 'A'..='Z' | '0'..='9' | '-')
+  text.size <= 40
+    and text.bytes.all(byte => byte is 'A'..='Z' | '0'..='9' | '-')
+    and text.bytes.any(byte => byte != '-')
 }

@@ -59,7 +59,7 @@ fn add_device(manager: Manager, edit tx: Tx, new: NewDevice) -> Created<Resource
   added = tx.execute_one<Resource>("""
     insert into {manager.resources()} (company_id, kind, name, serial)
     values ({manager.company_id}, 'device', {new.name}, {new.serial})
-    on conflict (serial) do nothing returning *
+    on conflict do nothing returning *
     """)
     else fail error.conflict("that device is already registered", code: "serial_taken")
 

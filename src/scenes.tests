@@ -1,5 +1,6 @@
 // Helpers for the tests that run the real server beside an empty database.
 import json
+import sql
 import server/db { Schema }
 import server/scenarios { Reply, TestClient, as_user }
 import server/test_db
@@ -10,6 +11,12 @@ const admin_token: Str = "the admin's token for tests"
 
 pub fn with_server(scene: fn()) {
   test_db.run(main.main, database.Migrations.steps, settings: ["ADMIN_TOKEN={admin_token}"], scene)
+}
+
+// Starts the server on a database that has had only the first few migrations, and has these rows.
+pub fn with_old_database(migrations: Size, inserts: [Sql], scene: fn()) {
+  steps = database.Migrations.steps[..migrations]
+  test_db.run(main.main, steps, settings: ["ADMIN_TOKEN={admin_token}"], inserts: inserts, scene)
 }
 
 pub fn with_token(name: Str, token: Str) -> TestClient {
