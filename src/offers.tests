@@ -1,5 +1,7 @@
 import tasks
-import server/scenarios
+import server/db
+import server/scenarios { Reply }
+import server/test_db
 import ./scenes { add_company, admin, column, set_up_town, with_server }
 
 with scenarios
@@ -66,5 +68,51 @@ test "when a shop is offered to two buyers at once, only one offer is made" {
     })
 
     expect statuses.sorted() == [201, 409] and admin().get("/offers").int_at("items.size") == 1
+  })
+}
+
+// ## Sales that are too large
+
+// Gives Tala 201 shops, each with this many attendants of its own.
+fn add_crowded_shops(attendants: Int) {
+  with db.Pool = db.new_pool(), db.Db = test_db.of_scene() {
+    _ = db.execute("""
+      insert into shop (company_id, name, branch_id) select 1, 'Kiosk', 1 from generate_series(1, 201)
+      """)
+    _ = db.execute("""
+      insert into resource (company_id, kind, name, staff_code)
+      select 1, 'attendant', 'Clerk', code from generate_series(1, {201 * attendants}) code
+      """)
+    _ = db.execute("insert into link select 1, 1 + (id - 1) % 201, id from resource")
+  }
+}
+
+fn share(resource_id: Int, shop_ids: [Int]) {
+  with db.Pool = db.new_pool(), db.Db = test_db.of_scene() {
+    _ = db.execute("insert into link select 1, unnest({shop_ids}::bigint[]), {resource_id}")
+  }
+}
+
+fn advice_in(reply: Reply) -> Text {
+  expect reply.status() == 422 and reply.text_at("code") == "too_large"
+  reply.text_at("error")
+}
+
+test "a single shop that's too large to offer is told what to unlink" {
+  set_time_limit(5m)
+  with_server(() => {
+    (tala, zuri) = (add_company("Tala"), add_company("Zuri"))
+    add_crowded_shops(attendants: 99)
+    rover = tala.add_attendant("Rover", 99_999)
+    share(rover, List.filled_by(201, at => at + 1))
+
+    advice = advice_in(tala.offer(zuri, [1]))
+    expect advice.contains("unlink") and advice.contains("Rover") and advice.contains("{rover}")
+    expect not advice.contains("split")
+    expect advice_in(tala.offer(zuri, [1, 2]))
+      == "the sale involves over 20000 links, so split it into several offers"
+
+    expect tala.client.delete("/shops/1/resources/{rover}").status() == 204
+    expect tala.offer(zuri, [1]).status() == 201
   })
 }
