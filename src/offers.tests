@@ -1,3 +1,5 @@
+import json
+import random
 import tasks
 import server/db
 import server/scenarios { Reply }
@@ -73,17 +75,17 @@ test "when a shop is offered to two buyers at once, only one offer is made" {
 
 // ## Sales that are too large
 
-// Gives Tala 201 shops, each with this many attendants of its own.
-fn add_crowded_shops(attendants: Int) {
+// Gives Tala shops that each have this many attendants of their own.
+fn add_crowded_shops(shops: Int, attendants: Int) {
   with db.Pool = db.new_pool(), db.Db = test_db.of_scene() {
     _ = db.execute("""
-      insert into shop (company_id, name, branch_id) select 1, 'Kiosk', 1 from generate_series(1, 201)
+      insert into shop (company_id, name, branch_id) select 1, 'Kiosk', 1 from generate_series(1, {shops})
       """)
     _ = db.execute("""
       insert into resource (company_id, kind, name, staff_code)
-      select 1, 'attendant', 'Clerk', code from generate_series(1, {201 * attendants}) code
+      select 1, 'attendant', 'Clerk', code from generate_series(1, {shops * attendants}) code
       """)
-    _ = db.execute("insert into link select 1, 1 + (id - 1) % 201, id from resource")
+    _ = db.execute("insert into link select 1, 1 + (id - 1) % {shops}, id from resource")
   }
 }
 
@@ -102,7 +104,7 @@ test "a single shop that's too large to offer is told what to unlink" {
   set_time_limit(5m)
   with_server(() => {
     (tala, zuri) = (add_company("Tala"), add_company("Zuri"))
-    add_crowded_shops(attendants: 99)
+    add_crowded_shops(shops: 201, attendants: 99)
     rover = tala.add_attendant("Rover", 99_999)
     share(rover, List.filled_by(201, at => at + 1))
 
@@ -114,5 +116,64 @@ test "a single shop that's too large to offer is told what to unlink" {
 
     expect tala.client.delete("/shops/1/resources/{rover}").status() == 204
     expect tala.offer(zuri, [1]).status() == 201
+  })
+}
+
+data Sharer { id: Int, name: Text, shop_ids: List<Int> }
+
+// Each of the first 12 shops has a drawn few of three sharers who serve most shops, and of one who
+// serves only a few. So the busiest differs from shop to shop, is often tied, and may not serve it.
+test "following the advice always gets a single shop offered" {
+  set_time_limit(5m)
+  var rng = random.new(each(1, 2))
+  with_server(() => {
+    (tala, zuri) = (add_company("Tala"), add_company("Zuri"))
+    add_crowded_shops(shops: 250, attendants: 96)
+    draft = tala.offer(zuri, [tala.add_shop("Depot")]).int_at("id")
+
+    var sharers = List<Sharer>()
+    for at, name in ["Local", `"Rover" {id}`, "Van \\ 🚐", `{name}`] {
+      body = json.object().put("name", name)
+      added = if rng.below(2) == 0 {
+        tala.client.post("/attendants", body.put("staff_code", 90_000 + at).finish())
+      } else {
+        tala.client.post("/devices", body.put("serial", "{at}").finish())
+      }
+
+      reach = List.filled_by(if at == 0 { 20 } else { 250 }, n => n + 1)
+      shop_ids = reach.filter(shop => shop > 12 or rng.below(3) > 0)
+      share(added.int_at("id"), shop_ids)
+      sharers.push(Sharer { id: added.int_at("id"), name, shop_ids })
+    }
+
+    var refusals = 0
+    for shop in 1..=12 {
+      loop {
+        reply = if shop % 2 == 0 {
+          tala.offer(zuri, [shop])
+        } else {
+          tala.client.post("/offers/{draft}/revise", "\{\"shop_ids\":[{shop}]}")
+        }
+
+        if reply.status() is 200 | 201 { break }
+
+        busiest = sharers
+            .filter(sharer => sharer.shop_ids.has(shop))
+            .min_by(sharer => (-sharer.shop_ids.size, sharer.id))
+          else panic("a shop that shares nothing is never too large")
+        advice = advice_in(reply)
+        expect advice.contains("unlink") and not advice.contains("split")
+        expect advice.contains("{busiest.name} (id {busiest.id})")
+
+        expect tala.client.delete("/shops/{shop}/resources/{busiest.id}").status() == 204
+        for edit sharer in sharers {
+          if sharer.id == busiest.id { sharer.shop_ids.retain(id => id != shop) }
+        }
+
+        refusals += 1
+      }
+    }
+
+    expect refusals > 12
   })
 }
