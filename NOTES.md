@@ -22,7 +22,7 @@ The spec is silent on these. Each has the answer that the program follows today.
   list of those names. The alternative is to refuse a name that differs only in case or spacing.
 - **Should the limit on links count shops that lose nothing?** It does. If a shop's attendant also
   serves shops that have over 20,000 links in all, even that one shop can't be offered until the
-  seller unlinks them, though the refusal says to split the sale.
+  seller unlinks them.
 
 ## Rules that must always hold
 1. My shop has one managing company, and its attendants, devices and branch are that company's.

@@ -108,9 +108,13 @@ revision clears the bar along with the approvals. Account 1 is exempt, so **whoe
 can still act as anyone.**
 
 A shop has at most 100 links, and an offer 1,000 shops. Those, and the shops that share with them,
-may have 20,000 links in all. A handover of that size takes 10 to 15 seconds. The seller's and the
-buyer's writes wait for it, and everyone else's wait for its last few seconds. If those fill the
-database connections (SQL_POOL, which is 16), reads wait too.
+may have 20,000 links in all. Past that, an offer or a revision gets 422 `too_large`, and is told to
+split the sale. If it has just one shop, it's told to unlink what that shares, with the name and id
+of its attendant or device that serves the most shops, the lowest id on a tie.
+
+A handover of the largest size takes 5 to 15 seconds. The seller's and the buyer's writes wait for
+it, and everyone else's wait for its last few seconds. If those fill the database connections
+(SQL_POOL, which is 16), reads wait too.
 
 ## What's checked, and how
 

@@ -4,7 +4,7 @@ import json { Json }
 import sql { Row }
 import server/db { Tx }
 import server/row
-import ./access { BranchId, ShopId, Viewer }
+import ./access { BranchId, ResourceId, ShopId, Viewer }
 import ./untangling { Outcome, Outlet, Placement, Posting, Terms }
 
 const max_shops = 1000
@@ -40,11 +40,7 @@ pub fn propose(edit tx: Tx, seller: Viewer, terms: Terms) -> Contents {
 
   if terms.send.has_any(terms.keep) { fail error.bad_request("nothing can be both sent and kept") }
 
-  contents = assemble(edit tx, seller, terms) else fail error.new(
-    422,
-    "the sale involves over {max_links} links, so split it into several offers",
-    code: "too_large",
-  )
+  contents = assemble(edit tx, seller, terms) else fail too_large(edit tx, seller, terms)
 
   if contents.shops.count(shop => shop.goes_to is :buyer) != terms.sold.size {
     fail error.not_found("you have no such shop")
@@ -56,6 +52,32 @@ pub fn propose(edit tx: Tx, seller: Viewer, terms: Terms) -> Contents {
   }
 
   contents
+}
+
+data Sharer is Row { id: ResourceId, name: Text }
+
+// A single shop can't be split, so its seller is told what to unlink instead.
+fn too_large(edit tx: Tx, seller: Viewer, terms: Terms) -> error.Error {
+  [shop_id] = terms.sold.keys() else return error.new(
+    422,
+    "the sale involves over {max_links} links, so split it into several offers",
+    code: "too_large",
+  )
+
+  busiest = row.required(tx.one<Sharer>("""
+    select id, name from {seller.resources()}
+    where id in (select link.resource_id from {seller.links()} where link.shop_id = {shop_id})
+    order by (select count(*) from {seller.links()} where link.resource_id = resource.id) desc, id
+    limit 1
+    """))
+  refusal = error.new(
+    422,
+    "the sale involves over {max_links} links, so unlink what the shop shares",
+    code: "too_large",
+  )
+  error.with_sentence(refusal, `starting with {sharer}, which serves the most shops`, [
+    ("sharer", "{busiest.name} (id {busiest.id})"),
+  ])
 }
 
 // Returns whether assembling the offer again would show anything different.

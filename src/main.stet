@@ -2,6 +2,8 @@
 // of copies can share the database. NOTES.md lists the rules that must always hold.
 
 import cores
+import error
+import json
 import keys
 import settings
 import system
@@ -93,6 +95,17 @@ fn add_routes(edit router: http.Router<Bearer>) {
   router.health("/healthz", () => true)
 }
 
+// An error's message is logged, so it can't hold a name. A refusal that has to give one goes on in
+// a sentence, which only the caller gets.
+fn reply_to_error(request: http.Request, e: error.Error) -> http.Response {
+  if e.status == 422 and e.sentence() is some((sentence, [(placeholder, value)])) {
+    message = "{e.public_message()}, {sentence.replace("\{{placeholder}}", value)}"
+    return http.json(422, json.object().put("error", message).put("code", e.client_code()).finish())
+  }
+
+  http.json_errors(request, e)
+}
+
 // HOSTS lists the names that the server answers to, and DATABASE_URL names the database.
 fn main() {
   system.private_file_modes()  // so that this machine's other users can't read what it saves
@@ -127,7 +140,7 @@ fn main() {
         port,
         http_config,
         request => access.sign_in(request, admin_token),
-        http.json_errors,
+        reply_to_error,
         add_routes,
       )
     }
