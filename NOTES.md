@@ -1,28 +1,14 @@
 # Notes
 
 ## Open questions for the owner
-The spec is silent on these. Each has the answer that the program follows today.
+Each has the answer that the program follows today.
 
-- **Who gets a shared attendant or device?** The seller keeps it, unless the offer sends it. One that
-  serves only sold shops goes with them, unless the offer keeps it.
-- **Can a branch be sold?** No. Branches stay with the seller, and the buyer names one of its own to
-  supervise the shops when it approves.
-- **Does the buyer see a shop's earlier history?** No. Only the seller and network staff do.
-- **What if the shops change while an offer waits?** Daily work goes on. If it changes anything that
-  the offer shows, nobody can approve until the seller revises it, and the approvals start again.
-- **May the buyer see the shops that are left behind?** It sees those that share an attendant or a
-  device with a sold shop, as the offer shows them, since all three parties approve one document.
-- **Do gaps in ids count as seeing something?** No. Ids come from counters that all companies share,
-  so gaps show how busy the network is. On a quiet one, a seller can work out from its history's ids
-  how many codes a handover changed, and how many entries have been recorded since.
-- **Can a device change company outside a sale?** No. Its serial stays taken even once it's inactive,
-  so whoever buys a retired handset, or owns one that another company entered by mistake, can't
-  register it. The alternative is for network staff to be able to release a serial.
-- **Are `Tala`, `tala` and `Tala ` different companies?** Yes, though a seller picks its buyer from a
-  list of those names. The alternative is to refuse a name that differs only in case or spacing.
-- **Should the limit on links count shops that lose nothing?** It does. If a shop's attendant also
-  serves shops that have over 20,000 links in all, even that one shop can't be offered until the
-  seller unlinks them.
+- **Should earlier tokens be revoked?** They aren't, and they count as issued by account 1. So a member
+  of staff who kept companies' tokens that they issued back then, or a second network account's, can
+  still complete a sale alone. Replacing every earlier token ends that.
+- **Should two members of staff be able to complete a sale between them?** They can, if one issues
+  both companies' tokens and the other gives the last approval. The companies' histories show who
+  issued the tokens. The alternative is for each company to issue its own.
 
 ## Rules that must always hold
 1. My shop has one managing company, and its attendants, devices and branch are that company's.
@@ -46,7 +32,11 @@ The spec is silent on these. Each has the answer that the program follows today.
 - History is listed in the order that each company's changes were made. An entry's time is when its
   request began. A company sees its entries at once. Network staff may see one late, but it's there
   once the requests that were then under way have ended.
-- A company that buys a shop back doesn't get the history of the time between.
+- A buyer doesn't see a shop's earlier history. Only the seller and network staff do. A company that
+  buys a shop back doesn't get the history of the time between.
+- Gaps in ids don't count as seeing something. Ids come from counters that all companies share, so
+  gaps show how busy the network is. On a quiet one, a seller can work out from its history's ids how
+  many codes a handover changed, and how many entries have been recorded since.
 - History has who did what. Adding a branch, a company or an account isn't recorded, and nor is
   anything about a network account's token.
 - Issuing or revoking a company account's token takes its turn among that company's writes. So it
@@ -54,9 +44,11 @@ The spec is silent on these. Each has the answer that the program follows today.
 - A company's people all have the same rights. Network staff can't edit a company's register.
 - A token or an approval from before issuers were recorded counts as issued by account 1.
 - Revoking account 1's token doesn't stop ADMIN_TOKEN. Change the setting to do that.
-- Company names are unique, and anyone who's signed in can list them.
-- A serial is unique in the whole network, even once its device is inactive. So a company can tell
-  that a serial is registered, but not to whom. A serial can't be edited.
+- Company names are unique as they're spelled, so `Tala`, `tala` and `Tala ` are different companies.
+  Anyone who's signed in can list them.
+- A serial is unique in the whole network. It stays taken once its device is inactive, so that a
+  stolen handset can't be registered again, and a device changes company only in a sale. A company
+  can tell that a serial is registered, but not to whom. A serial can't be edited or released.
 - Devices from before hyphens were ignored go on working, even if their serials match or have only
   hyphens.
 - A staff code is unique in its company, and only a handover changes it. An inactive attendant keeps
@@ -64,8 +56,16 @@ The spec is silent on these. Each has the answer that the program follows today.
 - Making an attendant or a device inactive removes its links, and making it active doesn't restore
   them. One that serves no sold shop never moves.
 - A shop never opens by itself, whether after a handover or when it's given what it lacked.
-- Opening, closing or renaming a shop that an offer shows puts the offer out of date. It's current
-  again if the change is undone.
+- The seller keeps a shared attendant or device, unless the offer sends it. One that serves only sold
+  shops goes with them, unless the offer keeps it.
+- A branch can't be sold. The buyer names one of its own to supervise the shops when it approves.
+- The buyer sees the shops left behind that share an attendant or a device with a sold shop, as the
+  offer shows them, since all three parties approve one document.
+- The limit on links counts shops that lose nothing. If a shop's attendant also serves shops that have
+  over 20,000 links in all, even that one shop can't be offered until the seller unlinks them.
+- Daily work goes on while an offer waits. If it changes anything that the offer shows, as by opening,
+  closing or renaming a shop, nobody can approve until the change is undone, or the seller revises
+  the offer and the approvals start again.
 - An offer doesn't expire, its buyer can't be changed, and it has no price.
 - The buyer loses sight of an offer when it's revised, until the seller approves it again.
 - Clashing codes are renumbered in the order of the attendants' ids. If the buyer has too few codes

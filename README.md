@@ -6,7 +6,7 @@ seller, the buyer and network staff approve that in turn. The handover then renu
 codes, and reports the shops that need an attendant or a device before they can reopen.
 
 It's an HTTP service that keeps its data in Postgres 14 or later. NOTES.md has its rules, and the
-questions that the spec leaves open.
+questions that are still open.
 
 ## Running it
 
@@ -42,6 +42,8 @@ HOST and PORT to listen elsewhere. On an empty database, this sells a shop that 
 
 The last reply's `handover` says that Amina's code is now 1, that Market needs a device, and that
 Pier needs an attendant and a device.
+
+To upgrade, stop the old copies first. One that goes on serving doesn't keep the newer rules.
 
 ## Routes
 
@@ -185,8 +187,9 @@ date, or what an entry's summary says.
 
 ### Only tested
 
-That leaves reading the register for a plan, what's written to history, sign-in, that valid requests
-work, and which rows each caller can see or change, which is most of rules 6 and 7.
+That leaves reading the register for a plan, what's written to history and paging through it, sign-in,
+who may add accounts and issue tokens, that valid requests work, and which rows each caller can see
+or change, which is most of rules 6 and 7.
 - The server is compared with a plain model of three companies and three members of staff, on
   generated actions and four long runs. Offers wait, overlap, go out of date, and are revised and
   canceled, while staff issue tokens. The test compares each company's register, offers and history,
@@ -197,5 +200,7 @@ work, and which rows each caller can see or change, which is most of rules 6 and
   handover. A run tries only some of the orders and faults.
 - Staff and companies follow the history while each kind of write is stalled before its commit, and
   staff follow it through a real handover of 300 shops (8).
+- An approval's token is replaced or revoked while it's under way (9). Serials are drawn with all
+  kinds of hyphens (10), and the server is started on a database that has duplicates.
 - The database's rules are sent plain SQL that breaks them, and the built program runs the largest
   sale while three companies work.
