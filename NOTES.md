@@ -3,9 +3,9 @@
 ## Open questions for the owner
 Each has the answer that the program follows today.
 
-- **Should earlier tokens be revoked?** They aren't, and they count as issued by account 1. So a member
-  of staff who kept companies' tokens that they issued back then, or a second network account's, can
-  still complete a sale alone. Replacing every earlier token ends that.
+- **Should earlier tokens be revoked?** They aren't, and they count as issued by account 1. So a
+  member of staff who kept companies' tokens that they issued back then, or a second network
+  account's, can still complete a sale alone. Replacing every earlier token ends that.
 - **Should two members of staff be able to complete a sale between them?** They can, if one issues
   both companies' tokens and the other gives the last approval. The companies' histories show who
   issued the tokens. The alternative is for each company to issue its own.
@@ -22,21 +22,21 @@ Each has the answer that the program follows today.
 7. No other company sees or changes my register, apart from what I show it in an offer.
 8. When I page through the history, from any `next` and with any filters, I miss no entry that I may
    see, whatever else is going on.
-9. Apart from account 1, no member of network staff can complete a sale on an approval that was given
-   with a token which they issued.
+9. Apart from account 1, no member of network staff can complete a sale on an approval that was
+   given with a token which they issued.
 10. A handset that's registered can't be registered again, however its serial is hyphenated.
 
 ## Other rules
-- A company's writes take turns, so other people's work can delay one but never makes it start again.
-  A request is given up after 2 minutes.
+- A company's writes take turns, so other people's work can delay one but never makes it start
+  again. A request is given up after 2 minutes.
 - History is listed in the order that each company's changes were made. An entry's time is when its
   request began. A company sees its entries at once. Network staff may see one late, but it's there
   once the requests that were then under way have ended.
 - A buyer doesn't see a shop's earlier history. Only the seller and network staff do. A company that
   buys a shop back doesn't get the history of the time between.
 - Gaps in ids don't count as seeing something. Ids come from counters that all companies share, so
-  gaps show how busy the network is. On a quiet one, a seller can work out from its history's ids how
-  many codes a handover changed, and how many entries have been recorded since.
+  gaps show how busy the network is. On a quiet one, a seller can work out from its history's ids
+  how many codes a handover changed, and how many entries have been recorded since.
 - History has who did what. Adding a branch, a company or an account isn't recorded, and nor is
   anything about a network account's token.
 - Issuing or revoking a company account's token takes its turn among that company's writes. So it
@@ -44,8 +44,8 @@ Each has the answer that the program follows today.
 - A company's people all have the same rights. Network staff can't edit a company's register.
 - A token or an approval from before issuers were recorded counts as issued by account 1.
 - Revoking account 1's token doesn't stop ADMIN_TOKEN. Change the setting to do that.
-- Company names are unique as they're spelled, so `Tala`, `tala` and `Tala ` are different companies.
-  Anyone who's signed in can list them.
+- Company names are unique as they're spelled, so `Tala`, `tala` and `Tala ` are different
+  companies. Anyone who's signed in can list them.
 - A serial is unique in the whole network. It stays taken once its device is inactive, so that a
   stolen handset can't be registered again, and a device changes company only in a sale. A company
   can tell that a serial is registered, but not to whom. A serial can't be edited or released.
@@ -56,16 +56,16 @@ Each has the answer that the program follows today.
 - Making an attendant or a device inactive removes its links, and making it active doesn't restore
   them. One that serves no sold shop never moves.
 - A shop never opens by itself, whether after a handover or when it's given what it lacked.
-- The seller keeps a shared attendant or device, unless the offer sends it. One that serves only sold
-  shops goes with them, unless the offer keeps it.
+- The seller keeps a shared attendant or device, unless the offer sends it. One that serves only
+  sold shops goes with them, unless the offer keeps it.
 - A branch can't be sold. The buyer names one of its own to supervise the shops when it approves.
 - The buyer sees the shops left behind that share an attendant or a device with a sold shop, as the
   offer shows them, since all three parties approve one document.
-- The limit on links counts shops that lose nothing. If a shop's attendant also serves shops that have
-  over 20,000 links in all, even that one shop can't be offered until the seller unlinks them.
-- Daily work goes on while an offer waits. If it changes anything that the offer shows, as by opening,
-  closing or renaming a shop, nobody can approve until the change is undone, or the seller revises
-  the offer and the approvals start again.
+- The limit on links counts shops that lose nothing. If a shop's attendant also serves shops that
+  have over 20,000 links in all, even that one shop can't be offered until the seller unlinks them.
+- Daily work goes on while an offer waits. If it changes anything that the offer shows, as by
+  opening, closing or renaming a shop, nobody can approve until the change is undone, or the seller
+  revises the offer and the approvals start again.
 - An offer doesn't expire, its buyer can't be changed, and it has no price.
 - The buyer loses sight of an offer when it's revised, until the seller approves it again.
 - Clashing codes are renumbered in the order of the attendants' ids. If the buyer has too few codes

@@ -177,8 +177,8 @@ These are checked as the program runs, and hold for plain SQL too, unless it tur
   closed as it says (3, 4).
 - A company's staff codes are unique. One changes only as its attendant changes company, and only if
   someone there has it (5).
-- No two serials match without their hyphens, apart from those marked as old duplicates, which only
-  the migration does (10).
+- No two serials match without their hyphens, apart from those marked as old duplicates (10). No
+  route marks one, though plain SQL could.
 - History is never changed or deleted. A company gets no entry about another's shop or resource,
   apart from the seller's entries, in the handover, that they left or were unlinked (6, 7).
 

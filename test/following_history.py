@@ -59,7 +59,10 @@ with serving():
     follower, stop = Follower(limit=5), threading.Event()
     follower.read_to_the_end()
     with concurrent.futures.ThreadPoolExecutor(2) as pool:
-        workers = [pool.submit(add_attendants, bystander, stop), pool.submit(follow, follower, stop)]
+        workers = [
+            pool.submit(add_attendants, bystander, stop),
+            pool.submit(follow, follower, stop),
+        ]
         try:
             time.sleep(0.2)
             call(ADMIN, "POST", "/offers/1/approve", {"revision": 1})
@@ -70,4 +73,5 @@ with serving():
 
     seen, listed = follower.read_to_the_end(), Follower(limit=100).read_to_the_end()
     assert seen == listed, f"staff missed {len(listed) - len(seen)} of {len(listed)} entries"
-    assert sum(each.get("offer_id") == 1 and each["account_id"] == 1 for each in seen.values()) == 4202
+    of_the_sale = [entry for entry in seen.values() if entry.get("offer_id") == 1]
+    assert sum(entry["account_id"] == 1 for entry in of_the_sale) == 4202
