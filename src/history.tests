@@ -61,7 +61,9 @@ const stalling: List<Sql> = [
 
 // Sends a write, and stalls it just after it has added to the history, until `meanwhile` returns.
 fn while_stalled<T: Owned>(write: Call, meanwhile: concurrent fn() -> T) -> T {
-  with db.Pool = db.new_pool(), db.Db = test_db.of_scene() {
+  var database = test_db.of_scene()
+  database.idle_transaction_timeout = none  // The stall lasts as long as `meanwhile` does.
+  with db.Pool = db.new_pool(), db.Db = database {
     for statement in stalling { _ = db.execute(db.unchecked(statement)) }
     (status, result) = tasks.all(
       () => {
