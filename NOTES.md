@@ -3,12 +3,11 @@
 ## Open questions for the owner
 Each has the answer that the program follows today.
 
-- **Should earlier tokens be revoked?** They aren't, and they count as issued by account 1. So a
-  member of staff who kept companies' tokens that they issued back then, or a second network
-  account's, can still complete a sale alone. Replacing every earlier token ends that.
-- **Should two members of staff be able to complete a sale between them?** They can, if one issues
-  both companies' tokens and the other gives the last approval. The companies' histories show who
-  issued the tokens. The alternative is for each company to issue its own.
+- **Does it break rule 13 if the other company can guess a replacement from what the offer has to
+  show?** It's taken not to. `needs` shows which kind a shop was given, and if the offer sends only
+  one of that kind, the seller may suspect it. And a company that buys an attendant in a second sale,
+  and then sees the first offer go out of date, may suspect that they were named. The ticket's cases
+  call for both. The alternative is to show each company only its own side's effects.
 
 ## Rules that must always hold
 1. My shop has one managing company, and its attendants, devices and branch are that company's.
@@ -25,6 +24,11 @@ Each has the answer that the program follows today.
 9. Apart from account 1, no member of network staff can complete a sale on an approval that was
    given with a token which they issued.
 10. A handset that's registered can't be registered again, however its serial is hyphenated.
+11. A handover makes exactly the replacement links that were approved, together with the rest of the
+    sale, or it changes nothing.
+12. A shop that the offer shows as staying open is never closed by its handover, even for a moment.
+13. Nothing about an offer, its history or its refusals tells the other company which attendants or
+    devices I named as replacements.
 
 ## Other rules
 - A company's writes take turns, so other people's work can delay one but never makes it start
@@ -42,7 +46,10 @@ Each has the answer that the program follows today.
 - Issuing or revoking a company account's token takes its turn among that company's writes. So it
   waits for the company's handover, and the old token works until then.
 - A company's people all have the same rights. Network staff can't edit a company's register.
-- A token or an approval from before issuers were recorded counts as issued by account 1.
+- A token or an approval from before issuers were recorded counts as issued by account 1, and isn't
+  revoked. So staff who kept such tokens can complete a sale alone, until those are replaced.
+- Two members of staff can complete a sale between them, if one issues both companies' tokens and
+  the other gives the last approval. The companies' histories show who issued the tokens.
 - Revoking account 1's token doesn't stop ADMIN_TOKEN. Change the setting to do that.
 - Company names are unique as they're spelled, so `Tala`, `tala` and `Tala ` are different
   companies. Anyone who's signed in can list them.
@@ -65,7 +72,15 @@ Each has the answer that the program follows today.
   have over 20,000 links in all, even that one shop can't be offered until the seller unlinks them.
 - Daily work goes on while an offer waits. If it changes anything that the offer shows, as by
   opening, closing or renaming a shop, nobody can approve until the change is undone, or the seller
-  revises the offer and the approvals start again.
+  revises the offer and the approvals start again. The same goes while either company has a
+  replacement that would now be refused.
+- What an offer shows counts its replacements. So if a shop that's left behind has a replacement
+  attendant, giving it another attendant leaves the offer up to date. Linking the replacement itself
+  doesn't, since it then already serves the shop.
+- A shop may be given a replacement of a kind that it doesn't need. Several offers may name the same
+  attendant or device.
+- An empty `replacements` is the same as none, even in the seller's or network staff's approval.
+- The buyer can't change its replacements once it has approved, unless the seller revises.
 - An offer doesn't expire, its buyer can't be changed, and it has no price.
 - The buyer loses sight of an offer when it's revised, until the seller approves it again.
 - Clashing codes are renumbered in the order of the attendants' ids. If the buyer has too few codes
