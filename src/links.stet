@@ -11,7 +11,7 @@ import ./shops { Shop }
 
 // The database rereads a shop's links whenever one changes, so a handover's time grows with the
 // square of this.
-const max_links_of_shop = 100
+pub const max_links_of_shop = 100
 
 pub fn add_routes(edit router: http.Router<Bearer>) {
   router.change("PUT /shops/:shop_id/resources/:resource_id", link)
