@@ -464,5 +464,112 @@ pub Migrations is db.Schema {
           where serial is not null and not is_old_duplicate
         """,
     ),
+    // An older build would neither show an offer's replacements nor clear them in a revision, so it
+    // mustn't start.
+    db.step(
+      "add_replacements",
+      """
+        alter table offer
+          add column seller_replacements jsonb not null default '[]',
+          add column buyer_replacements jsonb not null default '[]',
+          add constraint buyer_names_replacements_as_it_approves
+            check (buyer_approved_by is not null or buyer_replacements = '[]')
+        """,
+    ).block_rollback(),
+    db_rules.on_update(
+      "replacements_stay_as_approved",
+      "offer",
+      """
+        (new.seller_replacements = old.seller_replacements
+          or new.revision > old.revision and new.seller_approved_by is null)
+        and (new.buyer_replacements = old.buyer_replacements
+          or old.buyer_approved_by is null or new.buyer_approved_by is null)
+        """,
+    ),
+    // The first four checks are as they were. An offer's contents leave out its replacements, so
+    // the last now counts those.
+    db.step(
+      "check_replacements_in_handovers",
+      """
+        create or replace function check_handover() returns trigger language plpgsql as $$
+        declare
+          shops jsonb = new.contents -> 'shops';
+          resources jsonb = new.contents -> 'resources';
+          replacements jsonb = new.seller_replacements || new.buyer_replacements;
+          kinds_given jsonb = (
+            select jsonb_object_agg(shop_id, kinds) from (
+              select shop_id, jsonb_agg(kind) as kinds
+              from jsonb_to_recordset(replacements) named (shop_id bigint, kind text) group by 1
+            ) by_shop);
+        begin
+          if new.completed_at <> now() then
+            raise sqlstate '23R01' using constraint = 'handover_is_dated_now';
+          end if;
+
+          if array(
+            select id from jsonb_to_recordset(shops) shown (id bigint, goes_to text)
+            where goes_to = 'buyer' order by 1
+          ) <> array(
+            select (
+              select id from shop where id = history.shop_id
+                and company_id = new.buyer_id and branch_id = new.buyer_branch_id)
+            from history where offer_id = new.id and event = 'shop_left' order by 1
+          ) then
+            raise sqlstate '23R01' using constraint = 'handover_moves_the_approved_shops';
+          end if;
+
+          if array(
+            select id from jsonb_to_recordset(resources) shown (id bigint, goes_to text)
+            where goes_to = 'buyer' order by 1
+          ) <> array(
+            select (
+              select id from resource where id = history.resource_id and company_id = new.buyer_id)
+            from history where offer_id = new.id and event = 'resource_left' order by 1
+          ) then
+            raise sqlstate '23R01' using constraint = 'handover_moves_the_approved_resources';
+          end if;
+
+          if exists (
+            select 1 from jsonb_to_recordset(resources) shown (id bigint, kept_shop_ids bigint[])
+            where (kept_shop_ids <@ array(select shop_id from link where resource_id = shown.id))
+              is not true
+          ) then
+            raise sqlstate '23R01' using constraint = 'handover_keeps_the_approved_links';
+          end if;
+
+          if exists (
+            select 1
+            from jsonb_to_recordset(replacements) named (shop_id bigint, resource_id bigint, kind text)
+            where kind is distinct from (
+              select resource.kind from link join resource on resource.id = link.resource_id
+              where link.shop_id = named.shop_id and link.resource_id = named.resource_id)
+          ) then
+            raise sqlstate '23R01' using constraint = 'handover_makes_the_approved_links';
+          end if;
+
+          if exists (
+            select shop_id, resource_id from link where shop_id = any(array(
+              select id from jsonb_to_recordset(shops) shown (id bigint, goes_to text)
+              where goes_to = 'buyer'))
+            except select unnest(kept_shop_ids), id
+              from jsonb_to_recordset(resources) shown (id bigint, kept_shop_ids bigint[])
+            except select *
+              from jsonb_to_recordset(new.buyer_replacements) named (shop_id bigint, resource_id bigint)
+          ) then
+            raise sqlstate '23R01' using constraint = 'handover_gives_sold_shops_no_other_links';
+          end if;
+
+          if exists (
+            select 1 from jsonb_to_recordset(shops) shown (id bigint, was_open boolean, needs jsonb)
+            where (was_open and needs <@ coalesce(kinds_given -> shown.id::text, '[]'))
+              is distinct from (select is_open from shop where shop.id = shown.id)
+          ) then
+            raise sqlstate '23R01' using constraint = 'handover_closes_the_approved_shops';
+          end if;
+
+          return null;
+        end $$
+        """,
+    ),
   ]
 }

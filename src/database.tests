@@ -392,6 +392,54 @@ test "a handover that the database refuses is the server's fault, and changes no
   })
 }
 
+// ## Replacements
+
+// Zuri approves the sale of Market in plain SQL, and names its new device 6 for it.
+const approval_with_till: Sql = `
+  update offer set status = 'awaiting_network', buyer_approved_by = 3, buyer_branch_id = 2,
+    buyer_token_issued_by = 1,
+    buyer_replacements = '[{"shop_id": 1, "resource_id": 6, "kind": "device"}]'
+  `
+
+test "the database keeps replacements as they were approved" {
+  with_server(() => {
+    town = set_up_town()
+    _ = (town.zuri.add_device("Till"), town.tala.offer(town.zuri, [town.market]))
+    rule = "replacements_stay_as_approved"
+    expect is_refused(`update offer set seller_replacements = '[{}]'`, rule)
+
+    _ = approve(town.tala.client, 1)
+    expect is_refused(`update offer set seller_replacements = '[{}]', revision = 2`, rule)
+    expect is_refused(
+      `update offer set buyer_replacements = '[{}]'`,
+      "buyer_names_replacements_as_it_approves",
+    )
+
+    expect refusal([approval_with_till]) is none
+    expect is_refused("update offer set buyer_replacements = '[]'", rule)
+  })
+}
+
+test "the database takes a handover only with its replacements, and with their shop still open" {
+  with_server(() => {
+    town = set_up_town()
+    _ = (town.zuri.add_device("Till"), town.zuri.add_device("Spare"))
+    _ = approve(town.tala.client, town.tala.offer(town.zuri, [town.market]).int_at("id"))
+    expect refusal([approval_with_till]) is none
+
+    link_till: Sql = "insert into link values (2, 1, 6)"
+    link_spare: Sql = "insert into link values (2, 1, 7)"
+    open: Sql = "update shop set is_open = true where id = 1"
+    expect are_refused(handover_and([link_spare, open]), "handover_makes_the_approved_links")
+    expect are_refused(
+      handover_and([link_till, link_spare, open]),
+      "handover_gives_sold_shops_no_other_links",
+    )
+    expect are_refused(handover_and([link_till]), "handover_closes_the_approved_shops")
+    expect refusal(handover_and([link_till, open])) is none
+  })
+}
+
 // ## Older data
 
 // The schema from before issuers were recorded, and serials were compared without their hyphens.
