@@ -5,6 +5,7 @@ import sql { Row }
 import server/db { Tx }
 import server/row
 import ./access { BranchId, ResourceId, ShopId, Viewer }
+import ./replacements { Replacement }
 import ./untangling { Outcome, Outlet, Placement, Posting, Terms }
 
 const max_shops = 1000
@@ -23,6 +24,7 @@ pub data Supervision is Json, Row {
 // What the parties approve. It's saved with the offer, and never follows a later change to the
 // register, so it can't show the seller what the buyer has done since. A trigger in
 // database.stet reads its `shops` and `resources` as JSON, to check a handover against them.
+// As it's saved, it doesn't count the offer's replacements.
 pub data Contents {
   terms: Terms,
   shops: List<Outcome>,
@@ -31,6 +33,11 @@ pub data Contents {
 }
 
 pub Contents is Json { is_saved = true }
+
+pub fn Contents.counting(take self, named: [Replacement]) -> Contents {
+  shops = replacements.outcomes_with(@shops, named)
+  Contents { ..self, shops }
+}
 
 // Assembles a new offer or revision, and refuses terms that don't make sense.
 pub fn propose(edit tx: Tx, seller: Viewer, terms: Terms) -> Contents {
@@ -80,18 +87,24 @@ fn too_large(edit tx: Tx, seller: Viewer, terms: Terms) -> error.Error {
   ])
 }
 
-// Returns whether assembling the offer again would show anything different.
-pub fn is_out_of_date(edit tx: Tx, seller: Viewer, contents: Contents) -> Bool {
+// Returns whether assembling the offer again would show anything different. `contents` counts the
+// replacements, so a change that they make up for doesn't matter.
+pub fn is_out_of_date(
+  edit tx: Tx,
+  seller: Viewer,
+  contents: Contents,
+  named: [Replacement],
+) -> Bool {
   claim if succeeds {
     any assemble(_, owner, terms) returned current {
       owner.company_id == seller.company_id
         and terms == contents.terms
-        and result == (current != some(contents))
+        and result == not (current is some(assembled) and assembled.counting(named) == contents)
     }
   }
 
   current = assemble(edit tx, seller, contents.terms) else return true
-  current != contents
+  current.counting(named) != contents
 }
 
 // Returns none if the sale involves too many links.

@@ -1,5 +1,6 @@
 // The parties approve, revise and cancel an offer. The last approval hands its shops over.
 import error
+import format
 import json { Json }
 import sql
 import server/db { Tx }
@@ -13,7 +14,9 @@ import ./handover { Deal }
 import ./handover_history
 import ./history { Event, Happening }
 import ./offers { Offer, OfferView }
+import ./replacements { Pair }
 import ./untangling { Terms }
+import ./vetting
 
 pub fn add_routes(edit router: http.Router<Bearer>) {
   router.with(offers.limits, group => {
@@ -112,18 +115,24 @@ fn deal_of(viewer: Viewer, offer: Offer) -> Deal {
     buyer: viewer.acting_for(offer.heading.buyer_id),
     buyer_branch_id: offer.heading.buyer_branch_id
       else panic("the buyer's approval names a branch"),
-    contents: offer.contents.value,
+    contents: offer.shown(),
+    seller_replacements: offer.seller_replacements.value,
   }
 }
 
+data Revision is Json { terms: format.Flat<Terms>, replacements: List<Pair> = [] }
+
 // Assembles the offer again, on these terms.
-fn revise_offer(viewer: Viewer, edit tx: Tx, id: OfferId, terms: Terms) -> OfferView {
+fn revise_offer(viewer: Viewer, edit tx: Tx, id: OfferId, revision: Revision) -> OfferView {
+  terms = revision.terms.value
   Turn { offer, status, .. } = take_turn(edit tx, viewer, id, :revise)
   contents = assembly.propose(edit tx, viewer, terms)
+  named = vetting.vet(edit tx, vetting.as_seller(viewer), contents, revision.replacements)
   seller = viewer.acting_for(offer.heading.seller_id)
   tx.must_change("""
     update {seller.offers()}
     set status = {status}, revision = revision + 1, contents = {json.AsText(contents)},
+      seller_replacements = {json.AsText(named)},
       seller_approved_by = null, buyer_approved_by = null, buyer_branch_id = null,
       seller_token_issued_by = null, buyer_token_issued_by = null
     where id = {id}

@@ -2,20 +2,23 @@
 // approval.
 import error
 import json { Json }
+import sql { Row }
 import server/db { Tx }
-import ./access { BranchId, Manager, OfferId, ResourceId, ShopId }
+import ./access { BranchId, CompanyId, Manager, OfferId, ResourceId, ShopId }
 import ./assembly { Contents }
 import ./fields { StaffCode }
+import ./replacements { Pair, Replacement }
 import ./staff_codes
 import ./untangling { Placement }
 
-// The contents have to be up to date with the seller's register.
+// The contents count the replacements, and both have to be up to date with the register.
 pub data Deal {
   offer_id: OfferId,
   seller: Manager,
   buyer: Manager,
   buyer_branch_id: BranchId,
   contents: Contents,
+  seller_replacements: List<Replacement>,
 }
 
 pub data Renumbering { id: ResourceId, name: Text, old_code: StaffCode, new_code: StaffCode }
@@ -28,6 +31,7 @@ pub fn carry_out(edit tx: Tx, deal: Deal) -> List<Renumbering> {
   cut_links(edit tx, deal)
   move_resources(edit tx, deal, moving, renumbered)
   move_shops(edit tx, deal)
+  link_replacements(edit tx, deal.seller, deal.seller_replacements)
   renumbered
 }
 
@@ -93,4 +97,11 @@ fn move_shops(edit tx: Tx, deal: Deal) {
     update {deal.seller.links_going_to(deal.buyer)} set company_id = {deal.buyer.company_id}
     where shop_id = any({sold})
     """)
+}
+
+data NewLink is Row { company_id: CompanyId, pair: Pair }
+
+fn link_replacements(edit tx: Tx, manager: Manager, named: [Replacement]) {
+  added = named.map(each => NewLink { company_id: manager.company_id, pair: each.pair() })
+  _ = tx.insert_all(manager.links(), added)
 }

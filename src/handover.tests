@@ -48,7 +48,8 @@ test "only the codes that clash are renumbered, and the seller isn't told the ne
     attendants = town.zuri.client.get("/resources?kind=attendant")
     expect column(attendants, "items", "staff_code") == ["3", "2", "1"]
 
-    expect town.zuri.client.get("/offers/1").body == done.body
+    expect town.zuri.client.get("/offers/1").body
+      == done.body.replace(`"seller_replacements":[],`, "")
     expect not town.tala.client.get("/offers/1").contains("renumbered")
   })
 }

@@ -1,15 +1,18 @@
 // What a handover adds to the seller's history and to the buyer's.
+import sql { Row }
 import server/db { Tx }
-import ./access { Manager, OfferId }
+import ./access { Manager, OfferId, ResourceId }
 import ./companies
 import ./handover { Deal, Renumbering }
 import ./history { Happening }
+import ./replacements { Replacement }
 import ./untangling { Outcome }
 
 pub fn record(edit tx: Tx, deal: Deal, renumbered: [Renumbering]) {
   seller_name = companies.find(edit tx, deal.seller.company_id).name
   buyer_name = companies.find(edit tx, deal.buyer.company_id).name
-  record_for(edit tx, deal.seller, deal.offer_id, for_seller(deal, buyer_name))
+  sellers_links = new_links(edit tx, deal.seller, deal, deal.seller_replacements)
+  record_for(edit tx, deal.seller, deal.offer_id, for_seller(deal, buyer_name) + sellers_links)
   record_for(edit tx, deal.buyer, deal.offer_id, for_buyer(deal, seller_name, renumbered))
 }
 
@@ -72,6 +75,25 @@ fn for_buyer(deal: Deal, seller_name: Str, renumbered: [Renumbering]) -> List<Ha
     event: :renumbered,
     summary: "{each.name}'s staff code changed from {each.old_code} to {each.new_code}",
     resource_id: each.id,
+  })
+}
+
+data ResourceName is Row { id: ResourceId, name: Text }
+
+// A replacement may have been renamed while the offer waited, so this reads the names as they are.
+fn new_links(edit tx: Tx, manager: Manager, deal: Deal, named: [Replacement]) -> List<Happening> {
+  if named.is_empty() { return [] }
+
+  found = tx.all<ResourceName>("""
+    select id, name from {manager.resources()} where id = any({named.map(each => each.resource_id)})
+    """)
+  names = Map.of(found, resource => (resource.id, copy resource.name))
+  shop_names = Map.of(deal.contents.shops, shop => (shop.id, copy shop.name))
+  named.map(each => Happening {
+    event: :linked,
+    summary: "{names[each.resource_id]} began to serve {shop_names[each.shop_id]}",
+    shop_id: each.shop_id,
+    resource_id: each.resource_id,
   })
 }
 

@@ -34,12 +34,13 @@ claim before handover.carry_out(_, deal) inside db.change {
       and deal.seller.company_id == offer.heading.seller_id
       and deal.buyer.company_id == offer.heading.buyer_id
       and some(deal.buyer_branch_id) == offer.heading.buyer_branch_id
-      and identical(deal.contents, offer.contents.value)
+      and identical(deal.contents, offer.shown())
+      and deal.seller_replacements == offer.seller_replacements.value
   }
 }
 
 claim before handover.carry_out(_, deal) inside db.change {
-  any assembly.is_out_of_date(_, seller, contents) returned false {
+  any assembly.is_out_of_date(_, seller, contents, _) returned false {
     seller.company_id == some(deal.seller.company_id) and identical(contents, deal.contents)
   }
 }
@@ -47,7 +48,7 @@ claim before handover.carry_out(_, deal) inside db.change {
 // It did that with both companies locked, so the register can't have changed since.
 claim before handover.carry_out(_, deal) inside db.change {
   after offers.find_for_update(_, _, _) returned _ {
-    any assembly.is_out_of_date(_, _, contents) returned false {
+    any assembly.is_out_of_date(_, _, contents, _) returned false {
       identical(contents, deal.contents)
     }
   }

@@ -16,7 +16,9 @@ import ./companies
 import ./fields { Paging }
 import ./handover { Renumbering }
 import ./history { Happening }
+import ./replacements { Pair, Replacement }
 import ./untangling { Outcome, Terms }
+import ./vetting
 
 // Any write may have to wait for a handover, so every route has as long as a handover does.
 pub const time_limit = 2m
@@ -49,11 +51,17 @@ pub data Offer is Row {
   heading: Heading,
   contents: json.AsText<Contents>,
   renumbered: json.AsText<List<Renumbering>>,
+  seller_replacements: json.AsText<List<Replacement>>,
 
   // Who issued the token that was sent with each approval. One from before this was kept has none.
   seller_token_issued_by: AccountId?,
   buyer_token_issued_by: AccountId?,
 }
+
+pub fn Offer.replacements(self) -> List<Replacement> { @seller_replacements.value }
+
+// What all three parties are shown, and what the handover does.
+pub fn Offer.shown(self) -> Contents { @contents.value.counting(@replacements()) }
 
 // Whoever issued a token may have used it, so the approval that came with it may be their own.
 pub fn Offer.is_barred_to(self, staff_id: AccountId) -> Bool {
@@ -108,9 +116,16 @@ pub fn Offer.party_of(self, viewer: Viewer) -> Party {
 
 // An offer that has ended is never compared with the register again.
 pub fn is_out_of_date(edit tx: Tx, viewer: Viewer, offer: Offer) -> Bool {
-  seller = viewer.looking_at(offer.heading.seller_id)
-  not offer.heading.status.has_ended()
-    and assembly.is_out_of_date(edit tx, seller, offer.contents.value)
+  if offer.heading.status.has_ended() { return false }
+
+  (seller, contents) = (viewer.looking_at(offer.heading.seller_id), offer.shown())
+  assembly.is_out_of_date(edit tx, seller, contents, offer.replacements())
+    or vetting.would_refuse(
+      edit tx,
+      vetting.as_seller(seller),
+      contents,
+      offer.seller_replacements.value,
+    )
 }
 
 // The shops in need can't reopen until they're given an attendant or a device.
@@ -122,14 +137,13 @@ fn Offer.report(self, party: Party) -> Report? {
 
   // Every shop that the sale leaves short is reported.
   claim if @heading.status is :completed {
-    result is some(report) and every shop in @contents.value.shops {
-      shop.needs.is_empty() or report.shops_in_need.has(shop)
-    }
+    result is some(report)
+      and every shop in @shown().shops { shop.needs.is_empty() or report.shops_in_need.has(shop) }
   }
 
   if @heading.status is not :completed { return none }
   Report {
-    shops_in_need: @contents.value.shops.filter(shop => not shop.needs.is_empty()),
+    shops_in_need: @shown().shops.filter(shop => not shop.needs.is_empty()),
     renumbered: if party is :seller { none } else { some(@renumbered.value) },
   }
 }
@@ -138,17 +152,22 @@ pub data OfferView is Json {
   heading: format.Flat<Heading>,
   is_out_of_date: Bool,
   contents: format.Flat<Contents>,
+  seller_replacements: List<Pair>?,
   handover: Report?,
 }
 
 fn Offer.view(self, viewer: Viewer, is_stale: Bool) -> OfferView {
+  party = @party_of(viewer)
   OfferView {
     heading: format.Flat(@heading),
     is_out_of_date: is_stale,
-    contents: format.Flat(@contents.value),
-    handover: @report(@party_of(viewer)),
+    contents: format.Flat(@shown()),
+    seller_replacements: if party is :buyer { none } else { pairs(@seller_replacements.value) },
+    handover: @report(party),
   }
 }
+
+fn pairs(named: [Replacement]) -> List<Pair> { named.map(each => each.pair()) }
 
 // What the seller is shown of an offer is the same whichever codes the handover changed. Nothing
 // calls this, since it's only here to be proved.
@@ -192,6 +211,7 @@ data NewOffer is Json {
   shop_ids: Set<ShopId>,
   send: Set<ResourceId> = Set(),
   keep: Set<ResourceId> = Set(),
+  replacements: List<Pair> = [],
 }
 
 fn make_offer(seller: Manager, edit tx: Tx, new: NewOffer) -> Created<OfferView> {
@@ -199,10 +219,12 @@ fn make_offer(seller: Manager, edit tx: Tx, new: NewOffer) -> Created<OfferView>
   buyer = companies.find(edit tx, new.buyer_id)
   terms = Terms { sold: new.shop_ids, send: new.send, keep: new.keep }
   contents = assembly.propose(edit tx, seller.as_viewer(), terms)
+  named = vetting.vet(edit tx, vetting.as_seller(seller.as_viewer()), contents, new.replacements)
 
   id = row.required(tx.execute_one<OfferId>("""
-    insert into {seller.offers()} (seller_id, buyer_id, contents)
-    values ({seller.company_id}, {buyer.id}, {json.AsText(contents)}) returning id
+    insert into {seller.offers()} (seller_id, buyer_id, contents, seller_replacements)
+    values ({seller.company_id}, {buyer.id}, {json.AsText(contents)}, {json.AsText(named)})
+    returning id
     """))
   hold_shops(edit tx, seller, id, terms)
 

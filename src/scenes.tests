@@ -1,5 +1,5 @@
 // Helpers for the tests that run the real server beside an empty database.
-import json
+import json { Json }
 import sql
 import server/db { Schema }
 import server/scenarios { Reply, TestClient, as_user }
@@ -99,9 +99,32 @@ pub fn Firm.serving(self, shop_id: Int) -> List<Text> {
   column(@client.get("/resources?shop_id={shop_id}"), "items", "name")
 }
 
-pub fn Firm.offer(self, buyer: Firm, shop_ids: [Int], send: [Int] = [], keep: [Int] = []) -> Reply {
+data Pair is Json { shop_id: Int, resource_id: Int }
+
+// Finishes a body. Each replacement is a shop's id and a resource's. With none, the field is left
+// out.
+pub fn with_replacements(take body: json.Writer, pairs: [(Int, Int)]) -> Text {
+  if pairs.is_empty() { return body.finish() }
+  body.put("replacements", pairs.map(((shop_id, resource_id)) => Pair { shop_id, resource_id }))
+    .finish()
+}
+
+// Returns the replacements in this field of an offer, or none if it's left out.
+pub fn replacements_in(offer: Reply, field: Str) -> List<(Int, Int)>? {
+  if not offer.contains(field) { return none }
+  json.decode<List<Pair>>(offer.json_at(field)).map(pair => (pair.shop_id, pair.resource_id))
+}
+
+pub fn Firm.offer(
+  self,
+  buyer: Firm,
+  shop_ids: [Int],
+  send: [Int] = [],
+  keep: [Int] = [],
+  replacing: [(Int, Int)] = [],
+) -> Reply {
   terms = json.object().put("shop_ids", shop_ids).put("send", send).put("keep", keep)
-  @client.post("/offers", terms.put("buyer_id", buyer.id).finish())
+  @client.post("/offers", with_replacements(terms.put("buyer_id", buyer.id), replacing))
 }
 
 pub fn approve(

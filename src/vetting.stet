@@ -1,7 +1,9 @@
 // Which replacements a company may name. Each side's are judged without the other's, so a refusal
 // can't give those away.
+import error
 import sql { Row }
-import ./access { ResourceId, ShopId }
+import server/db { Tx }
+import ./access { ResourceId, ShopId, Viewer }
 import ./assembly { Contents }
 import ./fields { Kind }
 import ./links { max_links_of_shop }
@@ -21,8 +23,61 @@ type Fault = too_many | repeated | wrong_shop | unknown | sent_away | serving | 
 // `at` is the pair's place in the list.
 data Refusal { fault: Fault, at: Int }
 
-// Returns the pairs with their kinds, by shop and then by resource. The contents have to be up to
-// date.
+// The company that names replacements. Until the handover, the shops are the seller's.
+pub type Namer { side: Side, company: Viewer, seller: Viewer }
+
+pub fn as_seller(seller: Viewer) -> Namer { Namer { side: :seller, company: seller, seller } }
+
+// Returns the replacements to save, or refuses them. The contents have to be up to date.
+pub fn vet(edit tx: Tx, namer: Namer, contents: Contents, wanted: [Pair]) -> List<Replacement> {
+  if wanted.is_empty() { return [] }
+  facts = read_facts(edit tx, namer, contents, wanted)
+  judge(namer.side, contents, facts, wanted) catch refusal { fail refusal.as_error() }
+}
+
+// Returns whether these would be refused if they were named now.
+pub fn would_refuse(edit tx: Tx, namer: Namer, contents: Contents, named: [Replacement]) -> Bool {
+  if named.is_empty() { return false }
+  wanted = named.map(each => each.pair())
+  facts = read_facts(edit tx, namer, contents, wanted)
+  _ = judge(namer.side, contents, facts, wanted) catch _ { return true }
+  false
+}
+
+fn Refusal.as_error(self) -> error.Error {
+  match @fault {
+    :too_many => error.bad_request("a company may name at most {max_replacements} replacements")
+    :repeated => error.bad_request("replacements[{@at}] repeats an earlier one")
+    :unknown => error.not_found("replacements[{@at}]: you have no such attendant or device")
+    :wrong_shop =>
+      error.new(422, "replacements[{@at}]: you may not name that shop", code: "bad_replacement")
+    :sent_away => error.new(422, "replacements[{@at}] goes to the buyer", code: "bad_replacement")
+    :serving =>
+      error.new(422, "replacements[{@at}] already serves that shop", code: "bad_replacement")
+    :inactive => error.conflict("replacements[{@at}] is inactive", code: "inactive")
+    :shop_full => error.conflict(
+      "replacements[{@at}]: a shop has at most {max_links_of_shop} attendants and devices",
+      code: "shop_full",
+    )
+  }
+}
+
+// This reads the links only of shops that the offer shows, so the offer's limit covers them.
+fn read_facts(edit tx: Tx, namer: Namer, contents: Contents, wanted: [Pair]) -> Facts {
+  named = Set.of(wanted.map(pair => pair.shop_id))
+  shop_ids = contents.shops.map(shop => shop.id).filter(id => named.has(id))
+  Facts {
+    own: tx.all<Candidate>("""
+      select id, kind, is_active from {namer.company.resources()}
+      where id = any({wanted.map(pair => pair.resource_id)})
+      """),
+    links: tx.all<Pair>(
+      "select shop_id, resource_id from {namer.seller.links()} where shop_id = any({shop_ids})"
+    ),
+  }
+}
+
+// Returns the pairs with their kinds, by shop and then by resource.
 fn judge(side: Side, contents: Contents, facts: Facts, wanted: [Pair]) -> List<Replacement> {
   if wanted.size > max_replacements { fail Refusal { fault: :too_many, at: max_replacements } }
 
