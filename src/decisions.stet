@@ -42,8 +42,9 @@ fn take_turn(edit tx: Tx, viewer: Viewer, id: OfferId, action: Action) -> Turn {
   Turn { offer, party, status }
 }
 
-// The revision is the one that the caller read. The buyer also names its supervising branch.
-data Approval is Json { revision: Int, branch_id: BranchId? = none }
+// The revision is the one that the caller read. The buyer also names its supervising branch, and
+// any replacements.
+data Approval is Json { revision: Int, branch_id: BranchId? = none, replacements: List<Pair> = [] }
 
 fn approve_offer(approver: Approver, edit tx: Tx, id: OfferId, approval: Approval) -> OfferView {
   // Nobody approves out of turn, or a revision that they didn't name.
@@ -81,6 +82,11 @@ fn approve_offer(approver: Approver, edit tx: Tx, id: OfferId, approval: Approva
     )
   }
 
+  if party is not :buyer and not approval.replacements.is_empty() {
+    fail error.bad_request("only the buyer may send replacements with its approval")
+  }
+
+  seller = viewer.acting_for(offer.heading.seller_id)
   var changes: sql.Assign<access.Offers, sql.Everyone> = match party {
     :seller =>
       "seller_approved_by = {viewer.account_id}, seller_token_issued_by = {token_issued_by}"
@@ -91,7 +97,9 @@ fn approve_offer(approver: Approver, edit tx: Tx, id: OfferId, approval: Approva
   changes.add("status = {status}")
   if approval.branch_id is some(branch_id) {
     branch = branches.find(edit tx, viewer.acting_for(offer.heading.buyer_id), branch_id)
-    changes.add("buyer_branch_id = {branch.id}")
+    namer = vetting.as_buyer(viewer, seller.as_viewer())
+    named = vetting.vet(edit tx, namer, offer.contents.value, approval.replacements)
+    changes.add("buyer_branch_id = {branch.id}, buyer_replacements = {json.AsText(named)}")
   }
 
   summary = "The {party.name} approved revision {approval.revision}"
@@ -103,7 +111,6 @@ fn approve_offer(approver: Approver, edit tx: Tx, id: OfferId, approval: Approva
     changes.add("completed_at = now(), renumbered = {json.AsText(renumbered)}")
   }
 
-  seller = viewer.acting_for(offer.heading.seller_id)
   tx.must_change("update {seller.offers()} set {changes} where id = {id}")
   offers.show_offer(viewer, edit tx, id)
 }
@@ -117,6 +124,7 @@ fn deal_of(viewer: Viewer, offer: Offer) -> Deal {
       else panic("the buyer's approval names a branch"),
     contents: offer.shown(),
     seller_replacements: offer.seller_replacements.value,
+    buyer_replacements: offer.buyer_replacements.value,
   }
 }
 
@@ -132,7 +140,7 @@ fn revise_offer(viewer: Viewer, edit tx: Tx, id: OfferId, revision: Revision) ->
   tx.must_change("""
     update {seller.offers()}
     set status = {status}, revision = revision + 1, contents = {json.AsText(contents)},
-      seller_replacements = {json.AsText(named)},
+      seller_replacements = {json.AsText(named)}, buyer_replacements = '[]',
       seller_approved_by = null, buyer_approved_by = null, buyer_branch_id = null,
       seller_token_issued_by = null, buyer_token_issued_by = null
     where id = {id}

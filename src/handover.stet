@@ -19,6 +19,7 @@ pub data Deal {
   buyer_branch_id: BranchId,
   contents: Contents,
   seller_replacements: List<Replacement>,
+  buyer_replacements: List<Replacement>,
 }
 
 pub data Renumbering { id: ResourceId, name: Text, old_code: StaffCode, new_code: StaffCode }
@@ -32,6 +33,7 @@ pub fn carry_out(edit tx: Tx, deal: Deal) -> List<Renumbering> {
   move_resources(edit tx, deal, moving, renumbered)
   move_shops(edit tx, deal)
   link_replacements(edit tx, deal.seller, deal.seller_replacements)
+  link_replacements(edit tx, deal.buyer, deal.buyer_replacements)
   renumbered
 }
 

@@ -12,8 +12,14 @@ pub fn record(edit tx: Tx, deal: Deal, renumbered: [Renumbering]) {
   seller_name = companies.find(edit tx, deal.seller.company_id).name
   buyer_name = companies.find(edit tx, deal.buyer.company_id).name
   sellers_links = new_links(edit tx, deal.seller, deal, deal.seller_replacements)
+  buyers_links = new_links(edit tx, deal.buyer, deal, deal.buyer_replacements)
   record_for(edit tx, deal.seller, deal.offer_id, for_seller(deal, buyer_name) + sellers_links)
-  record_for(edit tx, deal.buyer, deal.offer_id, for_buyer(deal, seller_name, renumbered))
+  record_for(
+    edit tx,
+    deal.buyer,
+    deal.offer_id,
+    for_buyer(deal, seller_name, renumbered) + buyers_links,
+  )
 }
 
 fn record_for(edit tx: Tx, manager: Manager, offer_id: OfferId, happenings: [Happening]) {

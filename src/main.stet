@@ -36,6 +36,7 @@ claim before handover.carry_out(_, deal) inside db.change {
       and some(deal.buyer_branch_id) == offer.heading.buyer_branch_id
       and identical(deal.contents, offer.shown())
       and deal.seller_replacements == offer.seller_replacements.value
+      and deal.buyer_replacements == offer.buyer_replacements.value
   }
 }
 
@@ -65,12 +66,14 @@ claim before handover.carry_out(_, deal) inside db.change {
   }
 }
 
-// A caller reads another company's register only once it has found an offer that the company made.
+// A caller reads another company's register only once it has found an offer that the company made,
+// or has named replacements for as its buyer.
 claim before access.Viewer.looking_at(viewer, company_id) {
   any offers.find(_, finder, _) returned offer {
     finder.account_id == viewer.account_id
       and finder.company_id == viewer.company_id
-      and company_id == offer.heading.seller_id
+      and (company_id == offer.heading.seller_id
+        or company_id == offer.heading.buyer_id and not offer.buyer_replacements.value.is_empty())
   }
 }
 

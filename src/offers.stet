@@ -52,13 +52,16 @@ pub data Offer is Row {
   contents: json.AsText<Contents>,
   renumbered: json.AsText<List<Renumbering>>,
   seller_replacements: json.AsText<List<Replacement>>,
+  buyer_replacements: json.AsText<List<Replacement>>,
 
   // Who issued the token that was sent with each approval. One from before this was kept has none.
   seller_token_issued_by: AccountId?,
   buyer_token_issued_by: AccountId?,
 }
 
-pub fn Offer.replacements(self) -> List<Replacement> { @seller_replacements.value }
+pub fn Offer.replacements(self) -> List<Replacement> {
+  @seller_replacements.value + @buyer_replacements.value
+}
 
 // What all three parties are shown, and what the handover does.
 pub fn Offer.shown(self) -> Contents { @contents.value.counting(@replacements()) }
@@ -119,13 +122,13 @@ pub fn is_out_of_date(edit tx: Tx, viewer: Viewer, offer: Offer) -> Bool {
   if offer.heading.status.has_ended() { return false }
 
   (seller, contents) = (viewer.looking_at(offer.heading.seller_id), offer.shown())
-  assembly.is_out_of_date(edit tx, seller, contents, offer.replacements())
-    or vetting.would_refuse(
-      edit tx,
-      vetting.as_seller(seller),
-      contents,
-      offer.seller_replacements.value,
-    )
+  (sellers, buyers) = (offer.seller_replacements.value, offer.buyer_replacements.value)
+  if assembly.is_out_of_date(edit tx, seller, contents, offer.replacements()) { return true }
+  if vetting.would_refuse(edit tx, vetting.as_seller(seller), contents, sellers) { return true }
+  if buyers.is_empty() { return false }
+
+  buyer = viewer.looking_at(offer.heading.buyer_id)
+  vetting.would_refuse(edit tx, vetting.as_buyer(buyer, seller), contents, buyers)
 }
 
 // The shops in need can't reopen until they're given an attendant or a device.
@@ -152,7 +155,8 @@ pub data OfferView is Json {
   heading: format.Flat<Heading>,
   is_out_of_date: Bool,
   contents: format.Flat<Contents>,
-  seller_replacements: List<Pair>?,
+  seller_replacements: List<Pair>?,  // Neither company is shown the other's.
+  buyer_replacements: List<Pair>?,
   handover: Report?,
 }
 
@@ -163,6 +167,7 @@ fn Offer.view(self, viewer: Viewer, is_stale: Bool) -> OfferView {
     is_out_of_date: is_stale,
     contents: format.Flat(@shown()),
     seller_replacements: if party is :buyer { none } else { pairs(@seller_replacements.value) },
+    buyer_replacements: if party is :seller { none } else { pairs(@buyer_replacements.value) },
     handover: @report(party),
   }
 }

@@ -132,14 +132,15 @@ pub fn approve(
   offer_id: Int,
   revision: Int = 1,
   branch_id: Int? = none,
+  replacing: [(Int, Int)] = [],
 ) -> Reply {
-  body = json.object().put("revision", revision).put("branch_id", branch_id).finish()
-  client.post("/offers/{offer_id}/approve", body)
+  body = json.object().put("revision", revision).put("branch_id", branch_id)
+  client.post("/offers/{offer_id}/approve", with_replacements(body, replacing))
 }
 
 // Approves an offer as its buyer.
-pub fn Firm.accept(self, offer_id: Int, revision: Int = 1) -> Reply {
-  approve(@client, offer_id, revision, @branch_id)
+pub fn Firm.accept(self, offer_id: Int, revision: Int = 1, replacing: [(Int, Int)] = []) -> Reply {
+  approve(@client, offer_id, revision, @branch_id, replacing)
 }
 
 // Returns the id of a new offer that only lacks the network's approval.

@@ -28,6 +28,10 @@ pub type Namer { side: Side, company: Viewer, seller: Viewer }
 
 pub fn as_seller(seller: Viewer) -> Namer { Namer { side: :seller, company: seller, seller } }
 
+pub fn as_buyer(buyer: Viewer, seller: Viewer) -> Namer {
+  Namer { side: :buyer, company: buyer, seller }
+}
+
 // Returns the replacements to save, or refuses them. The contents have to be up to date.
 pub fn vet(edit tx: Tx, namer: Namer, contents: Contents, wanted: [Pair]) -> List<Replacement> {
   if wanted.is_empty() { return [] }
