@@ -1,12 +1,11 @@
 // The parties approve, revise and cancel an offer. The last approval hands its shops over.
 import error
-import format
 import json { Json }
 import sql
 import server/db { Tx }
 import server/http
 import server/verbs { Verbs }
-import ./access { Approver, Bearer, BranchId, OfferId, Viewer }
+import ./access { Approver, Bearer, BranchId, OfferId, ResourceId, ShopId, Viewer }
 import ./approvals { Action, Party, Status }
 import ./assembly
 import ./branches
@@ -128,12 +127,17 @@ fn deal_of(viewer: Viewer, offer: Offer) -> Deal {
   }
 }
 
-data Revision is Json { terms: format.Flat<Terms>, replacements: List<Pair> = [] }
+data Revision is Json {
+  shop_ids: Set<ShopId>,
+  send: Set<ResourceId> = Set(),
+  keep: Set<ResourceId> = Set(),
+  replacements: List<Pair> = [],
+}
 
 // Assembles the offer again, on these terms.
 fn revise_offer(viewer: Viewer, edit tx: Tx, id: OfferId, revision: Revision) -> OfferView {
-  terms = revision.terms.value
   Turn { offer, status, .. } = take_turn(edit tx, viewer, id, :revise)
+  terms = Terms { sold: revision.shop_ids, send: revision.send, keep: revision.keep }
   contents = assembly.propose(edit tx, viewer, terms)
   named = vetting.vet(edit tx, vetting.as_seller(viewer), contents, revision.replacements)
   seller = viewer.acting_for(offer.heading.seller_id)

@@ -115,12 +115,14 @@ fn set_up_company(name: Str) -> Customer {
   partner = add_company("Partner {firm.id}")
   attendants = [1, 2].map(code => firm.add_attendant("{name} clerk", code))
   devices = ["phone", "till"].map(kind => firm.add_device("{name} {kind}"))
-  shops = ["a", "b", "c"].map(letter => firm.open_shop("{name} {letter}", attendants + devices))
+  shops =
+    ["a", "b", "c", "d"].map(letter => firm.open_shop("{name} {letter}", attendants + devices))
   _ = firm.sell(partner, [shops[2]])
 
   draft = firm.offer(partner, shops[..2], send: attendants, keep: devices).int_at("id")
   terms = json.object().put("shop_ids", shops[..2]).put("send", devices).put("keep", attendants)
-  _ = firm.client.post("/offers/{draft}/revise", terms.finish())
+  replaced = scenes.with_replacements(terms, [(shops[3], firm.add_device("{name} tablet"))])
+  _ = firm.client.post("/offers/{draft}/revise", replaced)
   _ = admin().post("/accounts", `{"name":"Noor","role":"network"}`)
 
   spare = firm.add_device("{name} spare")

@@ -1,9 +1,11 @@
 // Each of these plays a scene twice, with different secrets, and fails if an outsider is sent
 // anything different by any route. Ids come from counters that all companies share (NOTES.md), so
 // both secrets add the same number of rows.
+import json
 import server/scenarios
 import server/two_worlds
-import ./scenes { Town, add_company, approve, named, set_up_town, with_server }
+import ./replacing
+import ./scenes { Town, add_company, admin, approve, named, set_up_town, with_server }
 
 with scenarios
 
@@ -90,5 +92,53 @@ test "a company can't tell that a draft is for it, or what's in it" {
     // It gets the same refusal for a shop that's on offer as for one that isn't.
     _ = town.zuri.offer(neema, [town.market])
     _ = town.zuri.accept(1)
+    _ = town.zuri.client.post("/offers/1/revise", "\{\"shop_ids\":[{town.market}]}")
+  })
+}
+
+test "the buyer can't tell which attendant the seller named" {
+  set_time_limit(5m)
+  is_completed = each(false, true)
+  two_worlds.run(with_server, worlds => {
+    (tala, zuri) = replacing.set_up()
+    dalia = tala.add_attendant("Dalia", 9)
+    _ = worlds.secretly_either(
+      owner: tala.client,
+      outsiders: [zuri.client],
+      () => tala.offer(zuri, [1], send: [1], replacing: [(2, 3)]),
+      () => tala.offer(zuri, [1], send: [1], replacing: [(2, dalia)]),
+    )
+    _ = approve(tala.client, 1)
+
+    // The buyer tries each guess as a replacement of its own.
+    for guess in [(1, 3), (2, 3), (1, dalia), (2, dalia)] { _ = zuri.accept(1, replacing: [guess]) }
+    _ = zuri.client.post("/offers/1/revise", `{"shop_ids":[1]}`)
+    if is_completed {
+      expect zuri.accept(1, replacing: [(1, 6)]).status() == 200
+      expect approve(admin(), 1).status() == 200
+      _ = zuri.client.post("/offers/1/cancel", "")
+    }
+  })
+}
+
+test "the seller can't tell which device the buyer named, even one that it sent" {
+  set_time_limit(5m)
+  is_completed = each(false, true)
+  two_worlds.run(with_server, worlds => {
+    (tala, zuri) = replacing.set_up()
+    _ = approve(tala.client, tala.offer(zuri, [1, 3], send: [1]).int_at("id"))
+    _ = worlds.secretly_either(
+      owner: zuri.client,
+      outsiders: [tala.client],
+      () => zuri.accept(1, replacing: [(1, 4)]),
+      () => zuri.accept(1, replacing: [(1, 6)]),
+    )
+    if is_completed {
+      expect approve(admin(), 1).status() == 200
+      _ = tala.client.post("/offers/1/cancel", "")
+    }
+
+    terms = json.object().put("shop_ids", [1, 3]).put("send", [1])
+    _ = tala.client.post("/offers/1/revise", scenes.with_replacements(terms, [(2, 6)]))
   })
 }
