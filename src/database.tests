@@ -499,3 +499,58 @@ test "earlier approvals, tokens and duplicate serials go on working" {
     expect approve(noor, 2).text_at("status") == "completed"
   })
 }
+
+// The schema from before offers had replacements.
+const migrations_before_replacements = 35
+
+// Tala has approved the sale of shop 1, with Amina, who also serves shop 2. Zuri has device 3.
+const rows_before_replacements: List<Sql> = [
+  "insert into company (name) values ('Tala'), ('Zuri')",
+  """
+    insert into account (name, role, company_id, token_hash, token_issued_by) values
+      ('Tumi', 'company', 1, sha256('Tumi'), 1), ('Zola', 'company', 2, sha256('Zola'), 1)
+    """,
+  "insert into branch (company_id, name) values (1, 'Tala'), (2, 'Zuri')",
+  """
+    insert into resource (company_id, kind, name, staff_code, serial) values
+      (1, 'attendant', 'Amina', 7, null), (1, 'device', 'Phone', null, '1'),
+      (2, 'device', 'Till', null, '2')
+    """,
+  `
+    insert into offer (seller_id, buyer_id, contents) values (1, 2, '{
+    "terms": {"shop_ids": [1], "send": [1], "keep": []},
+    "shops": [
+      {"id": 1, "name": "Market", "goes_to": "buyer",
+        "was_open": true, "stays_open": false, "needs": ["device"]},
+      {"id": 2, "name": "Pier", "goes_to": "seller",
+        "was_open": true, "stays_open": false, "needs": ["attendant"]}],
+    "resources": [
+      {"id": 1, "kind": "attendant", "name": "Amina", "staff_code": 7,
+        "goes_to": "buyer", "is_shared": true, "cut_shop_ids": [2], "kept_shop_ids": [1]},
+      {"id": 2, "kind": "device", "name": "Phone", "serial": "1",
+        "goes_to": "seller", "is_shared": true, "cut_shop_ids": [1], "kept_shop_ids": [2]}],
+    "supervision": [{"branch_id": 1, "name": "Tala", "cut_shop_ids": [1], "is_shared": true}]}')
+    `,
+  """
+    insert into shop (company_id, name, branch_id, offer_id)
+    values (1, 'Market', 1, 1), (1, 'Pier', 1, null)
+    """,
+  "insert into link values (1, 1, 1), (1, 1, 2), (1, 2, 1), (1, 2, 2)",
+  "update shop set is_open = true",
+  "update offer set status = 'awaiting_buyer', seller_approved_by = 2, seller_token_issued_by = 1",
+]
+
+test "an earlier offer has no replacements, and its buyer may name some" {
+  with_old_database(migrations_before_replacements, rows_before_replacements, () => {
+    offer = admin().get("/offers/1")
+    expect offer.json_at("is_out_of_date") == "false"
+    expect offer.json_at("seller_replacements") == "[]"
+      and offer.json_at("buyer_replacements") == "[]"
+
+    expect approve(with_token("Zola", "Zola"), 1, branch_id: 2, replacing: [(1, 3)]).status() == 200
+    done = approve(admin(), 1)
+    expect column(done, "handover.shops_in_need", "id") == ["2"]
+    expect done.json_at("handover.shops_in_need.0.needs") == `["attendant"]`
+    expect column(admin().get("/shops"), "items", "is_open") == ["true", "false"]
+  })
+}

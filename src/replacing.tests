@@ -1,6 +1,9 @@
 // Replacements, through the server. The numbered cases are those of the ticket that added them.
 import json { Json }
+import tasks
+import server/db
 import server/scenarios { Reply }
+import server/test_db
 import ./scenes { Firm, add_company, admin, approve, column, named, replacements_in, with_server }
 
 with scenarios
@@ -338,5 +341,66 @@ test "case 7: the buyer may fill a shop, and no more" {
     expect answer(zuri.accept(1, replacing: [(1, 6)])) == "200"
     _ = approve(admin(), 1)
     expect zuri.is_open(1) and zuri.serving(1).size == 100
+  })
+}
+
+// ## Failures, and callers who act at once
+
+// Unlike the database's own rules, a constraint like this is checked at every statement.
+test "a shop that stays open isn't closed even for a moment" {
+  with_server(() => {
+    (tala, zuri) = set_up()
+    agree_as_usual(tala, zuri)
+    with db.Pool = db.new_pool(), db.Db = test_db.of_scene() {
+      _ = db.execute(db.unchecked("alter table shop add check (is_open)"))
+    }
+
+    expect approve(admin(), 1).status() == 200
+  })
+}
+
+test "whatever fails, the replacements are linked with the sale or not at all, and only once" {
+  set_time_limit(5m)
+  with_server(() => {
+    (tala, zuri) = set_up()
+    agree_as_usual(tala, zuri)
+    staff = admin().with_header("idempotency-key", "handover")
+    first = simulate(() => approve(staff, 1))
+
+    is_done = admin().get("/offers/1").text_at("status") == "completed"
+    expect is_done or first.end is not :status(200)
+    expect (ids_serving(tala, 1), ids_serving(zuri, 1), ids_serving(tala, 2))
+      == if is_done { ("", "1 6", "2 3") } else { ("1 2", "", "1 2") }
+
+    expect approve(staff, 1).status() == 200
+    expect links_recorded(tala) == [(2, 3)] and links_recorded(zuri) == [(1, 1), (1, 6)]
+  })
+}
+
+test "a replacement that's made inactive during the handover either stops it or closes its shop" {
+  is_sellers = each(true, false)
+  with_server(() => {
+    (tala, zuri) = set_up()
+    agree_as_usual(tala, zuri)
+    (firm, shop_id, id) = if is_sellers { (copy tala, 2, 3) } else { (copy zuri, 1, 6) }
+    (approved, _) = simulate(
+      only: [],
+      () => tasks.all(() => answer(approve(admin(), 1)), () => set_active(firm, id, false)),
+    )
+
+    expect approved is "200" | "409 out_of_date"
+    expect admin().get("/shops/{shop_id}").json_at("is_open") == "{approved != "200"}"
+  })
+}
+
+test "of a handover that links a replacement and one that sells it, only one is done" {
+  with_server(() => {
+    (tala, zuri) = set_up()
+    agree_as_usual(tala, zuri)
+    depot = zuri.add_shop("Depot")
+    zuri.link(depot, [6])
+    ids = [1, zuri.agree(add_company("Neema"), [depot])]
+    answers = simulate(only: [], () => tasks.map_index(2, at => answer(approve(admin(), ids[at]))))
+    expect answers.sorted() == ["200", "409 out_of_date"]
   })
 }
