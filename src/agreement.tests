@@ -2,8 +2,10 @@
 import json { Json }
 import random
 import server/scenarios { Reply, TestClient }
-import ./model { Caller, CompanyId, Entry, Model, Resource, Shop, ShopId, Terms, Work }
-import ./model_offers { Offer, Report, Shown }
+import ./model {
+  Caller, CompanyId, Entry, Model, Pair, Resource, ResourceId, Shop, ShopId, Terms, Work,
+}
+import ./model_offers { Lists, Offer, Report, Shown }
 import ./scenes { Firm, add_company, add_staff, admin, approve, column, named, with_server }
 
 with scenarios
@@ -44,8 +46,14 @@ fn set_up(start: Model) -> Network {
 
 type Wish = leave | send | keep
 
-// What a seller asks for. The terms leave out whatever wouldn't make sense.
-data Wishes { first: ShopId, second: ShopId, for_resources: [Wish; 6] }
+// A replacement is any pair at all, or one of those that the caller may name, if there are any.
+type Pick = no_pair | any_pair(ShopId, ResourceId) | allowed(u8)
+type Picks = [Pick; 2]
+
+const no_picks: Picks = [:no_pair; 2]
+
+// What a seller asks for. Apart from the picks, the terms leave out whatever wouldn't make sense.
+data Wishes { first: ShopId, second: ShopId, for_resources: [Wish; 6], picks: Picks }
 
 // Either of the two other companies.
 type Other = Int where 1 <= it <= 2
@@ -57,10 +65,10 @@ type OfferAt = Int where 0 <= it < 3
 type StaffAt = Int where 0 <= it < 3
 
 type Decision =
-  | approve_in_turn(is_new_branch: Bool, member: StaffAt)
+  | approve_in_turn(is_new_branch: Bool, member: StaffAt, picks: Picks)
   | approve_as(Caller)
   | approve_last_revision
-  | refresh  // The seller revises it, on the same terms.
+  | refresh  // The seller revises it, on the same terms, without any bad replacements.
   | revise(Wishes)
   | revise_as(Caller)
   | cancel_as(Caller)
@@ -78,18 +86,47 @@ type Action =
 
 fn company_after(id: Int, other: Other) -> Int { (id - 1 + other) % 3 + 1 }
 
-fn terms_of(model: Model, wishes: Wishes) -> Terms {
+fn picked(now: Model, terms: Terms, buyer: Int, caller: Int, picks: Picks) -> List<Pair> {
+  var allowed = List<Pair>(), named = List<Pair>()
+  for shop in now.shops {
+    for resource in now.resources {
+      pair = Pair { shop_id: shop.id, resource_id: resource.id }
+      if model_offers.faults_in(now, terms, buyer, caller, [pair]).is_empty() { allowed.push(pair) }
+    }
+  }
+
+  for pick in picks {
+    match pick {
+      :no_pair => {}
+      :any_pair(shop_id, resource_id) => named.push(Pair { shop_id, resource_id })
+      :allowed(at) => if not allowed.is_empty() {
+        named.push(allowed.remove(Int(at) % allowed.size))
+      }
+    }
+  }
+
+  named
+}
+
+fn as_tuples(named: [Pair]) -> List<(Int, Int)> {
+  named.map(pair => (pair.shop_id, pair.resource_id))
+}
+
+fn terms_of(model: Model, wishes: Wishes, buyer: Int) -> Terms {
   var shop_ids: List<Int> = [wishes.first]
   if model.shop(wishes.second).company_id == model.shop(wishes.first).company_id {
     shop_ids.push_unique(wishes.second)
   }
 
   involved = model.involved(shop_ids)
-  Terms {
+  terms = Terms {
     shop_ids,
     send: involved.filter(id => wishes.for_resources[id - 1] is :send),
     keep: involved.filter(id => wishes.for_resources[id - 1] is :keep),
   }
+
+  replacements = picked(model, terms, buyer, model.shop(wishes.first).company_id, wishes.picks)
+  Terms { ..terms, replacements }
 }
 
 fn send_work(client: TestClient, now: Model, work: Work) -> Reply {
@@ -130,7 +167,7 @@ fn Network.issue_token(edit self, edit now: Model, issuer: Int, holder: Int) {
 fn expect_answer(reply: Reply, expected: Str) -> Text {
   var answer = "{reply.status()}"
   if reply.status() is 409 | 422 { answer.add(" {reply.text_at("code")}") }
-  expect answer == expected
+  expect expected.split_text(" or ").has(answer)
   answer
 }
 
@@ -141,11 +178,19 @@ fn Network.approve(
   caller: Int,
   revision: Int,
   is_new_branch: Bool = false,
+  picks: Picks = no_picks,
 ) -> Text {
   branch = if is_new_branch { model.other_branch(caller) } else { caller }
   branch_id = if caller == offer.buyer { some(branch) } else { none }
-  reply = approve(@client(caller), offer.id, revision, branch_id)
-  expect_answer(reply, model_offers.approve(edit now, offer, caller, revision, branch_id))
+  is_sent = caller == offer.buyer or picks.any(pick => pick is :any_pair(_, _))
+  pairs: List<Pair> = if is_sent {
+    picked(now, offer.terms, offer.buyer, offer.buyer, picks)
+  } else {
+    []
+  }
+
+  reply = approve(@client(caller), offer.id, revision, branch_id, as_tuples(pairs))
+  expect_answer(reply, model_offers.approve(edit now, offer, caller, revision, branch_id, pairs))
 }
 
 fn Network.revise(self, edit now: Model, offer: Offer, caller: Int, terms: Terms) -> Text {
@@ -157,17 +202,24 @@ fn Network.decide(self, edit now: Model, at: OfferAt, decision: Decision) -> Tex
   if now.offers.is_empty() { return "" }
   offer = copy now.offers.sorted_by(each => (each.has_ended(), -each.id))[at % now.offers.size]
   match decision {
-    :approve_in_turn(is_new_branch, member) => @approve(
+    :approve_in_turn(is_new_branch, member, picks) => @approve(
       edit now,
       offer,
       offer.whose_turn(model.staff[member]),
       offer.revision,
       is_new_branch,
+      picks,
     )
     :approve_as(caller) => @approve(edit now, offer, caller, offer.revision)
     :approve_last_revision => @approve(edit now, offer, offer.whose_turn(0), offer.revision - 1)
-    :refresh => @revise(edit now, offer, offer.seller, offer.terms)
-    :revise(wishes) => @revise(edit now, offer, offer.seller, terms_of(now, wishes))
+    :refresh => {
+      replacements = offer.terms.replacements.filter(pair => {
+        model_offers.faults_in(now, offer.terms, offer.buyer, offer.seller, [pair]).is_empty()
+      })
+
+      @revise(edit now, offer, offer.seller, Terms { ..copy offer.terms, replacements })
+    }
+    :revise(wishes) => @revise(edit now, offer, offer.seller, terms_of(now, wishes, offer.buyer))
     :revise_as(caller) => @revise(edit now, offer, caller, offer.terms)
     :cancel_as(caller) => {
       reply = @client(caller).post("/offers/{offer.id}/cancel", "")
@@ -189,13 +241,17 @@ fn Network.act(edit self, edit now: Model, action: Action) -> Text {
       @issue_token(edit now, 0, holder)
     }
     :offer(wishes, other, approvals) => {
-      (seller, terms) = (now.shop(wishes.first).company_id, terms_of(now, wishes))
+      seller = now.shop(wishes.first).company_id
       buyer = company_after(seller, other)
-      reply = @firm(seller).offer(@firm(buyer), terms.shop_ids, terms.send, terms.keep)
+      terms = terms_of(now, wishes, buyer)
+      reply = @firm(seller)
+        .offer(@firm(buyer), terms.shop_ids, terms.send, terms.keep, as_tuples(terms.replacements))
       id = if reply.status() == 201 { reply.int_at("id") } else { 0 }
       answer = expect_answer(reply, model_offers.make(edit now, id, seller, buyer, terms))
       if answer != "201" { return answer }
-      for _ in 0..approvals { _ = @decide(edit now, 0, :approve_in_turn(false, 0)) }
+      for _ in 0..approvals {
+        _ = @decide(edit now, 0, :approve_in_turn(false, 0, wishes.picks))
+      }
     }
   }
 
@@ -231,6 +287,7 @@ fn Network.expect_offer(self, now: Model, offer: Offer) {
     expect reply.status() == if offer.is_seen_by(caller) { 200 } else { 404 }
     if offer.is_seen_by(caller) {
       expect json.decode<Shown>(reply.body) == offer.shown
+      expect json.decode<Lists>(reply.body) == offer.lists_for(caller)
       expect json.decode<Standing>(reply.body) == Standing {
         is_out_of_date: offer.is_out_of_date(now),
         handover: offer.report_for(caller),
@@ -303,6 +360,19 @@ test "the server agrees with a plain model" (actions: Actions) {
 // ## Long runs
 // A short list seldom takes an offer through a change to the register, a revision and a handover.
 
+fn any_picks(edit rng: random.Rng) -> Picks {
+  var picks = no_picks
+  for edit pick in picks {
+    pick = match rng.below(16) {
+      0 => :any_pair(1 + rng.below(4), 1 + rng.below(6))
+      1..=9 => :allowed(u8(rng.below(256)))
+      else => :no_pair
+    }
+  }
+
+  picks
+}
+
 // Moves on one of the offers that wait. If it's out of date, it's usually revised.
 fn next_step(edit rng: random.Rng, now: Model) -> Action? {
   waiting = now.offers.filter(offer => not offer.has_ended()).reversed()
@@ -312,14 +382,24 @@ fn next_step(edit rng: random.Rng, now: Model) -> Action? {
   is_revised = waiting[at].is_out_of_date(now) and rng.below(3) > 0
   Action.decide(
     at,
-    if is_revised { :refresh } else { :approve_in_turn(rng.below(2) == 0, rng.below(3)) },
+    if is_revised {
+      :refresh
+    } else {
+      :approve_in_turn(rng.below(2) == 0, rng.below(3), any_picks(edit rng))
+    },
   )
 }
 
 fn any_action(edit rng: random.Rng, now: Model) -> Action {
   (shop, resource, other) = (1 + rng.below(4), 1 + rng.below(6), 1 + rng.below(2))
   (at, caller, member) = (rng.below(3), rng.below(6), rng.below(3))
-  var wishes = Wishes { first: shop, second: 1 + rng.below(4), for_resources: [:leave; 6] }
+  var wishes = Wishes {
+    first: shop,
+    second: 1 + rng.below(4),
+    for_resources: [:leave; 6],
+    picks: any_picks(edit rng),
+  }
+
   for edit wish in wishes.for_resources { wish = Wish.all[rng.below(3)] }
 
   works: List<Work> = [
@@ -350,7 +430,7 @@ fn any_action(edit rng: random.Rng, now: Model) -> Action {
     11 => :trespass(work, other)
     12..=14 => :offer(wishes, other, rng.below(3))
     15..=29 => next_step(edit rng, now) else :offer(wishes, other, rng.below(3))
-    30 => :decide(at, :approve_in_turn(false, member))
+    30 => :decide(at, :approve_in_turn(false, member, wishes.picks))
     31 => :decide(at, :revise(wishes))
     32 => :decide(at, :revise_as(caller))
     33 => :decide(at, :approve_as(caller))
@@ -374,6 +454,7 @@ test "the server agrees with the model while offers wait, change and overlap" {
 
   // Between them, the runs got as far as they're meant to.
   expect answers.has_all(Set.of<Text>([
+    "400",
     "403",
     "404",
     "409 already_offered",
@@ -382,9 +463,56 @@ test "the server agrees with the model while offers wait, change and overlap" {
     "409 out_of_date",
     "409 out_of_turn",
     "409 wrong_revision",
+    "422 bad_replacement",
   ]))
   expect offers.count(offer => offer.approvals == 3) >= 20
   expect offers.count(offer => offer.approvals == 3 and offer.revision > 1) >= 5
   expect offers.count(offer => offer.approvals == 3 and offer.issuers[..2] != [0, 0]) >= 10
   expect offers.count(offer => not offer.renumbered.is_empty()) >= 3
+  expect offers.count(offer => offer.approvals == 3 and not offer.buyer_replacements.is_empty())
+    >= 10
+}
+
+// The long runs soon have little that's shared, so the seller seldom has a shop to name. These
+// start with an offer that sends all it can, and go on with work on whatever has been named.
+fn replacing_action(edit rng: random.Rng, step: Int, now: Model) -> Action {
+  if step == 0 {
+    shop = 1 + rng.below(3)
+    picks: Picks = [:allowed(u8(rng.below(256))), any_picks(edit rng)[0]]
+    wishes = Wishes { first: shop, second: shop, for_resources: [:send; 6], picks }
+    return :offer(wishes, 1 + rng.below(2), 1 + rng.below(2))
+  }
+
+  pairs = now.offers.flat_map(offer => offer.terms.replacements + offer.buyer_replacements)
+  Pair { shop_id, resource_id } = rng.choice(pairs) else return any_action(edit rng, now)
+  match rng.below(10) {
+    0 => :work(:link(shop_id, resource_id))
+    1 => :work(:unlink(shop_id, resource_id))
+    2 => :work(:switch_active(resource_id))
+    3 => :work(:rename_resource(resource_id))
+    4 | 5 => any_action(edit rng, now)
+    else => next_step(edit rng, now) else any_action(edit rng, now)
+  }
+}
+
+test "the server agrees with the model while replacements wait" {
+  set_time_limit(10m)
+  var answers = Set<Text>(), offers = List<Offer>(), spoiled = 0
+  for seed in 1..=20 {
+    var rng = random.new(seed)
+    with_server(() => {
+      last = expect_agreement(12, edit answers, (step, now) => {
+        spoiled += now.offers.count(
+          offer => not offer.has_ended() and offer.has_bad_replacement(now)
+        )
+        replacing_action(edit rng, step, now)
+      })
+
+      offers.extend(last.offers)
+    })
+  }
+
+  expect spoiled >= 10
+  expect offers.count(offer => offer.approvals == 3 and not offer.terms.replacements.is_empty())
+    >= 5
 }

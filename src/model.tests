@@ -96,7 +96,9 @@ pub fn Model.record_changes(edit self, before: Model, account_id: Int, offer_id:
     if shop.company_id != was.company_id {
       changes.push((was.company_id, "shop_left", shop.id, none))
       events.push("shop_arrived")
-      for id in @serving(shop.id) { changes.push((shop.company_id, "linked", shop.id, id)) }
+      for id in @serving(shop.id).filter(each => before.links.has((shop.id, each))) {
+        changes.push((shop.company_id, "linked", shop.id, id))
+      }
     } else if shop.branch_id != was.branch_id {
       events.push("branch_changed")
     }
@@ -223,13 +225,20 @@ pub fn Model.work(edit self, company: Int, work: Work) -> Int {
 
 // ## Sales
 
-pub data Terms is Json { shop_ids: List<Int>, send: List<Int>, keep: List<Int> }
+pub data Pair is Json { shop_id: Int, resource_id: Int }
+
+pub data Terms is Json {
+  shop_ids: List<Int>,
+  send: List<Int>,
+  keep: List<Int>,
+  replacements: List<Pair> = [],
+}
 
 pub fn Model.involved(self, shop_ids: [Int]) -> List<Int> {
   @resources.map(each => each.id).filter(id => @served_by(id).any(shop => shop_ids.has(shop)))
 }
 
-pub fn Model.hand_over(edit self, terms: Terms, buyer: Int, branch_id: Int) {
+pub fn Model.hand_over(edit self, terms: Terms, buyer: Int, branch_id: Int, named: [Pair]) {
   moving = @involved(terms.shop_ids).filter(id => {
     is_shared = @served_by(id).any(shop => not terms.shop_ids.has(shop))
     if is_shared { terms.send.has(id) } else { not terms.keep.has(id) }
@@ -253,5 +262,6 @@ pub fn Model.hand_over(edit self, terms: Terms, buyer: Int, branch_id: Int) {
   }
 
   @links = @links.filter(link => @shop(link.0).company_id == @resource(link.1).company_id)
+  for pair in named { @links.push((pair.shop_id, pair.resource_id)) }
   @close_short_shops()
 }

@@ -1,7 +1,7 @@
 // The model's offers. An action returns the status of its reply, followed by the error's code if it
-// has one.
+// has one. If several refusals may be given, they're joined by " or ".
 import json { Json }
-import ./model { Entry, Model, Terms, staff }
+import ./model { Entry, Model, Pair, Terms, staff }
 
 // ## What an offer shows
 
@@ -32,10 +32,17 @@ pub data Shown is Json {
   supervision: List<ShownBranch>,
 }
 
-// Tries the sale on a copy of the register, and describes the difference.
-fn preview(now: Model, terms: Terms, buyer: Int) -> Shown {
+fn after_sale(now: Model, terms: Terms, buyer: Int, named: [Pair]) -> Model {
   var after = copy now
-  after.hand_over(terms, buyer, buyer)
+  after.hand_over(terms, buyer, buyer, named)
+  after
+}
+
+// Tries the sale on a copy of the register, and describes the difference. Replacements only count
+// in whether a shop stays open, and what it needs.
+fn preview(now: Model, terms: Terms, buyer: Int, buyers: [Pair] = []) -> Shown {
+  after = after_sale(now, terms, buyer, [])
+  replaced = after_sale(now, terms, buyer, terms.replacements + buyers)
   sold = terms.shop_ids.sorted()
 
   shops = now.shops
@@ -45,8 +52,8 @@ fn preview(now: Model, terms: Terms, buyer: Int) -> Shown {
       name: shop.name,
       goes_to: if sold.has(shop.id) { "buyer" } else { "seller" },
       was_open: shop.is_open,
-      stays_open: after.shop(shop.id).is_open,
-      needs: after.needs(shop.id),
+      stays_open: replaced.shop(shop.id).is_open,
+      needs: replaced.needs(shop.id),
     })
 
   resources = now.involved(sold).map(id => ShownResource {
@@ -70,6 +77,42 @@ fn preview(now: Model, terms: Terms, buyer: Int) -> Shown {
   Shown { shops, resources, supervision }
 }
 
+// ## Replacements
+
+// Returns every refusal that applies if the seller or the buyer names these. No shop here is full.
+pub fn faults_in(now: Model, terms: Terms, buyer: Int, caller: Int, named: [Pair]) -> List<Text> {
+  after = after_sale(now, terms, buyer, [])
+  var faults = List<Text>()
+  for pair in named {
+    Pair { shop_id, resource_id } = pair
+    (was, will_be) = (now.resource(resource_id), after.resource(resource_id))
+    is_sold = terms.shop_ids.has(shop_id)
+    loses_a_link = after.serving(shop_id) != now.serving(shop_id)
+    may_name_shop = if caller == buyer { is_sold } else { not is_sold and loses_a_link }
+
+    if named.count(each => each == pair) > 1 { faults.push("400") }
+    if not may_name_shop { faults.push("422 bad_replacement") }
+    if was.company_id != caller and will_be.company_id != caller {
+      faults.push("404")
+      continue
+    }
+
+    if now.links.has((shop_id, resource_id)) or will_be.company_id != caller {
+      faults.push("422 bad_replacement")
+    }
+
+    if not was.is_active { faults.push("409 inactive") }
+  }
+
+  faults
+}
+
+fn in_order(named: [Pair]) -> List<Pair> {
+  named.sorted_by(pair => (pair.shop_id, pair.resource_id))
+}
+
+pub data Lists is Json { seller_replacements: List<Pair>?, buyer_replacements: List<Pair>? }
+
 // ## Offers
 
 pub data Renumbering is Json { id: Int, old_code: Int, new_code: Int }
@@ -87,6 +130,7 @@ pub data Offer {
   is_canceled: Bool = false,
   renumbered: List<Renumbering> = [],
   branch_id: Int = 0,  // The one that the buyer named.
+  buyer_replacements: List<Pair> = [],
 }
 
 pub fn Offer.has_ended(self) -> Bool { @is_canceled or @approvals == 3 }
@@ -111,8 +155,21 @@ pub fn Offer.report_for(self, caller: Int) -> Report? {
   }
 }
 
+pub fn Offer.lists_for(self, caller: Int) -> Lists {
+  Lists {
+    seller_replacements: if caller == @buyer { none } else { some(in_order(@terms.replacements)) },
+    buyer_replacements: if caller == @seller { none } else { some(in_order(@buyer_replacements)) },
+  }
+}
+
+pub fn Offer.has_bad_replacement(self, now: Model) -> Bool {
+  not faults_in(now, @terms, @buyer, @seller, @terms.replacements).is_empty()
+    or not faults_in(now, @terms, @buyer, @buyer, @buyer_replacements).is_empty()
+}
+
 pub fn Offer.is_out_of_date(self, now: Model) -> Bool {
-  not @has_ended() and preview(now, @terms, @buyer) != @shown
+  not @has_ended()
+    and (@has_bad_replacement(now) or preview(now, @terms, @buyer, @buyer_replacements) != @shown)
 }
 
 // The buyer is told too, if it can see the offer.
@@ -133,14 +190,16 @@ fn save(edit now: Model, offer: Offer) {
   }
 }
 
-fn fault_in(now: Model, terms: Terms, seller: Int, id: Int) -> Text? {
+fn fault_in(now: Model, terms: Terms, seller: Int, buyer: Int, id: Int) -> Text? {
   if terms.shop_ids.any(shop => now.shop(shop).company_id != seller) { return "404" }
 
   involved = now.involved(terms.shop_ids)
   if not (terms.send + terms.keep).all(each => involved.has(each)) { return "422 not_involved" }
 
   is_held = terms.shop_ids.any(shop => now.shop(shop).offer_id is some(holder) and holder != id)
-  if is_held { "409 already_offered" } else { none }
+  var faults = faults_in(now, terms, buyer, seller, terms.replacements)
+  if is_held { faults.push("409 already_offered") }
+  if faults.is_empty() { none } else { faults.join(" or ") }
 }
 
 fn refusal(offer: Offer, caller: Int) -> Text? {
@@ -149,7 +208,7 @@ fn refusal(offer: Offer, caller: Int) -> Text? {
 }
 
 pub fn make(edit now: Model, id: Int, seller: Int, buyer: Int, terms: Terms) -> Text {
-  if fault_in(now, terms, seller, id) is some(fault) { return fault }
+  if fault_in(now, terms, seller, buyer, id) is some(fault) { return fault }
 
   offer = Offer { id, seller, buyer, terms, shown: preview(now, terms, buyer) }
   record(edit now, offer, seller, "offer_made")
@@ -160,7 +219,7 @@ pub fn make(edit now: Model, id: Int, seller: Int, buyer: Int, terms: Terms) -> 
 pub fn revise(edit now: Model, offer: Offer, caller: Int, terms: Terms) -> Text {
   if refusal(offer, caller) is some(why) { return why }
   if caller != offer.seller { return "403" }
-  if fault_in(now, terms, caller, offer.id) is some(fault) { return fault }
+  if fault_in(now, terms, caller, offer.buyer, offer.id) is some(fault) { return fault }
 
   record(edit now, offer, caller, "offer_revised")
   shown = preview(now, terms, offer.buyer)
@@ -171,6 +230,7 @@ pub fn revise(edit now: Model, offer: Offer, caller: Int, terms: Terms) -> Text 
     revision: offer.revision + 1,
     approvals: 0,
     issuers: [],
+    buyer_replacements: [],
   })
 
   "200"
@@ -184,7 +244,14 @@ pub fn cancel(edit now: Model, offer: Offer, caller: Int) -> Text {
   "200"
 }
 
-pub fn approve(edit now: Model, offer: Offer, caller: Int, revision: Int, branch_id: Int?) -> Text {
+pub fn approve(
+  edit now: Model,
+  offer: Offer,
+  caller: Int,
+  revision: Int,
+  branch_id: Int?,
+  named: [Pair],
+) -> Text {
   if refusal(offer, caller) is some(why) { return why }
   if caller != offer.whose_turn(if staff.has(caller) { caller } else { 0 }) {
     return "409 out_of_turn"
@@ -193,6 +260,10 @@ pub fn approve(edit now: Model, offer: Offer, caller: Int, revision: Int, branch
   if revision != offer.revision { return "409 wrong_revision" }
   if offer.is_out_of_date(now) { return "409 out_of_date" }
   if caller != 0 and offer.issuers.has(caller) { return "409 issued_token" }
+  if caller != offer.buyer and not named.is_empty() { return "400" }
+
+  faults = faults_in(now, offer.terms, offer.buyer, caller, named)
+  if not faults.is_empty() { return faults.join(" or ") }
 
   var approved = Offer {
     ..offer,
@@ -201,10 +272,20 @@ pub fn approve(edit now: Model, offer: Offer, caller: Int, revision: Int, branch
     branch_id: branch_id else offer.branch_id,
   }
 
+  if caller == offer.buyer {
+    approved.buyer_replacements = named
+    approved.shown = preview(now, offer.terms, offer.buyer, named)
+  }
+
   record(edit now, approved, caller, "offer_approved")
   if approved.approvals == 3 {
     before = copy now
-    now.hand_over(offer.terms, offer.buyer, offer.branch_id)
+    now.hand_over(
+      offer.terms,
+      offer.buyer,
+      offer.branch_id,
+      offer.terms.replacements + offer.buyer_replacements,
+    )
     now.record_changes(before, caller + 1, offer.id)
     for was in before.resources {
       (old_code, new_code) = (was.staff_code else 0, now.resource(was.id).staff_code else 0)
