@@ -1,9 +1,11 @@
 """Helpers for the scripts that run the built program."""
+import concurrent.futures
 import contextlib
 import http.client
 import json
 import os
 import subprocess
+import threading
 import time
 
 ADMIN = "the admin's token for scripts"
@@ -42,6 +44,28 @@ def add_company(name):
     token = call(ADMIN, "POST", f"/accounts/{account['id']}/token", expect=201)["token"]
     call(token, "POST", "/branches", {"name": name}, 201)
     return token
+
+
+@contextlib.contextmanager
+def daily_work(tokens):
+    """Each company adds two devices a second, which no offer shows. None may be refused."""
+    stop = threading.Event()
+
+    def work(company, token):
+        count = 0
+        while not stop.wait(0.5):
+            count += 1
+            device = {"name": "Spare", "serial": f"SPARE-{company}-{count}"}
+            call(token, "POST", "/devices", device, 201)
+
+    with concurrent.futures.ThreadPoolExecutor(len(tokens)) as pool:
+        workers = [pool.submit(work, company, token) for company, token in enumerate(tokens)]
+        try:
+            yield
+        finally:
+            stop.set()
+        for worker in workers:
+            worker.result()
 
 
 @contextlib.contextmanager

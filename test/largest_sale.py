@@ -3,11 +3,7 @@
 
 The seller, the buyer and a third company all go on with their daily work meanwhile.
 """
-import concurrent.futures
-import contextlib
-import threading
-
-from built_program import ADMIN, add_company, call, serving, sql
+from built_program import ADMIN, add_company, call, daily_work, serving, sql
 
 SHOPS, PER_SHOP = 1000, 20  # Together these reach the limit on links.
 
@@ -25,28 +21,6 @@ def fill_register():
         insert into link select 1, 1 + (n - 1) % {SHOPS}, n from generate_series(1, {count}) n;
         update shop set is_open = true;
         analyze shop, resource, link""")
-
-
-@contextlib.contextmanager
-def daily_work(tokens):
-    """Each company adds two devices a second, which no offer shows. None may be refused."""
-    stop = threading.Event()
-
-    def work(company, token):
-        count = 0
-        while not stop.wait(0.5):
-            count += 1
-            device = {"name": "Spare", "serial": f"SPARE-{company}-{count}"}
-            call(token, "POST", "/devices", device, 201)
-
-    with concurrent.futures.ThreadPoolExecutor(len(tokens)) as pool:
-        workers = [pool.submit(work, company, token) for company, token in enumerate(tokens)]
-        try:
-            yield
-        finally:
-            stop.set()
-        for worker in workers:
-            worker.result()
 
 
 def sell(seller, buyer):

@@ -1,0 +1,82 @@
+#!/usr/bin/env python3
+"""Hands over the largest sales with the most replacements, while a third company works."""
+from built_program import ADMIN, add_company, call, daily_work, serving, sql
+
+SHOPS = 1000
+
+
+def add_shops(company):
+    """Returns the ids of 1,000 new shops, which run on from one another."""
+    ids = sql(f"""
+        insert into shop (company_id, name, branch_id)
+          select {company}, 'Kiosk', {company} from generate_series(1, {SHOPS}) returning id""")
+    return [int(id) for id in ids.split()]
+
+
+def equip(company, shops, count, first_code):
+    """Gives each shop one device of its own, and attendants to make up the count."""
+    sql(f"""
+        with added as (
+          insert into resource (company_id, kind, name, staff_code, serial)
+          select {company}, case when n < {SHOPS} then 'device' else 'attendant' end, 'Own',
+            case when n >= {SHOPS} then {first_code} + n end,
+            case when n < {SHOPS} then {shops[0]} || 'X' || n end
+          from generate_series(0, {SHOPS * count - 1}) n order by n returning id)
+        insert into link select {company}, {shops[0]} + id % {SHOPS}, id from added;
+        update shop set is_open = true where id between {shops[0]} and {shops[-1]} and {count} > 1;
+        analyze shop, resource, link""")
+
+
+def spares(token, serial):
+    attendant = call(token, "POST", "/attendants", {"name": "Spare", "staff_code": 999_999}, 201)
+    device = call(token, "POST", "/devices", {"name": "Spare", "serial": serial}, 201)
+    return [attendant["id"], device["id"]]
+
+
+def pairs(shops, resources):
+    return [{"shop_id": shop, "resource_id": resource} for shop in shops for resource in resources]
+
+
+def count_links(resources):
+    return int(sql(f"select count(*) from link where resource_id = any(array{resources})"))
+
+
+def sell(seller, buyer, terms, buyers_spares):
+    """The buyer is company 2, and names both of its spares for every shop."""
+    path = f"/offers/{call(seller, 'POST', '/offers', {'buyer_id': 2, **terms}, 201)['id']}"
+    call(seller, "POST", f"{path}/revise", terms)
+    call(seller, "POST", f"{path}/approve", {"revision": 2})
+
+    named = pairs(terms["shop_ids"], buyers_spares)
+    approval = {"revision": 2, "branch_id": 2}
+    too_many = named + pairs(terms["shop_ids"][:1], [999_999])
+    call(buyer, "POST", f"{path}/approve", {**approval, "replacements": too_many}, 400)
+    call(buyer, "POST", f"{path}/approve", {**approval, "replacements": named[::-1]})
+    assert call(buyer, "GET", path)["buyer_replacements"] == named
+
+    before = count_links(buyers_spares)
+    assert call(ADMIN, "POST", f"{path}/approve", {"revision": 2})["handover"]["shops_in_need"] == []
+    assert count_links(buyers_spares) == before + 2000
+    assert sql("select count(*) from shop where not is_open") == "0"
+
+
+with serving():
+    seller, buyer, bystander = add_company("Tala"), add_company("Zuri"), add_company("Neema")
+    sellers_spares, buyers_spares = spares(seller, "TALA"), spares(buyer, "ZURI")
+    with daily_work([bystander]):
+        # Each shop has 20 links of its own.
+        sold = add_shops(1)
+        equip(1, sold, 20, first_code=0)
+        sell(seller, buyer, {"shop_ids": sold}, buyers_spares)
+
+        # Each sold shop has 18, and takes the only attendant of a shop that's left behind.
+        sold, left = add_shops(1), add_shops(1)
+        equip(1, sold, 18, first_code=100_000)
+        equip(1, left, 1, first_code=200_000)
+        shared = sql(f"""
+            insert into link select 1, shop_id + {SHOPS}, max(resource_id) from link
+              where shop_id between {sold[0]} and {sold[-1]} group by shop_id returning resource_id;
+            update shop set is_open = true where company_id = 1""")
+        terms = {"shop_ids": sold, "send": [int(id) for id in shared.split()]}
+        sell(seller, buyer, {**terms, "replacements": pairs(left, sellers_spares)}, buyers_spares)
+        assert count_links(sellers_spares) == 2000
