@@ -100,8 +100,8 @@ pub fn Manager.as_viewer(self) -> Viewer {
   Viewer { account_id: @account_id, company_id: @company_id }
 }
 
-// Lets a party to an offer read the seller's register. This checks nothing, so package.stet limits
-// who may call it.
+// Lets a party to an offer read the seller's or the buyer's register, to see whether the offer is
+// up to date. This checks nothing, so package.stet limits who may call it.
 pub fn Viewer.looking_at(self, company_id: CompanyId) -> Viewer {
   Viewer { account_id: @account_id, company_id }
 }

@@ -23,6 +23,7 @@ import ./links
 import ./offers
 import ./resources
 import ./shops
+import ./vetting
 
 // Whichever route calls for a handover, the caller is network staff, the offer only lacks their
 // approval, and the deal is that offer's. The same transaction has found it to be up to date.
@@ -41,8 +42,10 @@ claim before handover.carry_out(_, deal) inside db.change {
 }
 
 claim before handover.carry_out(_, deal) inside db.change {
-  any assembly.is_out_of_date(_, seller, contents, _) returned false {
-    seller.company_id == some(deal.seller.company_id) and identical(contents, deal.contents)
+  any assembly.is_out_of_date(_, seller, contents, named) returned false {
+    seller.company_id == some(deal.seller.company_id)
+      and identical(contents, deal.contents)
+      and named == deal.seller_replacements + deal.buyer_replacements
   }
 }
 
@@ -52,6 +55,30 @@ claim before handover.carry_out(_, deal) inside db.change {
     any assembly.is_out_of_date(_, _, contents, _) returned false {
       identical(contents, deal.contents)
     }
+  }
+}
+
+// Under the same locks, it has found that neither company has a replacement that would be refused.
+claim before handover.carry_out(_, deal) inside db.change {
+  after offers.find_for_update(_, _, _) returned _ {
+    any vetting.would_refuse(_, namer, contents, named) returned false {
+      namer.side is :seller
+        and namer.company.company_id == some(deal.seller.company_id)
+        and identical(contents, deal.contents)
+        and named == deal.seller_replacements
+    }
+  }
+}
+
+claim before handover.carry_out(_, deal) inside db.change {
+  after offers.find_for_update(_, _, _) returned _ {
+    deal.buyer_replacements.is_empty()
+      or any vetting.would_refuse(_, namer, contents, named) returned false {
+        namer.side is :buyer
+          and namer.company.company_id == some(deal.buyer.company_id)
+          and identical(contents, deal.contents)
+          and named == deal.buyer_replacements
+      }
   }
 }
 

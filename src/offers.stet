@@ -190,6 +190,34 @@ pub fn hides_new_codes_from_seller(
   proof_only(identical(shown, otherwise))
 }
 
+// What one company is shown of an offer is the same whichever attendants and devices the other
+// named, if those give each shop the same kinds. This too is only here to be proved.
+pub fn hides_replacements_from_other_company(
+  offer: Offer,
+  viewer: Viewer,
+  is_stale: Bool,
+  others: json.AsText<List<Replacement>>,
+) -> ProofOnly<Bool> fails nothing {
+  claim result
+
+  (named, otherwise) = match offer.party_of(viewer) {
+    :seller => (offer.buyer_replacements.value, Offer { ..offer, buyer_replacements: others })
+    :buyer => (offer.seller_replacements.value, Offer { ..offer, seller_replacements: others })
+    :network => return proof_only(true)
+  }
+
+  proof replacements.hides_resources(
+    offer.contents.value.shops,
+    offer.replacements(),
+    otherwise.replacements(),
+  )
+  shown = offer.view(viewer, is_stale)
+  shown_otherwise = otherwise.view(viewer, is_stale)
+  proof_only(
+    not replacements.give_the_same(named, others.value) or identical(shown, shown_otherwise)
+  )
+}
+
 pub fn show_offer(viewer: Viewer, edit tx: Tx, id: OfferId) -> OfferView {
   // Once an offer has ended, the reply is made from its saved row alone, and is never refused. So
   // it can't tell the seller of anything that has happened since.

@@ -114,7 +114,7 @@ spec fn still_serves(posting: Posting, shop_id: ShopId, terms: Terms) -> Bool {
   posting.shop_ids.has(shop_id) and moves(posting, terms) == terms.sold.has(shop_id)
 }
 
-spec fn retains(postings: [Posting], terms: Terms, shop_id: ShopId, kind: Kind) -> Bool {
+pub spec fn retains(postings: [Posting], terms: Terms, shop_id: ShopId, kind: Kind) -> Bool {
   any posting in postings {
     posting.kind == kind and still_serves(posting, shop_id, terms)
   }

@@ -24,7 +24,11 @@ type Fault = too_many | repeated | wrong_shop | unknown | sent_away | serving | 
 data Refusal { fault: Fault, at: Int }
 
 // The company that names replacements. Until the handover, the shops are the seller's.
-pub type Namer { side: Side, company: Viewer, seller: Viewer }
+pub type Namer {
+  pub readonly side: Side,
+  pub readonly company: Viewer,
+  pub readonly seller: Viewer,
+}
 
 pub fn as_seller(seller: Viewer) -> Namer { Namer { side: :seller, company: seller, seller } }
 
@@ -41,6 +45,12 @@ pub fn vet(edit tx: Tx, namer: Namer, contents: Contents, wanted: [Pair]) -> Lis
 
 // Returns whether these would be refused if they were named now.
 pub fn would_refuse(edit tx: Tx, namer: Namer, contents: Contents, named: [Replacement]) -> Bool {
+  claim if succeeds and not result and not named.is_empty() {
+    any judge(side, shown, _, wanted) returned _ {
+      side == namer.side and identical(shown, contents) and wanted == named.map(each => each.pair())
+    }
+  }
+
   if named.is_empty() { return false }
   wanted = named.map(each => each.pair())
   facts = read_facts(edit tx, namer, contents, wanted)
@@ -81,25 +91,118 @@ fn read_facts(edit tx: Tx, namer: Namer, contents: Contents, wanted: [Pair]) -> 
   }
 }
 
+spec fn is_sent(contents: Contents, id: ResourceId) -> Bool {
+  any resource in contents.resources { resource.id == id and resource.goes_to is :buyer }
+}
+
+// The shop and the resource both end up with this side, and the link is a new one.
+spec fn may_name(side: Side, contents: Contents, facts: Facts, pair: Pair) -> Bool {
+  (any shop in contents.shops { shop.id == pair.shop_id and shop.goes_to == side })
+    and not facts.links.has(pair)
+    and if is_sent(contents, pair.resource_id) {
+      side is :buyer
+    } else {
+      any each in facts.own { each.id == pair.resource_id and each.is_active }
+    }
+}
+
+spec fn has_one_row_for_each_id(facts: Facts) -> Bool {
+  every a in facts.own, b in facts.own { a.id != b.id or a == b }
+}
+
+spec fn links_kept(side: Side, contents: Contents, links: [Pair], shop_id: ShopId) -> Int {
+  links.count(
+    link => link.shop_id == shop_id and is_sent(contents, link.resource_id) == (side is :buyer)
+  )
+}
+
+spec fn links_after(
+  side: Side,
+  contents: Contents,
+  links: [Pair],
+  added: [Pair],
+  shop_id: ShopId,
+) -> Int {
+  links_kept(side, contents, links, shop_id) + added.count(each => each.shop_id == shop_id)
+}
+
 // Returns the pairs with their kinds, by shop and then by resource.
 fn judge(side: Side, contents: Contents, facts: Facts, wanted: [Pair]) -> List<Replacement> {
+  claim if succeeds {
+    wanted.size <= 2000 and result.size == wanted.size and every pair: Pair {
+      wanted.has(pair) == any each in result { each.pair() == pair }
+    }
+  }
+
+  claim if succeeds {
+    every pair in wanted { may_name(side, contents, facts, pair) }
+  }
+
+  claim if succeeds {
+    every i in 0..wanted.size, j in 0..i { wanted[i] != wanted[j] }
+  }
+
+  claim if succeeds {
+    every pair in wanted {
+      links_after(side, contents, facts.links, wanted, pair.shop_id) <= 100
+    }
+  }
+
+  // It refuses for no other reason.
+  claim if fails and has_one_row_for_each_id(facts) {
+    wanted.size > 2000
+      or (any i in 0..wanted.size, j in 0..i { wanted[i] == wanted[j] })
+      or any pair in wanted {
+        not may_name(side, contents, facts, pair)
+          or links_after(side, contents, facts.links, wanted, pair.shop_id) > 100
+      }
+  }
+
   if wanted.size > max_replacements { fail Refusal { fault: :too_many, at: max_replacements } }
+  if first_repeat(wanted) is some(at) { fail Refusal { fault: :repeated, at } }
+
+  named = identify(side, contents, facts, wanted)
+  if last_overfull(side, contents, facts.links, wanted) is some(at) {
+    fail Refusal { fault: :shop_full, at }
+  }
+
+  named.sorted_by(each => (each.shop_id, each.resource_id))
+}
+
+fn first_repeat(wanted: [Pair]) -> Int? {
+  claim (result is none) == every i in 0..wanted.size, j in 0..i { wanted[i] != wanted[j] }
+
+  var seen = Set<Pair>()
+  for at, pair in wanted {
+    invariant every each: Pair { seen.has(each) == wanted[..at].has(each) }
+
+    if seen.has(pair) { return at }
+    seen.add(pair)
+  }
+
+  none
+}
+
+// Finds each pair's kind, and refuses any that the side may not name.
+fn identify(side: Side, contents: Contents, facts: Facts, wanted: [Pair]) -> List<Replacement> {
+  claim if succeeds {
+    result.size == wanted.size and every at, pair in wanted {
+      result[at].pair() == pair and may_name(side, contents, facts, pair)
+    }
+  }
+
+  claim if fails and has_one_row_for_each_id(facts) {
+    any pair in wanted { not may_name(side, contents, facts, pair) }
+  }
 
   shop_ids = Set.of(contents.shops.filter(shop => shop.goes_to == side).map(shop => shop.id))
   sent = sent_by(contents)
   own = Map.of(facts.own, each => (each.id, each))
   linked = Set.of(facts.links)
 
-  // A shop keeps the links whose resources end up on its own side.
-  var sizes = Map<ShopId, Int>()
-  for link in facts.links {
-    if sent.has(link.resource_id) == (side is :buyer) { sizes.increment(link.shop_id) }
-  }
-
-  var seen = Set<Pair>(), named = List<Replacement>()
+  var named = List<Replacement>()
   for at, pair in wanted {
     Pair { shop_id, resource_id } = pair
-    if seen.has(pair) { fail Refusal { fault: :repeated, at } }
     if not shop_ids.has(shop_id) { fail Refusal { fault: :wrong_shop, at } }
     if side is :seller and sent.has(resource_id) { fail Refusal { fault: :sent_away, at } }
 
@@ -108,18 +211,40 @@ fn judge(side: Side, contents: Contents, facts: Facts, wanted: [Pair]) -> List<R
       else fail Refusal { fault: :unknown, at }
     if linked.has(pair) { fail Refusal { fault: :serving, at } }
     if not candidate.is_active { fail Refusal { fault: :inactive, at } }
-    if (sizes.get(shop_id) else 0) >= max_links_of_shop { fail Refusal { fault: :shop_full, at } }
-
-    sizes.increment(shop_id)
-    seen.add(pair)
     named.push(Replacement { shop_id, resource_id, kind: candidate.kind })
   }
 
-  named.sorted_by(each => (each.shop_id, each.resource_id))
+  named
+}
+
+// Finds the last pair whose shop would have too many links.
+fn last_overfull(side: Side, contents: Contents, links: [Pair], wanted: [Pair]) -> Int? {
+  claim (result is none) == every pair in wanted {
+    links_after(side, contents, links, wanted, pair.shop_id) <= 100
+  }
+
+  // A shop keeps the links whose resources end up on its own side.
+  sent = sent_by(contents)
+  kept = links.filter(link => sent.has(link.resource_id) == (side is :buyer))
+  sizes = count_by_shop(kept + wanted)
+  wanted.find_last_where(pair => sizes[pair.shop_id] > max_links_of_shop)
+}
+
+fn count_by_shop(links: [Pair]) -> Map<ShopId, Int> {
+  claim every id: ShopId {
+    (result.get(id) else 0) == links.count(link => link.shop_id == id)
+  }
+
+  var sizes = Map<ShopId, Int>()
+  for link in links { sizes.increment(link.shop_id) }
+  sizes
 }
 
 // Whatever is sent serves a shop, so it's active.
 fn sent_by(contents: Contents) -> Map<ResourceId, Candidate> {
+  claim every id: ResourceId { result.has(id) == is_sent(contents, id) }
+  claim every _, candidate in result { candidate.is_active }
+
   Map.of(
     contents.resources.filter(resource => resource.goes_to is :buyer),
     resource => (resource.id, Candidate { id: resource.id, kind: resource.kind, is_active: true }),
