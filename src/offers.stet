@@ -64,7 +64,16 @@ pub fn Offer.replacements(self) -> List<Replacement> {
 }
 
 // What all three parties are shown, and what the handover does.
-pub fn Offer.shown(self) -> Contents { @contents.value.counting(@replacements()) }
+pub fn Offer.shown(self) -> Contents {
+  // Both companies' replacements count, and they change nothing but the shops' outcomes.
+  claim identical(result, Contents { ..@contents.value, shops: result.shops })
+  claim result.shops == replacements.outcomes_with(
+    @contents.value.shops,
+    @seller_replacements.value + @buyer_replacements.value,
+  )
+
+  @contents.value.counting(@replacements())
+}
 
 // Whoever issued a token may have used it, so the approval that came with it may be their own.
 pub fn Offer.is_barred_to(self, staff_id: AccountId) -> Bool {
@@ -161,6 +170,8 @@ pub data OfferView is Json {
 }
 
 fn Offer.view(self, viewer: Viewer, is_stale: Bool) -> OfferView {
+  claim identical(result.contents.value, @shown())
+
   party = @party_of(viewer)
   OfferView {
     heading: format.Flat(@heading),
