@@ -5,9 +5,9 @@ Each has the answer that the program follows today.
 
 - **Does it break rule 13 if the other company can guess a replacement from what the offer has to
   show?** It's taken not to. `needs` shows which kind a shop was given, and if the offer sends only
-  one of that kind, the seller may suspect it. And a company that buys an attendant in a second sale,
-  and then sees the first offer go out of date, may suspect that they were named. The ticket's cases
-  call for both. The alternative is to show each company only its own side's effects.
+  one of that kind, the seller may suspect it. And a company that buys an attendant in a second
+  sale, and then sees the first offer go out of date, may suspect that they were named. The ticket's
+  cases call for both. The alternative is to show each company only its own side's effects.
 
 ## Rules that must always hold
 1. My shop has one managing company, and its attendants, devices and branch are that company's.

@@ -2,8 +2,9 @@
 
 A mobile money operator's register of companies, shops, attendants, devices and branches. When one
 company sells some shops, it assembles an offer of what moves and which shared links are cut. The
-seller, the buyer and network staff approve that in turn. The handover then renumbers clashing staff
-codes, and reports the shops that need an attendant or a device before they can reopen.
+seller, the buyer and network staff approve that in turn, and each company may name replacements for
+what its shops will lack. The handover then links those, renumbers clashing staff codes, and reports
+the shops that need an attendant or a device before they can reopen.
 
 It's an HTTP service that keeps its data in Postgres 14 or later. NOTES.md has its rules, and the
 questions that are still open.
@@ -15,7 +16,8 @@ questions that are still open.
     kit/bin/with-database tmp/main &
 
 That serves http://127.0.0.1:8080 on a development database. Set DATABASE_URL to use your own, and
-HOST and PORT to listen elsewhere. On an empty database, this sells a shop that shares its attendant:
+HOST and PORT to listen elsewhere. On an empty database, this sells Market along with Amina. She
+and a phone also serve Pier, so each company names a replacement:
 
     call() { curl -s "127.0.0.1:8080$3" -X "$2" -H "Authorization: Bearer $1" ${4:+--json "$4"}; echo; }
     token() { call $ADMIN_TOKEN POST /accounts/$1/token | cut -d'"' -f4; }
@@ -30,20 +32,32 @@ HOST and PORT to listen elsewhere. On an empty database, this sells a shop that 
     call $SELLER POST /shops '{"name": "Market", "branch_id": 1}'
     call $SELLER POST /shops '{"name": "Pier", "branch_id": 1}'
     call $SELLER POST /attendants '{"name": "Amina", "staff_code": 7}'
-    call $SELLER PUT /shops/1/resources/1
-    call $SELLER PUT /shops/2/resources/1
+    call $SELLER POST /devices '{"name": "Phone", "serial": "35-1"}'
+    call $SELLER POST /attendants '{"name": "Baraka", "staff_code": 8}'
+    for shop in 1 2; do
+      call $SELLER PUT /shops/$shop/resources/1
+      call $SELLER PUT /shops/$shop/resources/2
+      call $SELLER POST /shops/$shop/open
+    done
     call $BUYER POST /branches '{"name": "Zuri House"}'
     call $BUYER POST /attendants '{"name": "Zawadi", "staff_code": 7}'
+    call $BUYER POST /devices '{"name": "Till", "serial": "35-2"}'
 
-    call $SELLER POST /offers '{"buyer_id": 2, "shop_ids": [1], "send": [1]}'
+    call $SELLER POST /offers '{"buyer_id": 2, "shop_ids": [1], "send": [1],
+      "replacements": [{"shop_id": 2, "resource_id": 3}]}'
     call $SELLER POST /offers/1/approve '{"revision": 1}'
-    call $BUYER POST /offers/1/approve '{"revision": 1, "branch_id": 2}'
+    call $BUYER POST /offers/1/approve '{"revision": 1, "branch_id": 2,
+      "replacements": [{"shop_id": 1, "resource_id": 5}]}'
     call $ADMIN_TOKEN POST /offers/1/approve '{"revision": 1}'
 
-The last reply's `handover` says that Amina's code is now 1, that Market needs a device, and that
-Pier needs an attendant and a device.
+The last reply's `handover` says that Amina's code is now 1, and that no shop is in need. Market
+stayed open with Amina and the till, and Pier with Baraka and the phone. Without the replacements,
+both would have closed.
 
-To upgrade, stop the old copies first. One that goes on serving doesn't keep the newer rules.
+To upgrade, stop the old copies first. One that goes on serving doesn't keep the newer rules, and an
+old build won't start on the migrated database. **After an upgrade, replace any tokens from before
+issuers were recorded,** with `POST /accounts/:id/token`. They count as account 1's, so a member of
+staff who kept some could still complete a sale alone.
 
 ## Routes
 
@@ -69,9 +83,9 @@ own register, and network staff read every company's. Another company's row gets
 | `PATCH /resources/:id` | Company | `name`, `is_active` |
 | `GET /resources`, `/resources/:id` | All | `company_id`, `kind`, `shop_id` |
 | `PUT`, `DELETE /shops/:shop_id/resources/:resource_id` | Company | |
-| `POST /offers` | Seller | `buyer_id`, `shop_ids`, and optionally the resources to `send` or `keep` |
-| `POST /offers/:id/revise` | Seller | `shop_ids`, `send`, `keep` |
-| `POST /offers/:id/approve` | Each party in turn | `revision`, and from the buyer `branch_id` |
+| `POST /offers` | Seller | `buyer_id`, `shop_ids`, and optionally the resources to `send` or `keep`, and `replacements` |
+| `POST /offers/:id/revise` | Seller | `shop_ids`, `send`, `keep`, `replacements` |
+| `POST /offers/:id/approve` | Each party in turn | `revision`, and from the buyer `branch_id` and optionally `replacements` |
 | `POST /offers/:id/cancel` | Any party | |
 | `GET /offers`, `/offers/:id` | Any party | `status` |
 | `GET /history` | All | `company_id`, `shop_id`, `resource_id`, `offer_id` |
@@ -94,20 +108,24 @@ An offer shows:
 - `resources`: each that serves a sold shop, whether it `is_shared`, the side that it `goes_to`, and
   the shops whose links to it are kept and cut. A shared one stays with the seller unless it's in
   `send`. Any other goes to the buyer unless it's in `keep`.
-- `shops`: each that's sold or loses a link, whether it `stays_open`, and what it `needs`.
+- `shops`: each that's sold or loses a link, whether it `stays_open`, and what it `needs`. These
+  count the seller's replacements, and the buyer's once it has approved.
+- `seller_replacements` and `buyer_replacements`, by shop and then by resource. Network staff get
+  both, and a company gets only its own.
 - `supervision`: the seller's branches that give up the sold shops. The buyer's branch takes over.
-- `is_out_of_date`: whether the register has changed since. The seller then has to revise it.
+- `is_out_of_date`: whether the register has changed since, or a replacement would now be refused.
+  Nobody can approve until that's undone, or the seller revises it.
 - `handover`, once it's completed: the `shops_in_need`, and for the buyer and network staff, the
   attendants who were `renumbered`. Each gets the lowest free code.
 
 The buyer sees an offer once the seller has approved it. A shop can be in only one offer at a time.
 A shop closes as soon as it loses its last attendant or device, by a sale or otherwise.
 
-A member of network staff who issued the token that was sent with the seller's or the buyer's approval
-can't give the last one. They get 409 `issued_token`, unless it's out of turn, for the wrong revision
-or out of date, and they may still cancel. Replacing or revoking the token makes no difference, but a
-revision clears the bar along with the approvals. Account 1 is exempt, so **whoever holds ADMIN_TOKEN
-can still act as anyone.**
+A member of network staff who issued the token that was sent with the seller's or the buyer's
+approval can't give the last one. They get 409 `issued_token`, unless it's out of turn, for the
+wrong revision or out of date, and they may still cancel. Replacing or revoking the token makes no
+difference, but a revision clears the bar along with the approvals. Account 1 is exempt, so
+**whoever holds ADMIN_TOKEN can still act as anyone.**
 
 A shop has at most 100 links, and an offer 1,000 shops. Those, and the shops that share with them,
 may have 20,000 links in all. Past that, an offer or a revision gets 422 `too_large`, and is told to
@@ -118,13 +136,37 @@ A handover of the largest size takes 5 to 15 seconds. The seller's and the buyer
 it, and everyone else's wait for its last few seconds. If those fill the database connections
 (SQL_POOL, which is 16), reads wait too.
 
+### Replacements
+
+`replacements` is a list of up to 2,000 pairs, such as `{"shop_id": 2, "resource_id": 3}`.
+- The seller sends it with an offer or a revision, for shops left behind that lose a link. It may
+  name its own attendants and devices that stay with it, including those in `keep`.
+- The buyer sends it with its approval, for any sold shop. It may name its own, or those that the
+  offer sends it. That isn't a revision, and the seller's approval stands.
+
+Naming one neither links nor reserves it. The handover makes the links, and adds `linked` to their
+own company's history. They never change what moves, which links are cut or who is renumbered, and
+don't count toward the 20,000 links. A closed shop stays closed. A revision clears the buyer's, and
+the seller's become those sent with it.
+
+The refusals for turn, revision and being out of date come before these. A message about one pair
+gives its place in the list, counting from 0.
+
+| Refusal | Why |
+|-|-|
+| 400 | A pair is repeated, there are over 2,000, or they're in the seller's or network staff's approval |
+| 404 | The resource is neither the caller's nor sent to it by this offer |
+| 422 `bad_replacement` | The caller may not name that shop, the resource already serves it, or the seller named one that goes to the buyer |
+| 409 `inactive` | The resource is inactive |
+| 409 `shop_full` | The shop would have over 100 links after the handover |
+
 ## What's checked, and how
 
 The numbers are those of the rules in NOTES.md.
 
 ### Proved
 
-Of a sale's plan, given the shops and links that were read for it (2, 4, 7):
+Of a sale's plan before any replacements, given the shops and links that were read for it (2, 4, 7):
 - It keeps a link exactly when both ends finish with the same company. It moves only what serves a
   sold shop, and a shop that's left behind loses only what the seller chose to send.
 - It keeps an open shop open exactly when that retains an attendant and a device, and says which it
@@ -133,18 +175,31 @@ Of a sale's plan, given the shops and links that were read for it (2, 4, 7):
   serve a sold shop. Renaming, opening or closing any other shop makes no difference to it. Such a
   shop's id does show, if it shares one of those attendants or devices.
 
+Of replacements, given the plan and the rows that were read for them (2, 11, 12, 13):
+- A list is accepted exactly when it has at most 2,000 pairs and no repeat, each is a new link
+  between one of that side's shops in the offer and an active resource that ends up on that side,
+  and no such shop would have over 100 links. Just those pairs are returned to be saved. Their order
+  and kinds, and which refusal is given, are only tested.
+- A shop is shown as staying open exactly when it's open, and retains or is given both an attendant
+  and a device. It needs just the kinds that it neither retains nor is given.
+- What one company is shown of an offer is the same whichever resources the other named, if those
+  give each shop the same kinds. That leaves out `is_out_of_date`, the history and the refusals,
+  which are only tested.
+
 Of renumbering, given the buyer's codes and the arriving ones (5):
-- No new code clashes, and only codes that clashed change. Those get the lowest free codes, in order.
+- No new code clashes, and only codes that clashed change. Those get the lowest free codes, in
+  order.
 - It refuses exactly when there are more clashes than free codes. That can't happen if the buyer
   would have no more than 999,999 attendants.
 
-Of offers, given the row that was read for one (3, 4, 6, 7, 9):
+Of offers, given the row that was read for one (3, 4, 6, 7, 9, 11):
 - A status reaches completed only by the seller's, the buyer's and the network's approvals in a row,
   with no revision between them, and never changes once it has ended.
 - An approval succeeds only if it's from the party whose turn it is, and names the latest revision.
 - On every route, a handover starts only for network staff, on an offer that lacks just their
-  approval, and with that offer's companies, branch and contents. The same transaction has assembled
-  the offer again, and found nothing different.
+  approval, and with that offer's companies, branch, contents and replacements. The same transaction
+  has assembled the offer again and found nothing different, and has judged both companies'
+  replacements again and refused none.
 - On every route, a handover starts only for account 1, or for staff whom the offer doesn't name as
   the issuer of either approval's token. That it names the right issuers is only tested.
 - A caller acts for another company only once it has found an offer that the company is a party to.
@@ -155,7 +210,8 @@ Of callers who act at once (2, 4, 5):
 - Whoever is let in to change their own register has locked their company first. So have staff who
   are let in to record a token in a company's history.
 - A decision on an offer locks both parties, lower id first, before it reads the offer that it acts
-  on. A handover is found to be up to date after that. That the locks keep others out is only tested.
+  on. A handover is found to be up to date after that. That the locks keep others out is only
+  tested.
 
 The proofs stop at SQL. They don't say which rows a statement reads or writes, that sign-in found
 the right account, or that a reply is sent as it was made. Nor do they rule out a panic, or show
@@ -174,7 +230,10 @@ These are checked as the program runs, and hold for plain SQL too, unless it tur
 - A shop, an attendant or a device changes company only in the transaction that completes an offer
   which sends it. That transaction moves all that the offer sends, puts the shops under the buyer's
   chosen branch, keeps each link that the offer keeps, and leaves each shop that it shows open or
-  closed as it says (3, 4).
+  closed as it says (3, 4, 12).
+- The seller's replacements change only in a revision, and the buyer's only as its approval is given
+  or undone. Once the handover is done, each is linked, and a sold shop has no link that wasn't kept
+  or named (11). That a shop left behind gains no other is only tested.
 - A company's staff codes are unique. One changes only as its attendant changes company, and only if
   someone there has it (5).
 - No two serials match without their hyphens, apart from those marked as old duplicates (10). No
@@ -187,20 +246,23 @@ date, or what an entry's summary says.
 
 ### Only tested
 
-That leaves reading the register for a plan, what's written to history and paging through it, sign-in,
-who may add accounts and issue tokens, that valid requests work, and which rows each caller can see
-or change, which is most of rules 6 and 7.
+That leaves reading the register for a plan, what's written to history and paging through it,
+sign-in, who may add accounts and issue tokens, that valid requests work, and which rows each caller
+can see or change, which is most of rules 6 and 7.
 - The server is compared with a plain model of three companies and three members of staff, on
-  generated actions and four long runs. Offers wait, overlap, go out of date, and are revised and
-  canceled, while staff issue tokens. The test compares each company's register, offers and history,
-  apart from the entries' wording and order.
-- Each route is tried as another company. Four scenes are played with two different secrets, and an
-  outsider has to get the same replies in both. Gaps in ids do give something away (NOTES.md).
-- Callers race each other, and none may make a long write start again. Failures are injected during a
-  handover. A run tries only some of the orders and faults.
+  generated actions, four long runs and twenty short ones. Offers wait, overlap, go out of date, and
+  are revised and canceled, while staff issue tokens and both sides name replacements. The test
+  compares each company's register, offers and history, apart from the entries' wording and order.
+- Each route is tried as another company. Six scenes are played with two different secrets, and an
+  outsider has to get the same replies in both. In two, the secret is which replacement was named
+  (13). Gaps in ids do give something away, and a company may guess at a replacement (NOTES.md).
+- A handover with replacements is run on a database that refuses to close any shop, even until the
+  commit (12).
+- Callers race each other, and none may make a long write start again. Failures are injected during
+  a handover. A run tries only some of the orders and faults.
 - Staff and companies follow the history while each kind of write is stalled before its commit, and
   staff follow it through a real handover of 300 shops (8).
 - An approval's token is replaced or revoked while it's under way (9). Serials are drawn with all
   kinds of hyphens (10), and the server is started on a database that has duplicates.
 - The database's rules are sent plain SQL that breaks them, and the built program runs the largest
-  sale while three companies work.
+  sale while three companies work. It also runs one with 2,000 replacements from each side.
