@@ -3,11 +3,13 @@
 ## Open questions for the owner
 Each has the answer that the program follows today.
 
-- **Does it break rule 13 if the other company can guess a replacement from what the offer has to
-  show?** It's taken not to. `needs` shows which kind a shop was given, and if the offer sends only
-  one of that kind, the seller may suspect it. And a company that buys an attendant in a second
-  sale, and then sees the first offer go out of date, may suspect that they were named. The ticket's
-  cases call for both. The alternative is to show each company only its own side's effects.
+- **May `changed` list one company's replacements to the other?** The ticket makes no exception, but
+  that would break rule 13. So a replacement is listed as such only to the company that named it,
+  and to network staff. The other company may see an offer that's out of date and lists nothing.
+- **May `changed` tell the buyer of an entry that would appear?** The ticket makes no exception
+  here either, but the seller hasn't shown the buyer that shop, attendant, device or branch, so it's
+  taken to break rule 7. The buyer is told only of the offer's own entries that would differ or
+  disappear. The seller and network staff are told of all three sorts.
 
 ## Rules that must always hold
 1. My shop has one managing company, and its attendants, devices and branch are that company's.
@@ -29,6 +31,7 @@ Each has the answer that the program follows today.
 12. A shop that the offer shows as staying open is never closed by its handover, even for a moment.
 13. Nothing about an offer, its history or its refusals tells the other company which attendants or
     devices I named as replacements.
+14. An offer that's up to date, or has ended, lists nothing as changed.
 
 ## Other rules
 - A company's writes take turns, so other people's work can delay one but never makes it start
@@ -77,6 +80,14 @@ Each has the answer that the program follows today.
 - What an offer shows counts its replacements. So if a shop that's left behind has a replacement
   attendant, giving it another attendant leaves the offer up to date. Linking the replacement itself
   doesn't, since it then already serves the shop.
+- Two hints at a replacement don't break rule 13. `needs` shows which kind a shop was given, and if
+  the offer sends only one of that kind, the seller may suspect it. And a company that buys an
+  attendant in a second sale, and then sees the first offer go out of date, may suspect that they
+  were named.
+- `changed` only explains. It has no say in whether an offer is out of date, or can be approved.
+- For `changed`, a shop's links after the handover are those that it would keep if the offer were
+  assembled now, and all of its replacements, even inactive or sold ones. One that already serves it
+  counts once.
 - A shop may be given a replacement of a kind that it doesn't need. Several offers may name the same
   attendant or device.
 - An empty `replacements` is the same as none, even in the seller's or network staff's approval.
