@@ -108,7 +108,7 @@ pub fn is_out_of_date(
 }
 
 // Returns none if the sale involves too many links.
-fn assemble(edit tx: Tx, seller: Viewer, terms: Terms) -> Contents? {
+pub fn assemble(edit tx: Tx, seller: Viewer, terms: Terms) -> Contents? {
   sold = terms.sold.keys()
   outlets = tx.all<Outlet>("""
     select id, name, is_open from {seller.shops()}

@@ -12,6 +12,7 @@ import ./access {
 }
 import ./approvals { Party, Status }
 import ./assembly { Contents }
+import ./changes { Changes }
 import ./companies
 import ./fields { Paging }
 import ./handover { Renumbering }
@@ -140,6 +141,26 @@ pub fn is_out_of_date(edit tx: Tx, viewer: Viewer, offer: Offer) -> Bool {
   vetting.would_refuse(edit tx, vetting.as_buyer(buyer, seller), contents, buyers)
 }
 
+// How an offer compares with the register. A sale that has grown too large can't be assembled.
+pub type Standing = up_to_date | too_large | changed(Findings)
+
+// `current` is the offer as it would be assembled now, and doesn't count the replacements.
+pub data Findings { current: Contents }
+
+// `is_out_of_date` decides, just as it does for an approval. The rest only finds out why.
+fn standing_of(edit tx: Tx, viewer: Viewer, offer: Offer) -> Standing {
+  if not is_out_of_date(edit tx, viewer, offer) { return :up_to_date }
+
+  seller = viewer.looking_at(offer.heading.seller_id)
+  current = assembly.assemble(edit tx, seller, offer.contents.value.terms) else return :too_large
+  :changed(Findings { current })
+}
+
+fn Offer.changes_for(self, party: Party, standing: Standing) -> Changes {
+  :changed(found) = standing else return Changes {}
+  changes.list(party, @shown(), found.current.counting(@replacements()))
+}
+
 // The shops in need can't reopen until they're given an attendant or a device.
 pub data Report is Json { shops_in_need: List<Outcome>, renumbered: List<Renumbering>? }
 
@@ -163,19 +184,21 @@ fn Offer.report(self, party: Party) -> Report? {
 pub data OfferView is Json {
   heading: format.Flat<Heading>,
   is_out_of_date: Bool,
+  changed: Changes,
   contents: format.Flat<Contents>,
   seller_replacements: List<Pair>?,  // Neither company is shown the other's.
   buyer_replacements: List<Pair>?,
   handover: Report?,
 }
 
-fn Offer.view(self, viewer: Viewer, is_stale: Bool) -> OfferView {
+fn Offer.view(self, viewer: Viewer, standing: Standing) -> OfferView {
   claim identical(result.contents.value, @shown())
 
   party = @party_of(viewer)
   OfferView {
     heading: format.Flat(@heading),
-    is_out_of_date: is_stale,
+    is_out_of_date: standing is not :up_to_date,
+    changed: @changes_for(party, standing),
     contents: format.Flat(@shown()),
     seller_replacements: if party is :buyer { none } else { pairs(@seller_replacements.value) },
     buyer_replacements: if party is :seller { none } else { pairs(@buyer_replacements.value) },
@@ -190,14 +213,14 @@ fn pairs(named: [Replacement]) -> List<Pair> { named.map(each => each.pair()) }
 pub fn hides_new_codes_from_seller(
   offer: Offer,
   viewer: Viewer,
-  is_stale: Bool,
+  standing: Standing,
   others: json.AsText<List<Renumbering>>,
 ) -> ProofOnly<Bool> fails nothing {
   claim result
 
   if viewer.company_id != some(offer.heading.seller_id) { return proof_only(true) }
-  shown = offer.view(viewer, is_stale)
-  otherwise = Offer { ..offer, renumbered: others }.view(viewer, is_stale)
+  shown = offer.view(viewer, standing)
+  otherwise = Offer { ..offer, renumbered: others }.view(viewer, standing)
   proof_only(identical(shown, otherwise))
 }
 
@@ -206,7 +229,7 @@ pub fn hides_new_codes_from_seller(
 pub fn hides_replacements_from_other_company(
   offer: Offer,
   viewer: Viewer,
-  is_stale: Bool,
+  standing: Standing,
   others: json.AsText<List<Replacement>>,
 ) -> ProofOnly<Bool> fails nothing {
   claim result
@@ -222,8 +245,8 @@ pub fn hides_replacements_from_other_company(
     offer.replacements(),
     otherwise.replacements(),
   )
-  shown = offer.view(viewer, is_stale)
-  shown_otherwise = otherwise.view(viewer, is_stale)
+  shown = offer.view(viewer, standing)
+  shown_otherwise = otherwise.view(viewer, standing)
   proof_only(
     not replacements.give_the_same(named, others.value) or identical(shown, shown_otherwise)
   )
@@ -234,12 +257,12 @@ pub fn show_offer(viewer: Viewer, edit tx: Tx, id: OfferId) -> OfferView {
   // it can't tell the seller of anything that has happened since.
   claim every find(_, _, _) returned offer {
     if offer.heading.status is :completed | :canceled {
-      succeeds and identical(result, offer.view(viewer, false))
+      succeeds and identical(result, offer.view(viewer, :up_to_date))
     }
   }
 
   offer = find(edit tx, viewer, id)
-  offer.view(viewer, is_out_of_date(edit tx, viewer, offer))
+  offer.view(viewer, standing_of(edit tx, viewer, offer))
 }
 
 data Filter is http.Query { status: Status? = none }

@@ -142,3 +142,20 @@ test "the seller can't tell which device the buyer named, even one that it sent"
     _ = tala.client.post("/offers/1/revise", scenes.with_replacements(terms, [(2, 6)]))
   })
 }
+
+test "the buyer can't tell which of the seller's other devices put an offer out of date" {
+  set_time_limit(5m)
+  two_worlds.run(with_server, worlds => {
+    (tala, zuri) = replacing.set_up()
+    spare = tala.add_device("Spare")
+    tala.link(3, [spare])
+    _ = (replacing.usual_offer(tala, zuri), approve(tala.client, 1))
+    _ = worlds.secretly_either(
+      owner: tala.client,
+      outsiders: [zuri.client],
+      () => tala.client.put("/shops/1/resources/4", ""),
+      () => tala.client.put("/shops/1/resources/{spare}", ""),
+    )
+    expect zuri.accept(1).text_at("code") == "out_of_date"
+  })
+}

@@ -69,9 +69,9 @@ pub fn agree_as_usual(tala: Firm, zuri: Firm) {
   expect zuri.accept(1, replacing: [(1, 6)]).status() == 200
 }
 
-fn is_out_of_date() -> Bool { admin().get("/offers/1").json_at("is_out_of_date") == "true" }
+pub fn is_out_of_date() -> Bool { admin().get("/offers/1").json_at("is_out_of_date") == "true" }
 
-fn set_active(firm: Firm, id: Int, is_active: Bool) {
+pub fn set_active(firm: Firm, id: Int, is_active: Bool) {
   expect firm.client.patch("/resources/{id}", "\{\"is_active\":{is_active}}").status() == 200
 }
 
