@@ -11,14 +11,15 @@ pub data Changes is Json {
   branch_ids: List<BranchId> = [],
 }
 
-// Compares what an offer shows with what it would show now.
-pub fn list(party: Party, shown: Contents, current: Contents) -> Changes {
+// Compares what an offer shows with what it would show now. `spoiled` has the replacements that
+// can no longer be linked, of those that the party may see.
+pub fn list(party: Party, shown: Contents, current: Contents, spoiled: [ResourceId]) -> Changes {
   shops = differing(party, shown.shops, current.shops)
   resources = differing(party, shown.resources, current.resources)
   branches = differing(party, shown.supervision, current.supervision)
   Changes {
     shop_ids: ascending(shops.map(shop => shop.id)),
-    resource_ids: ascending(resources.map(resource => resource.id)),
+    resource_ids: ascending(resources.map(resource => resource.id) + spoiled),
     branch_ids: ascending(branches.map(branch => branch.branch_id)),
   }
 }

@@ -145,20 +145,41 @@ pub fn is_out_of_date(edit tx: Tx, viewer: Viewer, offer: Offer) -> Bool {
 pub type Standing = up_to_date | too_large | changed(Findings)
 
 // `current` is the offer as it would be assembled now, and doesn't count the replacements.
-pub data Findings { current: Contents }
+pub data Findings {
+  current: Contents,
+  seller_spoiled: List<ResourceId>,  // These are replacements that can no longer be linked.
+  buyer_spoiled: List<ResourceId>,
+}
 
 // `is_out_of_date` decides, just as it does for an approval. The rest only finds out why.
 fn standing_of(edit tx: Tx, viewer: Viewer, offer: Offer) -> Standing {
   if not is_out_of_date(edit tx, viewer, offer) { return :up_to_date }
 
-  seller = viewer.looking_at(offer.heading.seller_id)
-  current = assembly.assemble(edit tx, seller, offer.contents.value.terms) else return :too_large
-  :changed(Findings { current })
+  (seller, offered) = (viewer.looking_at(offer.heading.seller_id), offer.contents.value)
+  (sellers, buyers) = (offer.seller_replacements.value, offer.buyer_replacements.value)
+  current = assembly.assemble(edit tx, seller, offered.terms) else return :too_large
+  seller_spoiled =
+    vetting.find_spoiled(edit tx, vetting.as_seller(seller), offered, current, sellers)
+  if buyers.is_empty() {
+    return :changed(Findings { current, seller_spoiled, buyer_spoiled: [] })
+  }
+
+  buyer = vetting.as_buyer(viewer.looking_at(offer.heading.buyer_id), seller)
+  buyer_spoiled = vetting.find_spoiled(edit tx, buyer, offered, current, buyers)
+  :changed(Findings { current, seller_spoiled, buyer_spoiled })
 }
 
 fn Offer.changes_for(self, party: Party, standing: Standing) -> Changes {
   :changed(found) = standing else return Changes {}
-  changes.list(party, @shown(), found.current.counting(@replacements()))
+
+  // Listing the other company's replacement would tell this one that it was named.
+  spoiled = match party {
+    :seller => found.seller_spoiled
+    :buyer => found.buyer_spoiled
+    :network => found.seller_spoiled + found.buyer_spoiled
+  }
+
+  changes.list(party, @shown(), found.current.counting(@replacements()), spoiled)
 }
 
 // The shops in need can't reopen until they're given an attendant or a device.

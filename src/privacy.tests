@@ -2,10 +2,10 @@
 // anything different by any route. Ids come from counters that all companies share (NOTES.md), so
 // both secrets add the same number of rows.
 import json
-import server/scenarios
+import server/scenarios { Reply }
 import server/two_worlds
 import ./replacing
-import ./scenes { Town, add_company, admin, approve, named, set_up_town, with_server }
+import ./scenes { Firm, Town, add_company, admin, approve, named, set_up_town, with_server }
 
 with scenarios
 
@@ -143,18 +143,25 @@ test "the seller can't tell which device the buyer named, even one that it sent"
   })
 }
 
+// The device that's named becomes inactive, and the other begins to serve the sold shop.
+fn offer_and_spoil(tala: Firm, zuri: Firm, replacement: Int, other: Int) -> Reply {
+  _ = tala.offer(zuri, [1], send: [1], replacing: [(2, replacement)])
+  _ = approve(tala.client, 1)
+  replacing.set_active(tala, replacement, false)
+  tala.client.put("/shops/1/resources/{other}", "")
+}
+
 test "the buyer can't tell which of the seller's other devices put an offer out of date" {
   set_time_limit(5m)
   two_worlds.run(with_server, worlds => {
     (tala, zuri) = replacing.set_up()
     spare = tala.add_device("Spare")
     tala.link(3, [spare])
-    _ = (replacing.usual_offer(tala, zuri), approve(tala.client, 1))
     _ = worlds.secretly_either(
       owner: tala.client,
       outsiders: [zuri.client],
-      () => tala.client.put("/shops/1/resources/4", ""),
-      () => tala.client.put("/shops/1/resources/{spare}", ""),
+      () => offer_and_spoil(tala, zuri, spare, 4),
+      () => offer_and_spoil(tala, zuri, 4, spare),
     )
     expect zuri.accept(1).text_at("code") == "out_of_date"
   })

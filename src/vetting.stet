@@ -58,6 +58,21 @@ pub fn would_refuse(edit tx: Tx, namer: Namer, contents: Contents, named: [Repla
   false
 }
 
+// Returns the attendants and devices among these that can no longer be linked as they were named.
+// `current` is the offer as it would be assembled now.
+pub fn find_spoiled(
+  edit tx: Tx,
+  namer: Namer,
+  offered: Contents,
+  current: Contents,
+  named: [Replacement],
+) -> List<ResourceId> {
+  if named.is_empty() { return [] }
+  wanted = named.map(each => each.pair())
+  facts = read_facts(edit tx, namer, offered, wanted)
+  spoiled(namer.side, offered, current, facts, wanted).map(pair => pair.resource_id)
+}
+
 fn Refusal.as_error(self) -> error.Error {
   match @fault {
     :too_many => error.bad_request("a company may name at most {max_replacements} replacements")
@@ -76,7 +91,8 @@ fn Refusal.as_error(self) -> error.Error {
   }
 }
 
-// This reads the links only of shops that the offer shows, so the offer's limit covers them.
+// This reads the links only of shops that the offer shows. While it's up to date, its limit covers
+// them.
 fn read_facts(edit tx: Tx, namer: Namer, contents: Contents, wanted: [Pair]) -> Facts {
   named = Set.of(wanted.map(pair => pair.shop_id))
   shop_ids = contents.shops.map(shop => shop.id).filter(id => named.has(id))
@@ -223,11 +239,39 @@ fn last_overfull(side: Side, contents: Contents, links: [Pair], wanted: [Pair]) 
     links_after(side, contents, links, wanted, pair.shop_id) <= 100
   }
 
-  // A shop keeps the links whose resources end up on its own side.
-  sent = sent_by(contents)
-  kept = links.filter(link => sent.has(link.resource_id) == (side is :buyer))
-  sizes = count_by_shop(kept + wanted)
+  sizes = count_by_shop(keeping(side, contents, links) + wanted)
   wanted.find_last_where(pair => sizes[pair.shop_id] > max_links_of_shop)
+}
+
+// Returns the pairs whose resource is inactive, sold or already serving, or whose shop would have
+// too many links. If one that the offer sends is inactive or sold, its own entry shows that.
+fn spoiled(
+  side: Side,
+  offered: Contents,
+  current: Contents,
+  facts: Facts,
+  wanted: [Pair],
+) -> List<Pair> {
+  sent = sent_by(offered)
+  active = Set.of(facts.own.filter(each => each.is_active).map(each => each.id))
+  linked = Set.of(facts.links)
+
+  // A replacement that already serves its shop is still only one link.
+  named = Set.of(wanted)
+  others = facts.links.filter(link => not named.has(link))
+  sizes = count_by_shop(keeping(side, current, others) + wanted)
+
+  wanted.filter(pair => {
+    not (sent.has(pair.resource_id) or active.has(pair.resource_id))
+      or linked.has(pair)
+      or sizes[pair.shop_id] > max_links_of_shop
+  })
+}
+
+// A shop keeps the links whose resources end up on its own side.
+fn keeping(side: Side, contents: Contents, links: [Pair]) -> List<Pair> {
+  sent = sent_by(contents)
+  links.filter(link => sent.has(link.resource_id) == (side is :buyer))
 }
 
 fn count_by_shop(links: [Pair]) -> Map<ShopId, Int> {
