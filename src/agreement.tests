@@ -5,7 +5,7 @@ import server/scenarios { Reply, TestClient }
 import ./model {
   Caller, CompanyId, Entry, Model, Pair, Resource, ResourceId, Shop, ShopId, Terms, Work,
 }
-import ./model_offers { Lists, Offer, Report, Shown }
+import ./model_offers { Changed, Lists, Offer, Report, Shown }
 import ./scenes { Firm, add_company, add_staff, admin, approve, column, named, with_server }
 
 with scenarios
@@ -279,7 +279,7 @@ fn Network.expect_register(self, now: Model) {
 }
 
 data Heading is Json { id: Int, status: Text, revision: Int }
-data Standing is Json { is_out_of_date: Bool, handover: Report? = none }
+data Standing is Json { is_out_of_date: Bool, changed: Changed, handover: Report? = none }
 
 fn Network.expect_offer(self, now: Model, offer: Offer) {
   for caller in 0..=3 {
@@ -290,10 +290,14 @@ fn Network.expect_offer(self, now: Model, offer: Offer) {
       expect json.decode<Lists>(reply.body) == offer.lists_for(caller)
       expect json.decode<Standing>(reply.body) == Standing {
         is_out_of_date: offer.is_out_of_date(now),
+        changed: offer.changed_for(now, caller),
         handover: offer.report_for(caller),
       }
     }
   }
+
+  // Staff are never left without a reason, since no sale here is too large.
+  expect offer.is_out_of_date(now) == (offer.changed_for(now, 0) != Changed {})
 }
 
 fn Network.expect_offers(self, now: Model, before: Model) {

@@ -172,6 +172,56 @@ pub fn Offer.is_out_of_date(self, now: Model) -> Bool {
     and (@has_bad_replacement(now) or preview(now, @terms, @buyer, @buyer_replacements) != @shown)
 }
 
+pub data Changed is Json {
+  shop_ids: List<Int> = [],
+  resource_ids: List<Int> = [],
+  branch_ids: List<Int> = [],
+}
+
+// Whether this company named the resource, and it's now inactive, sold or serving that shop.
+fn Offer.is_spoiled(self, now: Model, company: Int, id: Int) -> Bool {
+  named = if company == @seller { @terms.replacements } else { @buyer_replacements }
+  is_sent = @shown.resources.any(each => each.id == id and each.goes_to == "buyer")
+  owner = if is_sent { @seller } else { company }
+  named.filter(pair => pair.resource_id == id).any(pair => {
+    not now.resource(id).is_active
+      or now.resource(id).company_id != owner
+      or now.links.has((pair.shop_id, id))
+  })
+}
+
+pub fn Offer.changed_for(self, now: Model, caller: Int) -> Changed {
+  if @has_ended() { return Changed {} }
+
+  again = preview(now, @terms, @buyer, @buyer_replacements)
+  namers = [@seller, @buyer].filter(company => caller == company or staff.has(caller))
+  var changed = Changed {}
+  for id in 1..=6 {
+    shop = @shown.shops.filter(each => each.id == id)
+    if @is_told(caller, shop, again.shops.filter(each => each.id == id)) {
+      changed.shop_ids.push(id)
+    }
+
+    resource = @shown.resources.filter(each => each.id == id)
+    if @is_told(caller, resource, again.resources.filter(each => each.id == id))
+        or namers.any(company => @is_spoiled(now, company, id)) {
+      changed.resource_ids.push(id)
+    }
+
+    branch = @shown.supervision.filter(each => each.branch_id == id)
+    if @is_told(caller, branch, again.supervision.filter(each => each.branch_id == id)) {
+      changed.branch_ids.push(id)
+    }
+  }
+
+  changed
+}
+
+// Each list has one id's entry, or is empty. The buyer isn't told of an entry that appears.
+fn Offer.is_told<T: Equal>(self, caller: Int, was: [T], would_be: [T]) -> Bool {
+  was != would_be and not (was.is_empty() and caller == @buyer)
+}
+
 // The buyer is told too, if it can see the offer.
 fn record(edit now: Model, offer: Offer, caller: Int, event: Str) {
   for company_id in [offer.seller, offer.buyer].filter(id => offer.is_seen_by(id)) {

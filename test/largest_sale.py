@@ -23,6 +23,22 @@ def fill_register():
         analyze shop, resource, link""")
 
 
+def change_everything(tokens, path):
+    """Every shop, attendant and device is renamed, and then has its name back."""
+    sql("""
+        update shop set name = repeat('🏬', 100);
+        update resource set name = repeat('🙃', 100) where company_id = 1""")
+    for token in tokens:
+        assert call(token, "GET", path)["changed"] == {
+            "shop_ids": list(range(1, SHOPS + 1)),
+            "resource_ids": list(range(1, SHOPS * PER_SHOP + 1)),
+            "branch_ids": [],
+        }
+    sql("""
+        update shop set name = repeat('🏪', 100);
+        update resource set name = repeat('🙂', 100) where company_id = 1""")
+
+
 def sell(seller, buyer):
     count = SHOPS * PER_SHOP
     terms = {"shop_ids": list(range(1, SHOPS + 1)), "keep": [1], "send": list(range(2, count + 1))}
@@ -35,6 +51,7 @@ def sell(seller, buyer):
     call(seller, "POST", f"{path}/revise", terms)
     call(seller, "POST", f"{path}/approve", {"revision": 2})
     call(buyer, "POST", f"{path}/approve", {"revision": 2, "branch_id": 2})
+    change_everything([seller, buyer], path)
     call(ADMIN, "POST", f"{path}/approve", {"revision": 2})
 
     report = call(buyer, "GET", path)["handover"]

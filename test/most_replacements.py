@@ -41,6 +41,17 @@ def count_links(resources):
     return int(sql(f"select count(*) from link where resource_id = any(array{resources})"))
 
 
+def spoil(token, other, path, resources):
+    """One company's replacements are made inactive, and then active again."""
+    for id in resources:
+        call(token, "PATCH", f"/resources/{id}", {"is_active": False})
+    for reader, listed in [(token, resources), (ADMIN, resources), (other, [])]:
+        changed = call(reader, "GET", path)["changed"]
+        assert changed == {"shop_ids": [], "resource_ids": listed, "branch_ids": []}
+    for id in resources:
+        call(token, "PATCH", f"/resources/{id}", {"is_active": True})
+
+
 def sell(seller, buyer, terms, buyers_spares):
     """The buyer is company 2, and names both of its spares for every shop."""
     path = f"/offers/{call(seller, 'POST', '/offers', {'buyer_id': 2, **terms}, 201)['id']}"
@@ -53,6 +64,10 @@ def sell(seller, buyer, terms, buyers_spares):
     call(buyer, "POST", f"{path}/approve", {**approval, "replacements": too_many}, 400)
     call(buyer, "POST", f"{path}/approve", {**approval, "replacements": named[::-1]})
     assert call(buyer, "GET", path)["buyer_replacements"] == named
+
+    spoil(buyer, seller, path, buyers_spares)
+    if "replacements" in terms:
+        spoil(seller, buyer, path, sorted({pair["resource_id"] for pair in terms["replacements"]}))
 
     before = count_links(buyers_spares)
     assert call(ADMIN, "POST", f"{path}/approve", {"revision": 2})["handover"]["shops_in_need"] == []
