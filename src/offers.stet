@@ -153,6 +153,21 @@ pub data Findings {
 
 // `is_out_of_date` decides, just as it does for an approval. The rest only finds out why.
 fn standing_of(edit tx: Tx, viewer: Viewer, offer: Offer) -> Standing {
+  claim if succeeds {
+    any is_out_of_date(_, _, judged) returned is_stale {
+      identical(judged, offer) and is_stale == (result is not :up_to_date)
+    }
+  }
+
+  claim if succeeds and result is :changed(found) {
+    (every id in found.seller_spoiled {
+      any each in offer.seller_replacements.value { each.resource_id == id }
+    })
+      and every id in found.buyer_spoiled {
+        any each in offer.buyer_replacements.value { each.resource_id == id }
+      }
+  }
+
   if not is_out_of_date(edit tx, viewer, offer) { return :up_to_date }
 
   (seller, offered) = (viewer.looking_at(offer.heading.seller_id), offer.contents.value)
@@ -214,6 +229,8 @@ pub data OfferView is Json {
 
 fn Offer.view(self, viewer: Viewer, standing: Standing) -> OfferView {
   claim identical(result.contents.value, @shown())
+  claim result.is_out_of_date == (standing is not :up_to_date)
+  claim if standing is :up_to_date | :too_large { result.changed == Changes {} }
 
   party = @party_of(viewer)
   OfferView {
@@ -246,12 +263,14 @@ pub fn hides_new_codes_from_seller(
 }
 
 // What one company is shown of an offer is the same whichever attendants and devices the other
-// named, if those give each shop the same kinds. This too is only here to be proved.
+// named, if those give each shop the same kinds, and whichever of them can no longer be linked.
+// This too is only here to be proved.
 pub fn hides_replacements_from_other_company(
   offer: Offer,
   viewer: Viewer,
   standing: Standing,
   others: json.AsText<List<Replacement>>,
+  others_spoiled: List<ResourceId>,
 ) -> ProofOnly<Bool> fails nothing {
   claim result
 
@@ -266,11 +285,38 @@ pub fn hides_replacements_from_other_company(
     offer.replacements(),
     otherwise.replacements(),
   )
+
+  var standing_otherwise = copy standing
+  if edit standing_otherwise is :changed(found) {
+    proof replacements.hides_resources(
+      found.current.shops,
+      offer.replacements(),
+      otherwise.replacements(),
+    )
+    if offer.party_of(viewer) is :seller {
+      found.buyer_spoiled = others_spoiled
+    } else {
+      found.seller_spoiled = others_spoiled
+    }
+  }
+
   shown = offer.view(viewer, standing)
-  shown_otherwise = otherwise.view(viewer, standing)
+  shown_otherwise = otherwise.view(viewer, standing_otherwise)
   proof_only(
     not replacements.give_the_same(named, others.value) or identical(shown, shown_otherwise)
   )
+}
+
+spec fn names_only(changed: Changes, shown: Contents, own: [Replacement]) -> Bool {
+  (every id in changed.shop_ids {
+    any shop in shown.shops { shop.id == id }
+  })
+    and (every id in changed.branch_ids {
+      any each in shown.supervision { each.branch_id == id }
+    })
+    and every id in changed.resource_ids {
+      (any each in shown.resources { each.id == id }) or any each in own { each.resource_id == id }
+    }
 }
 
 pub fn show_offer(viewer: Viewer, edit tx: Tx, id: OfferId) -> OfferView {
@@ -279,6 +325,18 @@ pub fn show_offer(viewer: Viewer, edit tx: Tx, id: OfferId) -> OfferView {
   claim every find(_, _, _) returned offer {
     if offer.heading.status is :completed | :canceled {
       succeeds and identical(result, offer.view(viewer, :up_to_date))
+    }
+  }
+
+  // An offer that's up to date lists nothing.
+  claim if succeeds and not result.is_out_of_date { result.changed == Changes {} }
+
+  // The buyer is given no id but those of the offer's own entries and of its own replacements.
+  claim if succeeds {
+    every find(_, _, _) returned offer {
+      if offer.party_of(viewer) is :buyer {
+        names_only(result.changed, result.contents.value, offer.buyer_replacements.value)
+      }
     }
   }
 

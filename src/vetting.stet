@@ -67,6 +67,12 @@ pub fn find_spoiled(
   current: Contents,
   named: [Replacement],
 ) -> List<ResourceId> {
+  claim if succeeds {
+    every id in result {
+      any each in named { each.resource_id == id }
+    }
+  }
+
   if named.is_empty() { return [] }
   wanted = named.map(each => each.pair())
   facts = read_facts(edit tx, namer, offered, wanted)
@@ -252,6 +258,21 @@ fn spoiled(
   facts: Facts,
   wanted: [Pair],
 ) -> List<Pair> {
+  claim every pair: Pair {
+    result.has(pair)
+      == (wanted.has(pair)
+        and (not is_sent(offered, pair.resource_id)
+            and not (any each in facts.own { each.id == pair.resource_id and each.is_active })
+          or facts.links.has(pair)
+          or links_after(
+            side,
+            current,
+            facts.links.filter(link => not wanted.has(link)),
+            wanted,
+            pair.shop_id,
+          ) > 100))
+  }
+
   sent = sent_by(offered)
   active = Set.of(facts.own.filter(each => each.is_active).map(each => each.id))
   linked = Set.of(facts.links)
@@ -260,6 +281,15 @@ fn spoiled(
   named = Set.of(wanted)
   others = facts.links.filter(link => not named.has(link))
   sizes = count_by_shop(keeping(side, current, others) + wanted)
+
+  prove every id: ResourceId {
+    active.has(id) == any each in facts.own { each.id == id and each.is_active }
+  }
+
+  prove others == facts.links.filter(link => not wanted.has(link))
+  prove every pair in wanted {
+    sizes[pair.shop_id] == links_after(side, current, others, wanted, pair.shop_id)
+  }
 
   wanted.filter(pair => {
     not (sent.has(pair.resource_id) or active.has(pair.resource_id))
