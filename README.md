@@ -115,6 +115,7 @@ An offer shows:
 - `supervision`: the seller's branches that give up the sold shops. The buyer's branch takes over.
 - `is_out_of_date`: whether the register has changed since, or a replacement would now be refused.
   Nobody can approve until that's undone, or the seller revises it.
+- `changed`: what put it out of date, as described below.
 - `handover`, once it's completed: the `shops_in_need`, and for the buyer and network staff, the
   attendants who were `renumbered`. Each gets the lowest free code.
 
@@ -135,6 +136,24 @@ of its attendant or device that serves the most shops, the lowest id on a tie.
 A handover of the largest size takes 5 to 15 seconds. The seller's and the buyer's writes wait for
 it, and everyone else's wait for its last few seconds. If those fill the database connections
 (SQL_POOL, which is 16), reads wait too.
+
+### What changed
+
+Every reply that has `is_out_of_date` also has `changed`, such as
+`{"shop_ids": [2], "resource_ids": [1, 3], "branch_ids": []}`. Each list is in ascending order,
+without repeats. They have:
+- Each shop, attendant, device or branch whose entry in `shops`, `resources` or `supervision` would
+  differ, appear or disappear, if the offer were assembled again now with the same terms and
+  replacements. **The buyer isn't told of those that would appear,** since it hasn't been shown
+  them.
+- Each replacement that's now inactive, has been sold or already serves its shop, and all the
+  replacements of a shop that would have over 100 links after the handover. **These are listed only
+  to the company that named them, and to network staff.** If one's own entry has changed too, it's
+  listed like any other entry.
+
+Once a change is undone, it's no longer listed. An offer that's up to date or has ended lists
+nothing, and nor does one that has grown past 20,000 links, since it can't be assembled again.
+Otherwise network staff always get a reason, though a company may not.
 
 ### Replacements
 
@@ -183,8 +202,18 @@ Of replacements, given the plan and the rows that were read for them (2, 11, 12,
 - A shop is shown as staying open exactly when it's open, and retains or is given both an attendant
   and a device. It needs just the kinds that it neither retains nor is given.
 - What one company is shown of an offer is the same whichever resources the other named, if those
-  give each shop the same kinds. That leaves out `is_out_of_date`, the history and the refusals,
-  which are only tested.
+  give each shop the same kinds, and whichever of them can no longer be linked. That covers
+  `changed`, but leaves out whether the offer is out of date, the history and the refusals, which
+  are only tested.
+
+Of `changed`, given the offer as it was assembled again and the rows that were read (7, 14):
+- Comparing the two lists exactly the entries that differ, disappear or, except for the buyer,
+  appear, in ascending order and without repeats.
+- A replacement is found to be at fault exactly when it's neither sent by the offer nor active in
+  its company, already serves its shop, or its shop would have over 100 links. That these two steps
+  are given the right offers, and that their findings all reach the reply, is only tested.
+- An offer that's shown as up to date, or has ended, lists nothing.
+- It gives the buyer no id but those of the offer's own entries and of its own replacements.
 
 Of renumbering, given the buyer's codes and the arriving ones (5):
 - No new code clashes, and only codes that clashed change. Those get the lowest free codes, in
@@ -253,8 +282,9 @@ can see or change, which is most of rules 6 and 7.
   generated actions, four long runs and twenty short ones. Offers wait, overlap, go out of date, and
   are revised and canceled, while staff issue tokens and both sides name replacements. The test
   compares each company's register, offers and history, apart from the entries' wording and order.
-- Each route is tried as another company. Six scenes are played with two different secrets, and an
-  outsider has to get the same replies in both. In two, the secret is which replacement was named
+  That includes what each party is told has changed, though no shop in the model is ever full.
+- Each route is tried as another company. Seven scenes are played with two different secrets, and an
+  outsider has to get the same replies in both. In three, the secret is which replacement was named
   (13). Gaps in ids do give something away, and a company may guess at a replacement (NOTES.md).
 - A handover with replacements is run on a database that refuses to close any shop, even until the
   commit (12).
@@ -265,4 +295,5 @@ can see or change, which is most of rules 6 and 7.
 - An approval's token is replaced or revoked while it's under way (9). Serials are drawn with all
   kinds of hyphens (10), and the server is started on a database that has duplicates.
 - The database's rules are sent plain SQL that breaks them, and the built program runs the largest
-  sale while three companies work. It also runs one with 2,000 replacements from each side.
+  sale while three companies work. It also runs one with 2,000 replacements from each side. Both go
+  out of date on the way, and `changed` is checked.
