@@ -153,7 +153,7 @@ without repeats. They have:
 
 Once a change is undone, it's no longer listed. An offer that's up to date or has ended lists
 nothing, and nor does one that has grown past 20,000 links, since it can't be assembled again.
-Otherwise network staff always get a reason, though a company may not.
+Otherwise network staff always get a reason, though a company may get none.
 
 ### Replacements
 
@@ -207,8 +207,8 @@ Of replacements, given the plan and the rows that were read for them (2, 11, 12,
   are only tested.
 
 Of `changed`, given the offer as it was assembled again and the rows that were read (7, 14):
-- Comparing the two lists exactly the entries that differ, disappear or, except for the buyer,
-  appear, in ascending order and without repeats.
+- The comparison finds exactly the entries that differ, disappear or, except for the buyer, appear.
+  Its lists are in ascending order, without repeats.
 - A replacement is found to be at fault exactly when it's neither sent by the offer nor active in
   its company, already serves its shop, or its shop would have over 100 links. That these two steps
   are given the right offers, and that their findings all reach the reply, is only tested.
