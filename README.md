@@ -185,66 +185,75 @@ The numbers are those of the rules in NOTES.md.
 
 ### Proved
 
-Of a sale's plan before any replacements, given the shops and links that were read for it (2, 4, 7):
+The proofs cover the steps that decide things, and take the rows that were read as given. They stop
+at SQL, so **that a handover carries out the approved plan isn't proved.** The database checks most
+of that, as the next section says. Unless a line below says otherwise, these are also left to the
+database or the tests:
+- That each step is given the right rows, and that its answer is what gets saved or sent.
+- That sign-in finds the right account, and that a company's lock keeps others out.
+- That a valid request is accepted, and that nothing panics.
+
+A sale's plan, before any replacements (2, 4, 7):
 - It keeps a link exactly when both ends finish with the same company. It moves only what serves a
   sold shop, and a shop that's left behind loses only what the seller chose to send.
-- It keeps an open shop open exactly when that retains an attendant and a device, and says which it
-  lacks. A shop that it doesn't mention loses nothing. The report has each of its shops in need.
+- An open shop stays open exactly when it keeps an attendant and a device, and the plan says which
+  it lacks. A shop that the plan doesn't mention loses nothing.
 - It names only the shops that are sold or lose a link, and only the attendants and devices that
   serve a sold shop. Renaming, opening or closing any other shop makes no difference to it. Such a
   shop's id does show, if it shares one of those attendants or devices.
 
-Of replacements, given the plan and the rows that were read for them (2, 11, 12, 13):
-- A list is accepted exactly when it has at most 2,000 pairs and no repeat, each is a new link
-  between one of that side's shops in the offer and an active resource that ends up on that side,
-  and no such shop would have over 100 links. Just those pairs are returned to be saved. Their order
-  and kinds, and which refusal is given, are only tested.
-- A shop is shown as staying open exactly when it's open, and retains or is given both an attendant
-  and a device. It needs just the kinds that it neither retains nor is given.
-- What one company is shown of an offer is the same whichever resources the other named, if those
-  give each shop the same kinds, and whichever of them can no longer be linked. That covers
-  `changed`, but leaves out whether the offer is out of date, the history and the refusals, which
-  are only tested.
+Replacements (2, 11, 12, 13):
+- A company's list passes its check exactly when all of these hold. Which refusal it gets otherwise
+  is only tested.
+  - It has at most 2,000 pairs, and no repeat.
+  - Each is a new link, from a shop in the offer to an active attendant or device, and both end up
+    with that company.
+  - None of those shops would have over 100 links.
+- The check passes on just the pairs that were sent. That it records each one rightly as an
+  attendant or a device is only tested.
+- A shop is shown as staying open exactly when it was open, and keeps or is given both an attendant
+  and a device. It `needs` whichever it will lack, and the handover's report has every shop in need.
+- What a company is shown of an offer, including `changed`, doesn't depend on which attendants or
+  devices the other named, or on which of those can no longer be linked. It does depend on which
+  kinds each shop is given, and on whether the offer is out of date. That the history and the
+  refusals give nothing away is only tested.
 
-Of `changed`, given the offer as it was assembled again and the rows that were read (7, 14):
-- The comparison finds exactly the entries that differ, disappear or, except for the buyer, appear.
-  Its lists are in ascending order, without repeats.
-- A replacement is found to be at fault exactly when it's neither sent by the offer nor active in
-  its company, already serves its shop, or its shop would have over 100 links. That these two steps
-  are given the right offers, and that their findings all reach the reply, is only tested.
-- An offer that's shown as up to date, or has ended, lists nothing.
-- It gives the buyer no id but those of the offer's own entries and of its own replacements.
+What's listed in `changed` (7, 14):
+- Comparing an offer with what it would be now finds exactly the entries that differ, disappear or,
+  except for the buyer, appear. The lists are in ascending order, without repeats.
+- A replacement is found to be at fault in exactly three cases: it already serves its shop, its shop
+  would have over 100 links, or it's inactive or sold. That last doesn't apply to one that the offer
+  sends, which has an entry of its own.
+- When you read an offer that's up to date or has ended, it lists nothing.
+- When the buyer reads an offer, the lists have only ids of the offer's own entries and of the
+  buyer's replacements.
 
-Of renumbering, given the buyer's codes and the arriving ones (5):
+Renumbering (5):
 - No new code clashes, and only codes that clashed change. Those get the lowest free codes, in
   order.
 - It refuses exactly when there are more clashes than free codes. That can't happen if the buyer
   would have no more than 999,999 attendants.
 
-Of offers, given the row that was read for one (3, 4, 6, 7, 9, 11):
-- A status reaches completed only by the seller's, the buyer's and the network's approvals in a row,
-  with no revision between them, and never changes once it has ended.
+Approvals, and who may act on an offer (3, 4, 6, 7, 9, 11):
+- The rule for turns completes an offer only by the seller's, the buyer's and the network's
+  approvals in a row, with no revision between them. It allows nothing once an offer has ended.
 - An approval succeeds only if it's from the party whose turn it is, and names the latest revision.
-- On every route, a handover starts only for network staff, on an offer that lacks just their
-  approval, and with that offer's companies, branch, contents and replacements. The same transaction
-  has assembled the offer again and found nothing different, and has judged both companies'
-  replacements again and refused none.
-- On every route, a handover starts only for account 1, or for staff whom the offer doesn't name as
-  the issuer of either approval's token. That it names the right issuers is only tested.
-- A caller acts for another company only once it has found an offer that the company is a party to.
+- On every route, only network staff can start a handover, and only of an offer that lacks just
+  their approval. It starts with that offer's companies, branch, contents and replacements.
+- Before that, in the same transaction, the offer has been assembled again and shows nothing
+  different, and both companies' replacements have passed their check again.
+- Apart from account 1, staff can't start a handover if the offer records them as the issuer of
+  either approval's token. That it records the right issuers is only tested.
+- Approving, revising or canceling acts only for the seller or the buyer of an offer that the caller
+  has looked up. That an outsider can't look one up is only tested.
 - An offer that has ended is shown from its saved row alone, so no later change to a register shows
   in it. What the seller is shown of it doesn't depend on which codes were renumbered.
 
-Of callers who act at once (2, 4, 5):
+Callers who act at once (2, 4, 5):
 - Whoever is let in to change their own register has locked their company first. So have staff who
   are let in to record a token in a company's history.
-- A decision on an offer locks both parties, lower id first, before it reads the offer that it acts
-  on. A handover is found to be up to date after that. That the locks keep others out is only
-  tested.
-
-The proofs stop at SQL. They don't say which rows a statement reads or writes, that sign-in found
-the right account, or that a reply is sent as it was made. Nor do they rule out a panic, or show
-that a valid request is accepted.
+- A decision on an offer locks both parties, lower id first, and then reads the offer again. The
+  checks before a handover come after those locks.
 
 ### Checked by the database, at every commit
 
