@@ -2,7 +2,7 @@
 
 ## 2027-01-09, of 822e75a
 
-One bug was found, by running the built program on Postgres 15 with its default settings.
+One bug was found, by running the built program on its development database, Postgres 15.
 
 ### Bug: a company that's new to a large network waits minutes for an offer, or can't make it
 
@@ -21,7 +21,7 @@ analyze again.** Company 6 sends `POST /offers`, with `buyer_id` 7 and some of i
 start at 12501.
 
 It needs no SQL from the seller. The times were the same when a new company added its 1,000 shops,
-each with 10 attendants and 10 devices, through the routes. The 300-shop row is from that run.
+each with 10 attendants and 10 devices, through the routes. The table has both runs.
 
 **The right answer** is 201, in about a second at most. Each of these sales is within README's
 limits, and README gives even the largest handover only 5 to 15 seconds.
