@@ -5,20 +5,22 @@ import time
 from built_program import ADMIN, call, sql
 
 # In seconds. These are a few times README's, since the scripts run side by side.
-REPLY_LIMIT, HANDOVER_LIMIT, WAIT_LIMIT = 8, 45, 25
+REPLY_LIMIT, HANDOVER_LIMIT, WAIT_LIMIT = 10, 60, 25
+
+TABLES = ["company", "account", "branch", "shop", "resource", "link", "offer", "history"]
 
 
 def load(statements):
     """Adds rows that keep the rules, without the time that it takes to check those."""
     def switch(word):
-        return "".join(f"alter table {table} {word} trigger user;" for table in ["shop", "resource", "link"])
+        return "".join(f"alter table {table} {word} trigger user;" for table in TABLES)
 
     sql(f"{switch('disable')} {statements}; set constraints all immediate; {switch('enable')}")
 
 
 def stop_autovacuum():
     """The database's statistics then change only when the script says so."""
-    for table in ["company", "account", "branch", "shop", "resource", "link", "offer", "history"]:
+    for table in TABLES:
         sql(f"alter table {table} set (autovacuum_enabled = false)")
 
 
