@@ -32,6 +32,8 @@ Each has the answer that the program follows today.
 13. Nothing about an offer, its history or its refusals tells the other company which attendants or
     devices I named as replacements.
 14. An offer that's up to date, or has ended, lists nothing as changed.
+15. A sale within the limits takes about the time that README.md gives, however new either company is
+    and however large the network.
 
 ## Other rules
 - A company's writes take turns, so other people's work can delay one but never makes it start

@@ -191,6 +191,16 @@ pub fn Manager.branches(self) -> sql.Writable<Branches, sql.Everyone> {
   Branches.rows().restrict_to("company_id = {@company_id}")
 }
 
+// ## Whose a shop, a resource or a link is
+
+type Ownership {}
+
+// Postgres can neither estimate this nor use an index for it, so a statement goes by the ids that it
+// names. Given a plain `=`, it takes a company that it hasn't analyzed to have one row, and may read
+// all of that company's rows for each one that it wants. The `all_` functions do have a plain `=`,
+// so they're only for going through a company's rows, as a list does.
+fn belongs_to(id: CompanyId) -> sql.Fragment<Ownership> { "coalesce(company_id = {id}, false)" }
+
 // ## Shops
 
 pub type Shops {}
@@ -204,11 +214,16 @@ pub Shops is row_ids.Table {
 
 pub fn Viewer.shops(self) -> sql.Rows<Shops> {
   rows = Shops.rows().read_only()
+  if @company_id is some(id) { rows.where("{belongs_to(id)}") } else { rows }
+}
+
+pub fn Viewer.all_shops(self) -> sql.Rows<Shops> {
+  rows = Shops.rows().read_only()
   if @company_id is some(id) { rows.where("company_id = {id}") } else { rows }
 }
 
 pub fn Manager.shops(self) -> sql.Writable<Shops, sql.Everyone> {
-  Shops.rows().restrict_to("company_id = {@company_id}")
+  Shops.rows().restrict_to("{belongs_to(@company_id)}")
 }
 
 // ## Attendants and devices
@@ -228,11 +243,16 @@ pub Resources is row_ids.Table {
 
 pub fn Viewer.resources(self) -> sql.Rows<Resources> {
   rows = Resources.rows().read_only()
+  if @company_id is some(id) { rows.where("{belongs_to(id)}") } else { rows }
+}
+
+pub fn Viewer.all_resources(self) -> sql.Rows<Resources> {
+  rows = Resources.rows().read_only()
   if @company_id is some(id) { rows.where("company_id = {id}") } else { rows }
 }
 
 pub fn Manager.resources(self) -> sql.Writable<Resources, sql.Everyone> {
-  Resources.rows().restrict_to("company_id = {@company_id}")
+  Resources.rows().restrict_to("{belongs_to(@company_id)}")
 }
 
 // ## Links between shops and resources
@@ -246,11 +266,11 @@ Links is tables.Shared {
 
 pub fn Viewer.links(self) -> sql.Rows<Links> {
   rows = Links.rows().read_only()
-  if @company_id is some(id) { rows.where("company_id = {id}") } else { rows }
+  if @company_id is some(id) { rows.where("{belongs_to(id)}") } else { rows }
 }
 
 pub fn Manager.links(self) -> sql.Writable<Links, sql.Everyone> {
-  Links.rows().restrict_to("company_id = {@company_id}")
+  Links.rows().restrict_to("{belongs_to(@company_id)}")
 }
 
 // ## Offers
@@ -304,15 +324,15 @@ pub fn Manager.history(self) -> sql.Writable<History, sql.Everyone> {
 
 pub fn Manager.shops_going_to(self, buyer: Manager) -> sql.Writable<Shops, sql.Everyone> {
   Shops.rows()
-    .restrict_to("company_id = {@company_id}", after_write: "company_id = {buyer.company_id}")
+    .restrict_to("{belongs_to(@company_id)}", after_write: "company_id = {buyer.company_id}")
 }
 
 pub fn Manager.resources_going_to(self, buyer: Manager) -> sql.Writable<Resources, sql.Everyone> {
   Resources.rows()
-    .restrict_to("company_id = {@company_id}", after_write: "company_id = {buyer.company_id}")
+    .restrict_to("{belongs_to(@company_id)}", after_write: "company_id = {buyer.company_id}")
 }
 
 pub fn Manager.links_going_to(self, buyer: Manager) -> sql.Writable<Links, sql.Everyone> {
   Links.rows()
-    .restrict_to("company_id = {@company_id}", after_write: "company_id = {buyer.company_id}")
+    .restrict_to("{belongs_to(@company_id)}", after_write: "company_id = {buyer.company_id}")
 }

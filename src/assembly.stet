@@ -142,15 +142,17 @@ pub fn assemble(edit tx: Tx, seller: Viewer, terms: Terms) -> Contents? {
   }
 }
 
+// This reads the branches' shops in one pass, since looking in each branch may read the whole
+// table.
 fn supervision_of(edit tx: Tx, seller: Viewer, sold: [ShopId]) -> List<Supervision> {
   tx.all<Supervision>("""
-    select branch.id as branch_id, branch.name, supervised.cut_shop_ids, exists (
-      select 1 from {seller.shops()} where shop.branch_id = branch.id and shop.id <> all({sold})
-    ) as is_shared
-    from {seller.branches()} join (
-      select shop.branch_id, array_agg(shop.id order by shop.id) as cut_shop_ids
-      from {seller.shops()} where shop.id = any({sold}) group by shop.branch_id
-    ) supervised on supervised.branch_id = branch.id
-    order by branch.id
+    select branch_id,
+      (select branch.name from {seller.branches()} where branch.id = shop.branch_id) as name,
+      coalesce(array_agg(id order by id) filter (where id = any({sold})), '\{}') as cut_shop_ids,
+      bool_or(id <> all({sold})) as is_shared
+    from {seller.shops()}
+    where branch_id = any(array(
+      select shop.branch_id from {seller.shops()} where shop.id = any({sold})))
+    group by branch_id order by branch_id
     """)
 }

@@ -571,5 +571,72 @@ pub Migrations is db.Schema {
         end $$
         """,
     ),
+    // Postgres takes a company that it hasn't analyzed to have one row, so any index that begins
+    // with company_id looks as good as the right one. With two of those, a handover could read all
+    // of the buyer's rows to check each link's key. So give a table only the one, on company_id and
+    // id.
+    db.step(
+      "index_staff_codes_by_code",
+      """
+        alter table resource
+          drop constraint staff_code_is_unique,
+          add constraint staff_code_is_unique unique (staff_code, company_id)
+        """,
+    ),
+    // The check is as it was. With `company_id =` in it, it could go by the company's index
+    // instead.
+    db.step(
+      "check_staff_codes_by_their_index",
+      """
+        create or replace function check_staff_code() returns trigger language plpgsql as $$
+        begin
+          if new.company_id = old.company_id or not exists (
+            select 1 from (
+              select staff_code, company_id from resource
+              where (staff_code, company_id) >= (old.staff_code, new.company_id)
+              order by staff_code, company_id limit 1
+            ) nearest where staff_code = old.staff_code and company_id = new.company_id
+          ) then
+            raise sqlstate '23R01' using constraint = tg_name;
+          end if;
+
+          return null;
+        end $$
+        """,
+    ),
+    // If a few attendants had most of the network's links, Postgres would expect as many of every
+    // other, and read the whole table for each one in a sale. This has it expect two.
+    db.step(
+      "expect_few_links_of_a_resource",
+      "alter table link alter column resource_id set (n_distinct = -0.5); analyze link",
+    ),
+    // The check is as it was. The `coalesce` keeps it from going through all of a party's offers.
+    db.step(
+      "check_changes_of_company_by_offer_id",
+      """
+        create or replace function check_change_of_company() returns trigger language plpgsql as $$
+        declare
+          offer_ids bigint[];
+        begin
+          if tg_table_name = 'shop' then
+            offer_ids = array(
+              select offer_id from history where shop_id = new.id and event = 'shop_left');
+          else
+            offer_ids = array(
+              select offer_id from history where resource_id = new.id and event = 'resource_left');
+          end if;
+
+          if not exists (
+            select 1 from offer
+            where id = any(offer_ids) and completed_at = now()
+              and coalesce(seller_id = old.company_id and buyer_id = new.company_id, false)
+          ) then
+            raise sqlstate '23R01' using constraint = tg_name;
+          end if;
+
+          return null;
+        end $$
+        """,
+    ),
   ]
 }
