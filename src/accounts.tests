@@ -1,6 +1,9 @@
 import tasks
 import server/scenarios { anonymous }
-import ./scenes { add_company, add_staff, admin, column, issue_token, named, with_server }
+import ./scenes {
+  add_company, add_staff, admin, column, issue_token, named, with_old_database, with_server,
+  with_token,
+}
 
 with scenarios
 
@@ -10,7 +13,7 @@ test "a token works until it's replaced or revoked" {
     expect tala.get("/companies").text_at("items.0.name") == "Tala"
     expect anonymous().get("/companies").status() == 401
 
-    renewed = scenes.with_token("Tala", admin().post("/accounts/2/token", "").text_at("token"))
+    renewed = with_token("Tala", admin().post("/accounts/2/token", "").text_at("token"))
     expect tala.get("/companies").status() == 401 and renewed.get("/companies").status() == 200
 
     expect admin().delete("/accounts/2/token").status() == 204
@@ -28,7 +31,7 @@ test "only network staff manage companies and accounts" {
     expect tala.get("/accounts").status() == 403
 
     id = admin().post("/accounts", `{"name":"Noor","role":"network"}`).int_at("id")
-    noor = scenes.with_token("Noor", admin().post("/accounts/{id}/token", "").text_at("token"))
+    noor = with_token("Noor", admin().post("/accounts/{id}/token", "").text_at("token"))
     expect noor.get("/accounts").int_at("items.size") == 3
   })
 }
@@ -92,5 +95,43 @@ test "when two members of staff revoke a token at once, that's recorded once" {
     )
     expect statuses == [204, 204]
     expect column(admin().get("/history"), "items", "event") == ["token_issued", "token_revoked"]
+  })
+}
+
+// ## Account 1
+
+test "account 1 can't be given a token, and revoking its token changes nothing" {
+  with_server(() => {
+    (tala, zuri, noor) = (add_company("Tala"), add_company("Zuri"), add_staff("Noor"))
+    history = admin().get("/history").body
+    for staff in [admin(), copy noor] {
+      expect staff.post("/accounts/1/token", "").status() == 403
+      expect staff.delete("/accounts/1/token").status() == 204
+    }
+
+    expect admin().get("/history").body == history
+    for client in [admin(), noor, tala.client, zuri.client] {
+      expect client.get("/companies").status() == 200
+    }
+  })
+}
+
+// The schema from when account 1 could have a token, and staff's tokens outlasted their issuer's.
+const migrations_before_withdrawals = 38
+
+// Each token is its account's name. Noor issued Tumi's, and has been revoked.
+const rows_before_withdrawals: List<Sql> = [
+  "insert into company (name) values ('Tala')",
+  """
+    insert into account (name, role, company_id, token_hash, token_issued_by) values
+      ('Noor', 'network', null, null, 1), ('Tumi', 'company', 1, sha256('Tumi'), 2)
+    """,
+  "update account set token_hash = sha256('admin'), token_issued_by = 1 where id = 1",
+]
+
+test "a token that account 1 had before the upgrade stops working" {
+  with_old_database(migrations_before_withdrawals, rows_before_withdrawals, () => {
+    expect with_token("intruder", "admin").get("/companies").status() == 401
+    expect admin().get("/companies").status() == 200
   })
 }
