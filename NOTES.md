@@ -34,6 +34,7 @@ Each has the answer that the program follows today.
 14. An offer that's up to date, or has ended, lists nothing as changed.
 15. A sale within the limits takes about the time that README.md gives, however new either company is
     and however large the network.
+16. Only ADMIN_TOKEN acts as account 1.
 
 ## Other rules
 - A company's writes take turns, so other people's work can delay one but never makes it start
@@ -55,7 +56,6 @@ Each has the answer that the program follows today.
   revoked. So staff who kept such tokens can complete a sale alone, until those are replaced.
 - Two members of staff can complete a sale between them, if one issues both companies' tokens and
   the other gives the last approval. The companies' histories show who issued the tokens.
-- Revoking account 1's token doesn't stop ADMIN_TOKEN. Change the setting to do that.
 - Company names are unique as they're spelled, so `Tala`, `tala` and `Tala ` are different
   companies. Anyone who's signed in can list them.
 - A serial is unique in the whole network. It stays taken once its device is inactive, so that a

@@ -51,6 +51,8 @@ fn bearer_of(token_hash: [u8; 32]) -> auth.LookupResult<Bearer> {
   claim if succeeds and result is :found(bearer, _) { bearer.account_id != AccountId(1) }
 
   owner = Accounts.whole().find_by_token<TokenOwner>("token_hash", token_hash) else return :unknown
+  if owner.id == admin_id { return :unknown }
+
   token_issued_by = owner.token_issued_by else panic("the database gives every token an issuer")
   :found(Bearer { account_id: owner.id, token_issued_by }, Int(owner.role))
 }

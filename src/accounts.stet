@@ -54,6 +54,10 @@ fn list_accounts(staff: Staff<Bearer>, paging: Paging) -> Page<Account> {
 fn replace_token(staff: Staff<Bearer>, edit tx: Tx, id: AccountId) -> http.Response {
   (account, manager) = find_for_update(edit tx, staff, id)
   check_may_let_in(staff, account.role)
+  if id == access.admin_id {
+    fail error.forbidden("only ADMIN_TOKEN may act as account 1")
+  }
+
   token = auth.new_token()
   tx.must_change("""
     update {access.accounts_for_staff(staff)}

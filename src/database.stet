@@ -638,5 +638,8 @@ pub Migrations is db.Schema {
         end $$
         """,
     ),
+    // An older build would give account 1 another, so it mustn't start.
+    db.step("revoke_token_of_account_1", "update account set token_hash = null where id = 1")
+      .block_rollback(),
   ]
 }

@@ -143,7 +143,7 @@ pub fn Model.record_changes(edit self, before: Model, account_id: Int, offer_id:
 
 // Returns the status of the reply.
 pub fn Model.issue_token(edit self, issuer: Int, holder: Int) -> Int {
-  if staff.has(holder) and issuer != 0 { return 403 }
+  if holder == 0 or staff.has(holder) and issuer != 0 { return 403 }
   @issuers[holder] = issuer
   @record_token(issuer, holder, "token_issued")
   201
