@@ -1,8 +1,8 @@
 import tasks
-import server/scenarios { anonymous }
+import server/scenarios { TestClient, anonymous }
 import ./scenes {
-  add_company, add_staff, admin, column, issue_token, named, with_old_database, with_server,
-  with_token,
+  Firm, add_company, add_person, add_staff, admin, approve, column, issue_token, named, set_up_town,
+  with_old_database, with_server, with_token,
 }
 
 with scenarios
@@ -98,6 +98,57 @@ test "when two members of staff revoke a token at once, that's recorded once" {
   })
 }
 
+// ## Revoking staff
+
+fn sign_in_statuses(clients: [TestClient]) -> List<Int> {
+  clients.map(client => client.get("/companies").status())
+}
+
+// Returns who revoked a token, and whose, for each such entry in the company's history.
+fn revocations(company_id: Int) -> List<(Int, Text)> {
+  history = admin().get("/history?company_id={company_id}")
+  List
+    .filled_by(history.int_at("items.size"), at => at)
+    .filter(at => history.text_at("items.{at}.event") == "token_revoked")
+    .map(at => (history.int_at("items.{at}.account_id"), history.text_at("items.{at}.summary")))
+}
+
+test "revoking a member of staff revokes the tokens that they issued" {
+  with_server(() => {
+    (tala, zuri) = (add_company("Tala"), add_company("Zuri"))
+    (noor, omar) = (add_staff("Noor"), add_staff("Omar"))
+    kept = [tala.id, zuri.id].map(id => add_person(noor, id).1)
+    for _ in 0..2 {
+      expect omar.delete("/accounts/4/token").status() == 204
+      expect sign_in_statuses(kept + [copy noor]) == [401, 401, 401]
+      expect sign_in_statuses([copy tala.client, copy zuri.client]) == [200, 200]
+      expect revocations(tala.id) == [(5, "The token of Tumi (account 6) was revoked")]
+      expect revocations(zuri.id) == [(5, "The token of Tumi (account 7) was revoked")]
+    }
+  })
+}
+
+test "revoking staff leaves approvals, and tokens that others have since replaced" {
+  with_server(() => {
+    town = set_up_town()
+    (noor, omar) = (add_staff("Noor"), add_staff("Omar"))
+    (_, first) = add_person(noor, town.tala.id)
+    second = issue_token(omar, add_person(noor, town.tala.id).0)
+    _ = issue_token(admin(), 4)
+    expect sign_in_statuses([copy first, copy second]) == [200, 200]
+
+    id = Firm { ..copy town.tala, client: first }.offer(town.zuri, [town.market]).int_at("id")
+    expect approve(first, id).status() == 200
+    expect admin().delete("/accounts/4/token").status() == 204
+    expect sign_in_statuses([first, second]) == [401, 200]
+    expect revocations(town.tala.id) == [(1, "The token of Tumi (account 6) was revoked")]
+
+    expect admin().get("/offers/{id}").int_at("seller_approved_by") == 6
+    expect town.zuri.accept(id).status() == 200
+    expect approve(omar, id).text_at("status") == "completed"
+  })
+}
+
 // ## Account 1
 
 test "account 1 can't be given a token, and revoking its token changes nothing" {
@@ -116,6 +167,8 @@ test "account 1 can't be given a token, and revoking its token changes nothing" 
   })
 }
 
+// ## Older data
+
 // The schema from when account 1 could have a token, and staff's tokens outlasted their issuer's.
 const migrations_before_withdrawals = 38
 
@@ -133,5 +186,15 @@ test "a token that account 1 had before the upgrade stops working" {
   with_old_database(migrations_before_withdrawals, rows_before_withdrawals, () => {
     expect with_token("intruder", "admin").get("/companies").status() == 401
     expect admin().get("/companies").status() == 200
+  })
+}
+
+test "after the upgrade, repeating a revocation revokes the tokens that it left working" {
+  with_old_database(migrations_before_withdrawals, rows_before_withdrawals, () => {
+    tumi = with_token("Tumi", "Tumi")
+    expect tumi.get("/companies").status() == 200
+    expect admin().delete("/accounts/2/token").status() == 204
+    expect tumi.get("/companies").status() == 401
+    expect revocations(1) == [(1, "The token of Tumi (account 3) was revoked")]
   })
 }

@@ -37,6 +37,13 @@ pub fn add_staff(name: Str) -> TestClient {
   issue_token(admin(), admin().post("/accounts", body).int_at("id"))
 }
 
+// Has `staff` add an account to the company and issue its token. Returns its id and its client.
+pub fn add_person(staff: TestClient, company_id: Int) -> (Int, TestClient) {
+  body = json.object().put("name", "Tumi").put("role", "company").put("company_id", company_id)
+  id = staff.post("/accounts", body.finish()).int_at("id")
+  (id, issue_token(staff, id))
+}
+
 pub fn named(name: Str) -> Text { json.object().put("name", name).finish() }
 
 // Returns one field of each item of a list in the reply.
