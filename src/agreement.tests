@@ -2,9 +2,7 @@
 import json { Json }
 import random
 import server/scenarios { Reply, TestClient }
-import ./model {
-  Caller, CompanyId, Entry, Model, Pair, Resource, ResourceId, Shop, ShopId, Terms, Work,
-}
+import ./model { Caller, Entry, Model, Pair, Resource, ResourceId, Shop, ShopId, Terms, Work }
 import ./model_offers { Changed, Lists, Offer, Report, Shown }
 import ./scenes { Firm, add_company, add_staff, admin, approve, column, named, with_server }
 
@@ -82,7 +80,7 @@ type Action =
   | offer(Wishes, Other, Approvals)
   | decide(OfferAt, Decision)
   | issue_token(StaffAt, Caller)
-  | revoke_token(StaffAt, CompanyId)  // The admin then issues another, so the company can be read.
+  | revoke_token(StaffAt, Caller)
 
 fn company_after(id: Int, other: Other) -> Int { (id - 1 + other) % 3 + 1 }
 
@@ -163,6 +161,18 @@ fn Network.issue_token(edit self, edit now: Model, issuer: Int, holder: Int) {
   }
 }
 
+// The admin then replaces each token that has stopped, so that every caller can go on.
+fn Network.revoke_token(edit self, edit now: Model, revoker: Int, holder: Int) -> Text {
+  expect @client(revoker).delete("/accounts/{holder + 1}/token").status() == 204
+  stopped = now.revoke_token(revoker, holder)
+  for caller in 0..=5 {
+    expect @client(caller).get("/companies").status() == if stopped.has(caller) { 401 } else { 200 }
+  }
+
+  for caller in stopped { @issue_token(edit now, 0, caller) }
+  "{stopped.size} revoked"
+}
+
 // Expects the model's answer, and returns it.
 fn expect_answer(reply: Reply, expected: Str) -> Text {
   var answer = "{reply.status()}"
@@ -228,18 +238,14 @@ fn Network.decide(self, edit now: Model, at: OfferAt, decision: Decision) -> Tex
   }
 }
 
-// Returns the answer, if the action is about an offer.
+// Returns the answer, if the action is about an offer or revokes tokens.
 fn Network.act(edit self, edit now: Model, action: Action) -> Text {
   match action {
     :work(work) => @work(edit now, now.owner(work), work)
     :trespass(work, other) => @work(edit now, company_after(now.owner(work), other), work)
     :decide(at, decision) => return @decide(edit now, at, decision)
     :issue_token(member, holder) => @issue_token(edit now, model.staff[member], holder)
-    :revoke_token(member, holder) => {
-      expect @staff[member].delete("/accounts/{holder + 1}/token").status() == 204
-      now.revoke_token(model.staff[member], holder)
-      @issue_token(edit now, 0, holder)
-    }
+    :revoke_token(member, holder) => return @revoke_token(edit now, model.staff[member], holder)
     :offer(wishes, other, approvals) => {
       seller = now.shop(wishes.first).company_id
       buyer = company_after(seller, other)
@@ -328,7 +334,7 @@ fn history_of(client: TestClient) -> List<Entry> {
 // The order of one request's entries is left to the scenes.
 fn in_any_order(entries: [Entry]) -> List<Text> { entries.map(each => json.encode(each)).sorted() }
 
-// Adds to `answers` those that the offers got, and returns the model as it ended.
+// Adds to `answers` those that the actions got, and returns the model as it ended.
 fn expect_agreement(steps: Int, edit answers: Set<Text>, next: fn(Int, Model) -> Action) -> Model {
   var now = Model {}
   var network = set_up(now)
@@ -440,7 +446,7 @@ fn any_action(edit rng: random.Rng, now: Model) -> Action {
     33 => :decide(at, :approve_as(caller))
     34 => :decide(at, :approve_last_revision)
     35..=38 => :issue_token(member, caller)
-    39 => :revoke_token(member, now.shop(shop).company_id)
+    39 => :revoke_token(member, caller)
     else => :decide(at, :cancel_as(caller))
   }
 }
@@ -475,6 +481,18 @@ test "the server agrees with the model while offers wait, change and overlap" {
   expect offers.count(offer => not offer.renumbered.is_empty()) >= 3
   expect offers.count(offer => offer.approvals == 3 and not offer.buyer_replacements.is_empty())
     >= 10
+}
+
+test "the server agrees with the model on whose tokens work, as staff come and go" {
+  var answers = Set<Text>(), rng = random.new(1)
+  with_server(() => {
+    _ = expect_agreement(100, edit answers, (_, _) => {
+      (member, caller) = (rng.below(3), rng.below(6))
+      if rng.below(3) == 0 { :revoke_token(member, caller) } else { :issue_token(member, caller) }
+    })
+  })
+
+  expect answers.has_all(Set.of<Text>(["0 revoked", "1 revoked", "2 revoked", "3 revoked"]))
 }
 
 // The long runs soon have little that's shared, so the seller seldom has a shop to name. These

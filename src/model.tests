@@ -4,7 +4,6 @@ import json { Json }
 import ./model_offers { Offer }
 
 // Company n's account is n + 1, and its branches are n and n + 3.
-pub type CompanyId = Int where 1 <= it <= 3
 pub type ShopId = Int where 1 <= it <= 4
 pub type ResourceId = Int where 1 <= it <= 6
 
@@ -149,9 +148,17 @@ pub fn Model.issue_token(edit self, issuer: Int, holder: Int) -> Int {
   201
 }
 
-// The holder has a token.
-pub fn Model.revoke_token(edit self, revoker: Int, holder: Int) {
-  @record_token(revoker, holder, "token_revoked")
+// Every caller has a token. Returns those whose tokens stop working.
+pub fn Model.revoke_token(edit self, revoker: Int, holder: Int) -> List<Int> {
+  var stopped = List<Int>()
+  for caller in 1..=5 {
+    if caller == holder or holder != 0 and @issuers[caller] == holder {
+      stopped.push(caller)
+      @record_token(revoker, caller, "token_revoked")
+    }
+  }
+
+  stopped
 }
 
 fn Model.record_token(edit self, caller: Int, holder: Int, event: Str) {
