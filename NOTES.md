@@ -35,6 +35,8 @@ Each has the answer that the program follows today.
 15. A sale within the limits takes about the time that README.md gives, however new either company is
     and however large the network.
 16. Only ADMIN_TOKEN acts as account 1.
+17. Once a member of staff other than account 1 is revoked, no token that they issued before then
+    works.
 
 ## Other rules
 - A company's writes take turns, so other people's work can delay one but never makes it start

@@ -8,7 +8,6 @@ import sql { Row }
 import server/auth
 import server/db { Tx }
 import server/http { SignedIn, Staff }
-import server/owned
 import server/row
 import server/row_ids { Id }
 import server/tables
@@ -144,14 +143,10 @@ pub fn companies_for_staff(_: Staff<Bearer>) -> sql.Writable<Companies, sql.Ever
   Companies.rows()
 }
 
-// The library locks by tenant. These tenants own no table, so one is only the name of a lock.
-type CompanyLock {}
-CompanyLock is auth.TenantKind { name = "company" }
-
 // Waits until nobody else is changing the company's register, and keeps others out until the
 // commit. What was read before the wait may have changed. In a snapshot this does nothing, and the
 // library does admit a caller in one, before it reads a large body.
-pub fn lock_company(edit tx: Tx, id: CompanyId) { tx.lock(owned.any_tenant<CompanyLock>("{id}")) }
+pub fn lock_company(edit tx: Tx, id: CompanyId) { _ = tx.one<Text>("select lock_company({id})") }
 
 // ## Accounts
 
@@ -322,6 +317,10 @@ pub fn Viewer.history(self) -> sql.Rows<History> {
 
 pub fn Manager.history(self) -> sql.Writable<History, sql.Everyone> {
   History.rows().restrict_to("company_id = {@company_id}")
+}
+
+pub fn histories_of(managers: [Manager]) -> sql.Writable<History, sql.Everyone> {
+  History.rows().restrict_to("company_id = any({managers.map(manager => manager.company_id)})")
 }
 
 // ## Handovers

@@ -52,42 +52,70 @@ fn list_accounts(staff: Staff<Bearer>, paging: Paging) -> Page<Account> {
 
 // The account's last token stops working.
 fn replace_token(staff: Staff<Bearer>, edit tx: Tx, id: AccountId) -> http.Response {
-  (account, manager) = find_for_update(edit tx, staff, id)
+  account = find(edit tx, staff, id)
   check_may_let_in(staff, account.role)
   if id == access.admin_id {
     fail error.forbidden("only ADMIN_TOKEN may act as account 1")
   }
 
+  managers = lock_companies(edit tx, staff, [account])
   token = auth.new_token()
   tx.must_change("""
     update {access.accounts_for_staff(staff)}
     set token_hash = {token.hash}, token_issued_by = {staff.id.account_id} where id = {id}
     """)
 
-  record(edit tx, manager, :token_issued, "A token was issued for {account.name} (account {id})")
+  record(edit tx, managers, [account], :token_issued, name => "A token was issued for {name}")
   http.json_with_token(201, "token", token)
 }
 
+// The tokens that a member of staff issued go too, since they may have kept those.
 fn revoke_token(staff: Staff<Bearer>, edit tx: Tx, id: AccountId) {
-  (account, manager) = find_for_update(edit tx, staff, id)
-  revoked = tx.execute_and_count("""
-    update {access.accounts_for_staff(staff)} set token_hash = null
-    where id = {id} and token_hash is not null
-    """)
-  if revoked == 0 { return }
+  _ = find(edit tx, staff, id)
+  if id == access.admin_id { return }
 
-  record(edit tx, manager, :token_revoked, "The token of {account.name} (account {id}) was revoked")
+  holders = access.accounts_for_staff(staff)
+    .where("token_hash is not null and (id = {id} or token_issued_by = {id})")
+  found = tx.all<Account>("select * from {holders}")
+  managers = lock_companies(edit tx, staff, found)
+  revoked = tx.execute_all<Account>("""
+    update {holders} set token_hash = null where id = any({found.map(account => account.id)})
+    returning id, name, role, company_id
+    """)
+
+  in_order = revoked.sorted_by(account => account.id)
+  record(edit tx, managers, in_order, :token_revoked, name => "The token of {name} was revoked")
 }
 
-// Locks the account's company, if it has one. The account's own writes lock its company and then
-// its row, so changing the row first could deadlock with one.
-fn find_for_update(edit tx: Tx, staff: Staff<Bearer>, id: AccountId) -> (Account, Manager?) {
-  account = error.found(tx.find<Account>(access.accounts_for_staff(staff), id))
-  company_id = account.company_id else return (account, none)
-  (account, access.staff_acting_for(edit tx, staff, company_id))
+fn find(edit tx: Tx, staff: Staff<Bearer>, id: AccountId) -> Account {
+  error.found(tx.find<Account>(access.accounts_for_staff(staff), id))
+}
+
+// An account's own writes lock its company and then its row, so changing the row first could
+// deadlock with one. A handover locks its two companies in this order too.
+fn lock_companies(
+  edit tx: Tx,
+  staff: Staff<Bearer>,
+  accounts: [Account],
+) -> Map<CompanyId, Manager> {
+  var managers = Map<CompanyId, Manager>()
+  for id in Set.of(accounts.filter_map(account => account.company_id)).keys().sorted() {
+    managers[id] = access.staff_acting_for(edit tx, staff, id)
+  }
+
+  managers
 }
 
 // Only a company has a history, so nothing is recorded about a network account.
-fn record(edit tx: Tx, manager: Manager?, event: Event, summary: Str) {
-  history.record(edit tx, manager else return, [Happening { event, summary }])
+fn record(
+  edit tx: Tx,
+  managers: Map<CompanyId, Manager>,
+  accounts: [Account],
+  event: Event,
+  summary_of: fn(Str) -> Text,
+) {
+  history.record_across(edit tx, accounts.filter_map(account => {
+    summary = summary_of("{account.name} (account {account.id})")
+    (managers[try account.company_id], Happening { event, summary })
+  }))
 }

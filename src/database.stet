@@ -641,5 +641,18 @@ pub Migrations is db.Schema {
     // An older build would give account 1 another, so it mustn't start.
     db.step("revoke_token_of_account_1", "update account set token_hash = null where id = 1")
       .block_rollback(),
+    // This locks a row, since revoking a member of staff may need more companies than Postgres has
+    // room for advisory locks. An older build takes those, so it mustn't start.
+    db.step(
+      "lock_companies_by_row",
+      """
+        create function lock_company(company_id bigint) returns void language plpgsql as $$
+        begin
+          if current_setting('transaction_read_only') = 'off' then
+            perform from company where id = company_id for no key update;
+          end if;
+        end $$
+        """,
+    ).block_rollback(),
   ]
 }

@@ -57,6 +57,16 @@ pub fn record(edit tx: Tx, manager: Manager, happenings: [Happening]) {
   _ = tx.insert_all(manager.history(), entries)
 }
 
+// Adds to many companies' histories in a few statements, since each statement takes an advisory
+// lock, and Postgres has room for only some thousands of those.
+pub fn record_across(edit tx: Tx, happenings: [(Manager, Happening)]) {
+  entries = happenings.map(((manager, happening)) => {
+    NewEntry { company_id: manager.company_id, account_id: manager.account_id, happening }
+  })
+
+  _ = tx.insert_all(access.histories_of(happenings.map(each => each.0)), entries)
+}
+
 data Entry is Json, Row {
   id: Int,
   recorded_at: Moment,
