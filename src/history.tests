@@ -1,9 +1,8 @@
 import json { Json }
 import tasks
-import server/db
 import server/scenarios { Call, TestClient, wait }
-import server/test_db
 import ./scenes { Town, add_company, admin, column, issue_token, named, set_up_town, with_server }
+import ./stalls { while_stalled }
 
 with scenarios
 
@@ -44,42 +43,6 @@ fn Follower.caught_up(self, limit: Int) -> Follower {
     page = json.decode<Listing>(reply.body)
     for item in page.items { reader.ids.push_unique(item.id) }
     reader.after = page.next else return reader
-  }
-}
-
-const stalling: List<Sql> = [
-  "create sequence stalled",
-  """
-    create function stall() returns trigger language plpgsql as $$
-    begin
-      if nextval('stalled') = 1 then perform pg_advisory_xact_lock(1); end if;
-      return null;
-    end $$
-    """,
-  "create trigger stall after insert on history execute function stall()",
-]
-
-// Sends a write, and stalls it just after it has added to the history, until `meanwhile` returns.
-fn while_stalled<T: Owned>(write: Call, meanwhile: concurrent fn() -> T) -> T {
-  var database = test_db.of_scene()
-  database.idle_transaction_timeout = none  // The stall lasts as long as `meanwhile` does.
-  with db.Pool = db.new_pool(), db.Db = database {
-    for statement in stalling { _ = db.execute(db.unchecked(statement)) }
-    (status, result) = tasks.all(
-      () => {
-        wait(100ms)
-        write.send().status()
-      },
-      () => db.transaction_no_retry(tx => {
-        _ = tx.execute_and_count("select pg_advisory_xact_lock(1)")
-        wait(500ms)
-        expect test_db.rows("select is_called from stalled") == [[some("t")]]
-        meanwhile()
-      }),
-    )
-
-    expect status is 200 | 201 | 204
-    result
   }
 }
 
@@ -127,7 +90,7 @@ test "whichever write is slow to commit, nobody who follows the history misses a
 
     // The companies that the write has locked only get their turn once it goes on.
     (followers, _) = tasks.all(
-      () => while_stalled(slow, () => {
+      () => while_stalled(slow, :history, () => {
         wait(1s)
         ready.map(reader => reader.caught_up(limit: 1))
       }),

@@ -1,0 +1,51 @@
+// Holds a write up before its commit, since nothing takes time in a scene.
+import sql
+import tasks
+import server/db
+import server/scenarios { Call, wait }
+import server/test_db
+
+const stalling: List<Sql> = [
+  "create sequence stalled",
+  """
+    create function stall() returns trigger language plpgsql as $$
+    begin
+      if nextval('stalled') = 1 then perform pg_advisory_xact_lock(1); end if;
+      return null;
+    end $$
+    """,
+]
+
+// A write can be stalled just after it has added to the history, or changed an account.
+pub type Point = history | account
+
+fn Point.trigger(self) -> Sql {
+  match self {
+    :history => "create trigger stall after insert on history execute function stall()"
+    :account => "create trigger stall after update on account execute function stall()"
+  }
+}
+
+// Sends a write, and stalls it at that point until `meanwhile` returns.
+pub fn while_stalled<T: Owned>(write: Call, point: Point, meanwhile: concurrent fn() -> T) -> T {
+  var database = test_db.of_scene()
+  database.idle_transaction_timeout = none  // The stall lasts as long as `meanwhile` does.
+  with db.Pool = db.new_pool(), db.Db = database {
+    for statement in stalling + [point.trigger()] { _ = db.execute(db.unchecked(statement)) }
+    (status, result) = tasks.all(
+      () => {
+        wait(100ms)
+        write.send().status()
+      },
+      () => db.transaction_no_retry(tx => {
+        _ = tx.execute_and_count("select pg_advisory_xact_lock(1)")
+        wait(500ms)
+        expect test_db.rows("select is_called from stalled") == [[some("t")]]
+        meanwhile()
+      }),
+    )
+
+    expect status is 200 | 201 | 204
+    result
+  }
+}
