@@ -16,14 +16,20 @@ const stalling: List<Sql> = [
     """,
 ]
 
-// A write can be stalled just after it has added to the history, or changed an account.
-pub type Point = history | account
+// A write is stalled just after it has added to the history, or after its first change of any kind.
+pub type Point = history | any_change
 
-fn Point.trigger(self) -> Sql {
-  match self {
-    :history => "create trigger stall after insert on history execute function stall()"
-    :account => "create trigger stall after update on account execute function stall()"
+fn Point.triggers(self) -> List<Sql> {
+  tables: List<Sql> = match self {
+    :history => ["history"]
+    :any_change => ["company", "account", "branch", "shop", "resource", "link", "offer", "history"]
   }
+
+  tables.map(name => trigger_on(name))
+}
+
+fn trigger_on(name: Sql) -> Sql {
+  "create trigger stall after insert or update or delete on {name} execute function stall()"
 }
 
 // Sends a write, and stalls it at that point until `meanwhile` returns.
@@ -31,7 +37,7 @@ pub fn while_stalled<T: Owned>(write: Call, point: Point, meanwhile: concurrent 
   var database = test_db.of_scene()
   database.idle_transaction_timeout = none  // The stall lasts as long as `meanwhile` does.
   with db.Pool = db.new_pool(), db.Db = database {
-    for statement in stalling + [point.trigger()] { _ = db.execute(db.unchecked(statement)) }
+    for statement in stalling + point.triggers() { _ = db.execute(db.unchecked(statement)) }
     (status, result) = tasks.all(
       () => {
         wait(100ms)

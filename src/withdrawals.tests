@@ -1,7 +1,10 @@
 // Tokens that are revoked or replaced while writes are under way.
 import tasks
-import server/scenarios { Reply, wait }
-import ./scenes { Town, add_staff, admin, column, named, set_up_town, with_server, with_token }
+import server/scenarios { Call, Reply, wait }
+import server/test_db
+import ./scenes {
+  Town, add_person, add_staff, admin, approve, column, named, set_up_town, with_server, with_token,
+}
 import ./stalls { while_stalled }
 
 with scenarios
@@ -65,5 +68,122 @@ test "staff who are revoked as they wait for a token are left with none that wor
     expect revoked.status() == 204 and noor.get("/companies").status() == 401
     expect issued.status() == 401
       or with_token("Noor as Tala", issued.text_at("token")).get("/companies").status() == 401
+  })
+}
+
+// ## Every write
+
+// Returns a request to each route that writes, for each kind of caller, with the sender's account.
+// Noor, who is account 4, has issued both companies' tokens. Omar is 5, and Tumi is 6.
+fn every_write() -> List<(Int, Call)> {
+  town = set_up_town()
+  (noor, omar, _) = (add_staff("Noor"), add_staff("Omar"), add_person(admin(), 1))
+  (seller, buyer) = (town.tala.with_token_from(noor), town.zuri.with_token_from(noor))
+  (tala, zuri, market, pier) = (seller.client, buyer.client, town.market, town.pier)
+  _ = tala.post("/shops/{pier}/close", "")
+  (draft, sent) = (seller.add_shop("Kiosk"), seller.add_shop("Depot"))
+  _ = (seller.offer(buyer, [draft]), seller.offer(buyer, [sent]), approve(tala, 2))
+  _ = seller.agree(buyer, [town.hill])
+  [
+    (2, tala.new_request("POST", "/branches", named("Coast"))),
+    (2, tala.new_request("POST", "/shops", `{"name":"Depot","branch_id":1}`)),
+    (2, tala.new_request("PATCH", "/shops/{market}", named("Bazaar"))),
+    (2, tala.new_request("POST", "/shops/{pier}/open", "")),
+    (2, tala.new_request("POST", "/shops/{market}/close", "")),
+    (2, tala.new_request("POST", "/attendants", `{"name":"Dalia","staff_code":4}`)),
+    (2, tala.new_request("POST", "/devices", `{"name":"Till","serial":"T"}`)),
+    (2, tala.new_request("PATCH", "/resources/{town.amina}", `{"is_active":false}`)),
+    (2, tala.new_request("PUT", "/shops/{pier}/resources/{town.baraka}", "")),
+    (2, tala.new_request("DELETE", "/shops/{market}/resources/{town.phone}", "")),
+    (2, tala.new_request("POST", "/offers", "\{\"buyer_id\":2,\"shop_ids\":[{market}]}")),
+    (2, tala.new_request("POST", "/offers/1/revise", "\{\"shop_ids\":[{pier}]}")),
+    (2, tala.new_request("POST", "/offers/1/approve", `{"revision":1}`)),
+    (2, tala.new_request("POST", "/offers/1/cancel", "")),
+    (3, zuri.new_request("POST", "/offers/2/approve", `{"revision":1,"branch_id":2}`)),
+    (3, zuri.new_request("POST", "/offers/2/cancel", "")),
+    (5, omar.new_request("POST", "/offers/3/approve", `{"revision":1}`)),
+    (5, omar.new_request("POST", "/offers/3/cancel", "")),
+    (5, omar.new_request("POST", "/companies", named("Neema"))),
+    (5, omar.new_request("POST", "/accounts", `{"name":"Eve","role":"company","company_id":1}`)),
+    (5, omar.new_request("POST", "/accounts/6/token", "")),
+    (5, omar.new_request("DELETE", "/accounts/6/token", "")),
+    (5, omar.new_request("DELETE", "/accounts/4/token", "")),
+  ]
+}
+
+// All that's stored, apart from the tokens of accounts 2 to 5 and what the admin has recorded.
+fn stored_rows() -> List<List<Text?>> {
+  test_db.rows("""
+    select company::text from company
+    union all select account::text from account where id > 5
+    union all select branch::text from branch
+    union all select shop::text from shop
+    union all select resource::text from resource
+    union all select link::text from link
+    union all select offer::text from offer
+    union all select history::text from history where account_id <> 1
+    order by 1
+    """)
+}
+
+type Withdrawal = revoke | replace | revoke_issuer
+
+// The token has been changed, but that isn't committed yet, so the write still signs in.
+test "whatever the write and however its token is withdrawn, one that comes later changes nothing" {
+  set_time_limit(5m)
+  with_server(() => {
+    writes = every_write()
+    (sender, write) = writes[each(0..writes.size)]
+    withdrawal = match each(Withdrawal.all) {
+      :revoke => admin().new_request("DELETE", "/accounts/{sender}/token", "")
+      :replace => admin().new_request("POST", "/accounts/{sender}/token", "")
+      :revoke_issuer if sender == 5 => return  // Account 1 can't be revoked.
+      :revoke_issuer => admin().new_request("DELETE", "/accounts/4/token", "")
+    }
+
+    before = stored_rows()
+    (_, status) = tasks.all(
+      () => while_stalled(withdrawal, :any_change, () => wait(1s)),
+      () => {
+        wait(1s)
+        write.send().status()
+      },
+    )
+
+    expect status == 401 and stored_rows() == before
+  })
+}
+
+// This also shows that each of those writes would have been accepted.
+test "whatever the write, its token isn't revoked until one that came earlier has been saved" {
+  set_time_limit(5m)
+  with_server(() => {
+    writes = every_write()
+    (sender, write) = writes[each(0..writes.size)]
+    before = stored_rows()
+    (_, when_revoked) = tasks.all(
+      () => while_stalled(write, :any_change, () => wait(1s)),
+      () => {
+        wait(1s)
+        expect admin().delete("/accounts/{sender}/token").status() == 204
+        stored_rows()
+      },
+    )
+
+    expect when_revoked != before and when_revoked == stored_rows()
+  })
+}
+
+test "when two members of staff revoke each other at once, only one succeeds" {
+  with_server(() => {
+    staff = [add_staff("Noor"), add_staff("Omar")]
+    statuses = simulate(
+      only: [],
+      () => tasks.map_index(2, at => staff[at].delete("/accounts/{3 - at}/token").status()),
+    )
+
+    still_in = staff.map(member => member.get("/companies").status())
+    expect statuses == [204, 401] and still_in == [200, 401]
+      or statuses == [401, 204] and still_in == [401, 200]
   })
 }
