@@ -37,6 +37,7 @@ Each has the answer that the program follows today.
 16. Only ADMIN_TOKEN acts as account 1.
 17. Once a member of staff other than account 1 is revoked, no token that they issued before then
     works.
+18. Once a token is revoked or replaced, no write with it takes effect.
 
 ## Other rules
 - A company's writes take turns, so other people's work can delay one but never makes it start
@@ -52,7 +53,13 @@ Each has the answer that the program follows today.
 - History has who did what. Adding a branch, a company or an account isn't recorded, and nor is
   anything about a network account's token.
 - Issuing or revoking a company account's token takes its turn among that company's writes. So it
-  waits for the company's handover, and the old token works until then.
+  waits for the company's handover. Until then the old token can still read, and a write with it that
+  was ahead in the queue is saved.
+- Revoking or replacing a member of staff's token waits for the writes that they've begun, even a
+  handover. Revoking also takes its turn at each company that has a token of theirs, in order of id,
+  so a handover at one of those can delay the others' writes too.
+- A request that's wrong in another way may get that refusal instead of 401, if its token is revoked
+  after it has signed in. A read that has signed in is still answered.
 - A company's people all have the same rights. Network staff can't edit a company's register.
 - A token or an approval from before issuers were recorded counts as issued by account 1, and isn't
   revoked. So staff who kept such tokens can complete a sale alone, until those are replaced.

@@ -9,7 +9,7 @@ limits src/main.stet
   only src/access may use server/tables
   only src/offers may use src/access.Viewer.looking_at
   only src/decisions may use src/access.Viewer.acting_for
-  only src/accounts may use src/access.staff_acting_for
+  only src/accounts may use src/access.Registrar.acting_for
   only src/handover may use src/access.Manager.shops_going_to, src/access.Manager.resources_going_to
   only src/handover may use src/access.Manager.links_going_to
   nobody may use db.unchecked

@@ -24,8 +24,8 @@ pub Role is Row
 pub const admin_id = AccountId(1)
 
 // What a request's token says of whoever sent it. The issuer is read along with the token, since
-// the account may have another by the time that the request is handled.
-pub data Bearer { account_id: AccountId, token_issued_by: AccountId }
+// the account may have another by the time that the request is handled. ADMIN_TOKEN has no hash.
+pub data Bearer { account_id: AccountId, token_issued_by: AccountId, token_hash: [u8; 32]? }
 
 fn Bearer.id(self) -> Text { "{@account_id}" }
 
@@ -38,7 +38,7 @@ pub fn sign_in(request: http.SignInRequest, admin_token: keys.Key) -> auth.SignI
   }
 
   if proof is not none {
-    admin = Bearer { account_id: admin_id, token_issued_by: admin_id }
+    admin = Bearer { account_id: admin_id, token_issued_by: admin_id, token_hash: none }
     return auth.by_proof_lookup_with_id(proof, _ => :found(admin, Int(Role.network)), Bearer.id)
   }
 
@@ -53,7 +53,30 @@ fn bearer_of(token_hash: [u8; 32]) -> auth.LookupResult<Bearer> {
   if owner.id == admin_id { return :unknown }
 
   token_issued_by = owner.token_issued_by else panic("the database gives every token an issuer")
-  :found(Bearer { account_id: owner.id, token_issued_by }, Int(owner.role))
+  :found(Bearer { account_id: owner.id, token_issued_by, token_hash }, Int(owner.role))
+}
+
+// Refuses a token that has been revoked or replaced since it signed in. A write calls this once it
+// has a lock that those have to wait for, so the token then lasts until the commit. That's the
+// company's lock for its people, and `keep_token` for network staff.
+pub fn check_token(edit tx: Tx, bearer: Bearer) {
+  hash = bearer.token_hash else return
+  holder = tx.one<AccountId>("select id from {Accounts.rows()} where token_hash = {hash}")
+  if holder is none { fail error.new(401, "sign in to do this") }
+}
+
+// The key of an account's advisory lock is its id plus this, which keeps it apart from other locks.
+// A row's lock wouldn't do, since overlapping writes could share that for ever.
+const token_locks = 7_300_000_000_000_000_000
+
+// Keeps others from changing the account's token until the commit. Its own writes don't take turns.
+fn keep_token(edit tx: Tx, id: AccountId) {
+  _ = tx.one<Text>("select pg_advisory_xact_lock_shared({token_locks}::bigint + {id})")
+}
+
+// Waits for whoever is keeping or changing the account's token, and holds them off until the commit.
+fn lock_token(edit tx: Tx, id: AccountId) {
+  _ = tx.one<Text>("select pg_advisory_xact_lock({token_locks}::bigint + {id})")
 }
 
 // Someone who reads the register. Network staff have no company, and may read every company's.
@@ -69,17 +92,26 @@ fn viewer_of(edit tx: Tx, by: SignedIn<Bearer>) -> Viewer {
 
 pub Viewer is verbs.Caller<Bearer> {
   checks = ["account"]
+  may_write = false  // Nothing keeps their token from being revoked.
   fn admit(take by: SignedIn<Bearer>, _given: (), edit tx: Tx) -> Viewer { viewer_of(edit tx, by) }
 }
 
-// Someone who approves an offer, and the member of staff who issued the token that they sent.
-pub check Approver { pub viewer: Viewer, pub token_issued_by: AccountId }
+// Someone who approves, revises or cancels an offer. Their token is checked once its parties are
+// locked, by `offers.find_for_update`.
+pub check Decider { pub viewer: Viewer, pub bearer: Bearer }
 
-pub Approver is verbs.Caller<Bearer> {
+pub Decider is verbs.Caller<Bearer> {
   checks = ["account"]
 
-  fn admit(take by: SignedIn<Bearer>, _given: (), edit tx: Tx) -> Approver {
-    Approver { viewer: viewer_of(edit tx, by), token_issued_by: by.id.token_issued_by }
+  fn admit(take by: SignedIn<Bearer>, _given: (), edit tx: Tx) -> Decider {
+    claim if succeeds { result.bearer == by.id }
+    claim if succeeds and result.viewer.company_id is none {
+      keep_token(id: by.id.account_id) returned _
+    }
+
+    viewer = viewer_of(edit tx, by)
+    if viewer.company_id is none { keep_token(edit tx, by.id.account_id) }
+    Decider { viewer, bearer: by.id }
   }
 }
 
@@ -92,10 +124,12 @@ pub Manager is verbs.Caller<Bearer> {
 
   fn admit(take by: SignedIn<Bearer>, _given: (), edit tx: Tx) -> Manager {
     claim if succeeds { lock_company(id: result.company_id) returned _ }
+    claim after lock_company(_, _) returned _ { fails or check_token(bearer: by.id) returned _ }
 
     viewer = viewer_of(edit tx, by)
     company_id = viewer.company_id else fail error.forbidden("only a company's people may do that")
     lock_company(edit tx, company_id)
+    check_token(edit tx, by.id)
     Manager { account_id: viewer.account_id, company_id }
   }
 }
@@ -116,13 +150,32 @@ pub fn Viewer.acting_for(self, company_id: CompanyId) -> Manager {
   Manager { account_id: @account_id, company_id }
 }
 
+// A member of network staff who may change companies and accounts. Their token works, and nobody
+// else can revoke or replace it until they commit.
+pub check Registrar { pub account_id: AccountId }
+
+// To change an account's token, name it in `changing`. Call this before locking any company. Tokens
+// are locked in the order of their accounts, so staff who revoke each other can't deadlock.
+pub fn as_registrar(edit tx: Tx, staff: Staff<Bearer>, changing: AccountId? = none) -> Registrar {
+  claim if succeeds { keep_token(id: staff.id.account_id) returned _ }
+  claim if succeeds and changing is some(id) { lock_token(id: id) returned _ }
+  claim after keep_token(_, _) returned _ { fails or check_token(bearer: staff.id) returned _ }
+
+  own_id = staff.id.account_id
+  if changing is some(id) and id <= own_id { lock_token(edit tx, id) }
+  keep_token(edit tx, own_id)
+  if changing is some(id) and id > own_id { lock_token(edit tx, id) }
+  check_token(edit tx, staff.id)
+  Registrar { account_id: own_id }
+}
+
 // Lets network staff add to a company's history. It would let them change its register too, so
 // package.stet limits who may call it.
-pub fn staff_acting_for(edit tx: Tx, staff: Staff<Bearer>, company_id: CompanyId) -> Manager {
+pub fn Registrar.acting_for(self, edit tx: Tx, company_id: CompanyId) -> Manager {
   claim if succeeds { lock_company(id: result.company_id) returned _ }
 
   lock_company(edit tx, company_id)
-  Manager { account_id: staff.id.account_id, company_id }
+  Manager { account_id: @account_id, company_id }
 }
 
 // ## Companies
@@ -139,9 +192,7 @@ pub Companies is row_ids.Table {
 // Anyone who's signed in may see the companies' names, as a seller has to name its buyer.
 pub fn companies() -> sql.Rows<Companies> { Companies.rows().read_only() }
 
-pub fn companies_for_staff(_: Staff<Bearer>) -> sql.Writable<Companies, sql.Everyone> {
-  Companies.rows()
-}
+pub fn Registrar.companies(self) -> sql.Writable<Companies, sql.Everyone> { Companies.rows() }
 
 // Waits until nobody else is changing the company's register, and keeps others out until the
 // commit. What was read before the wait may have changed. In a snapshot this does nothing, and the
@@ -163,9 +214,9 @@ pub Accounts is row_ids.Table {
   fn column() -> row_ids.Column { Accounts.whole().ids_in("id") }
 }
 
-pub fn accounts_for_staff(_: Staff<Bearer>) -> sql.Writable<Accounts, sql.Everyone> {
-  Accounts.rows()
-}
+pub fn accounts_for_staff(_: Staff<Bearer>) -> sql.Rows<Accounts> { Accounts.rows().read_only() }
+
+pub fn Registrar.accounts(self) -> sql.Writable<Accounts, sql.Everyone> { Accounts.rows() }
 
 // ## Branches
 

@@ -7,7 +7,7 @@ import server/db { Page, Tx }
 import server/http { Created, Staff }
 import server/row
 import server/verbs { Verbs }
-import ./access { AccountId, Bearer, CompanyId, Manager, Role }
+import ./access { AccountId, Bearer, CompanyId, Manager, Registrar, Role }
 import ./companies
 import ./fields { Name, Paging }
 import ./history { Event, Happening }
@@ -39,9 +39,10 @@ fn add_account(staff: Staff<Bearer>, edit tx: Tx, new: NewAccount) -> Created<Ac
   }
 
   check_may_let_in(staff, new.role)
+  registrar = access.as_registrar(edit tx, staff)
   if new.company_id is some(id) { _ = companies.find(edit tx, id) }
   Created(row.required(tx.execute_one<Account>("""
-    insert into {access.accounts_for_staff(staff)} (name, role, company_id)
+    insert into {registrar.accounts()} (name, role, company_id)
     values ({new.name}, {new.role}, {new.company_id}) returning id, name, role, company_id
     """)))
 }
@@ -58,11 +59,12 @@ fn replace_token(staff: Staff<Bearer>, edit tx: Tx, id: AccountId) -> http.Respo
     fail error.forbidden("only ADMIN_TOKEN may act as account 1")
   }
 
-  managers = lock_companies(edit tx, staff, [account])
+  registrar = access.as_registrar(edit tx, staff, changing: id)
+  managers = lock_companies(edit tx, registrar, [account])
   token = auth.new_token()
   tx.must_change("""
-    update {access.accounts_for_staff(staff)}
-    set token_hash = {token.hash}, token_issued_by = {staff.id.account_id} where id = {id}
+    update {registrar.accounts()}
+    set token_hash = {token.hash}, token_issued_by = {registrar.account_id} where id = {id}
     """)
 
   record(edit tx, managers, [account], :token_issued, name => "A token was issued for {name}")
@@ -74,13 +76,14 @@ fn revoke_token(staff: Staff<Bearer>, edit tx: Tx, id: AccountId) {
   _ = find(edit tx, staff, id)
   if id == access.admin_id { return }
 
-  holders = access.accounts_for_staff(staff)
-    .where("token_hash is not null and (id = {id} or token_issued_by = {id})")
+  // They can issue no more once their own token is locked.
+  registrar = access.as_registrar(edit tx, staff, changing: id)
+  holders =
+    registrar.accounts().where("token_hash is not null and (id = {id} or token_issued_by = {id})")
   found = tx.all<Account>("select * from {holders}")
-  managers = lock_companies(edit tx, staff, found)
+  managers = lock_companies(edit tx, registrar, found)
   revoked = tx.execute_all<Account>("""
-    update {holders} set token_hash = null where id = any({found.map(account => account.id)})
-    returning id, name, role, company_id
+    update {holders} set token_hash = null returning id, name, role, company_id
     """)
 
   in_order = revoked.sorted_by(account => account.id)
@@ -95,12 +98,12 @@ fn find(edit tx: Tx, staff: Staff<Bearer>, id: AccountId) -> Account {
 // deadlock with one. A handover locks its two companies in this order too.
 fn lock_companies(
   edit tx: Tx,
-  staff: Staff<Bearer>,
+  registrar: Registrar,
   accounts: [Account],
 ) -> Map<CompanyId, Manager> {
   var managers = Map<CompanyId, Manager>()
   for id in Set.of(accounts.filter_map(account => account.company_id)).keys().sorted() {
-    managers[id] = access.staff_acting_for(edit tx, staff, id)
+    managers[id] = registrar.acting_for(edit tx, id)
   }
 
   managers

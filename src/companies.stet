@@ -17,8 +17,9 @@ pub data Company is Json, Row { id: CompanyId, name: Text }
 data NewCompany is Json { name: Name }
 
 fn add_company(staff: Staff<Bearer>, edit tx: Tx, new: NewCompany) -> Created<Company> {
+  registrar = access.as_registrar(edit tx, staff)
   added = tx.execute_one<Company>("""
-    insert into {access.companies_for_staff(staff)} (name) values ({new.name})
+    insert into {registrar.companies()} (name) values ({new.name})
     on conflict (name) do nothing returning *
     """)
   Created(added else fail error.conflict("another company has that name", code: "name_taken"))

@@ -5,7 +5,7 @@ import sql
 import server/db { Tx }
 import server/http
 import server/verbs { Verbs }
-import ./access { Approver, Bearer, BranchId, OfferId, ResourceId, ShopId, Viewer }
+import ./access { Bearer, BranchId, Decider, OfferId, ResourceId, ShopId, Viewer }
 import ./approvals { Action, Party, Status }
 import ./assembly
 import ./branches
@@ -28,11 +28,11 @@ pub fn add_routes(edit router: http.Router<Bearer>) {
 // An offer, the caller's part in it, and the status that the caller's action gives it.
 data Turn { offer: Offer, party: Party, status: Status }
 
-fn take_turn(edit tx: Tx, viewer: Viewer, id: OfferId, action: Action) -> Turn {
-  offer = offers.find_for_update(edit tx, viewer, id)
+fn take_turn(edit tx: Tx, decider: Decider, id: OfferId, action: Action) -> Turn {
+  offer = offers.find_for_update(edit tx, decider, id)
   if offer.heading.status.has_ended() { fail error.conflict("the offer has ended", code: "ended") }
 
-  party = offer.party_of(viewer)
+  party = offer.party_of(decider.viewer)
   status = approvals.next(offer.heading.status, party, action) else match action {
     :revise => fail error.forbidden("only the seller may revise an offer")
     :approve | :cancel => fail error.conflict("it isn't your turn", code: "out_of_turn")
@@ -45,23 +45,23 @@ fn take_turn(edit tx: Tx, viewer: Viewer, id: OfferId, action: Action) -> Turn {
 // any replacements.
 data Approval is Json { revision: Int, branch_id: BranchId? = none, replacements: List<Pair> = [] }
 
-fn approve_offer(approver: Approver, edit tx: Tx, id: OfferId, approval: Approval) -> OfferView {
+fn approve_offer(decider: Decider, edit tx: Tx, id: OfferId, approval: Approval) -> OfferView {
   // Nobody approves out of turn, or a revision that they didn't name.
   claim if succeeds {
     any offers.find_for_update(_, _, found_id) returned offer {
       found_id == id
         and offer.heading.revision == approval.revision
         and match offer.heading.status {
-          :awaiting_seller => approver.viewer.company_id == some(offer.heading.seller_id)
-          :awaiting_buyer => approver.viewer.company_id == some(offer.heading.buyer_id)
-          :awaiting_network => approver.viewer.company_id is none
+          :awaiting_seller => decider.viewer.company_id == some(offer.heading.seller_id)
+          :awaiting_buyer => decider.viewer.company_id == some(offer.heading.buyer_id)
+          :awaiting_network => decider.viewer.company_id is none
           :completed | :canceled => false
         }
     }
   }
 
-  Approver { viewer, token_issued_by } = approver
-  Turn { offer, party, status } = take_turn(edit tx, viewer, id, :approve)
+  (viewer, token_issued_by) = (decider.viewer, decider.bearer.token_issued_by)
+  Turn { offer, party, status } = take_turn(edit tx, decider, id, :approve)
   if (party is :buyer) != (approval.branch_id is not none) {
     fail error.bad_request("the buyer has to send a branch_id, and nobody else may")
   }
@@ -135,8 +135,9 @@ data Revision is Json {
 }
 
 // Assembles the offer again, on these terms.
-fn revise_offer(viewer: Viewer, edit tx: Tx, id: OfferId, revision: Revision) -> OfferView {
-  Turn { offer, status, .. } = take_turn(edit tx, viewer, id, :revise)
+fn revise_offer(decider: Decider, edit tx: Tx, id: OfferId, revision: Revision) -> OfferView {
+  viewer = decider.viewer
+  Turn { offer, status, .. } = take_turn(edit tx, decider, id, :revise)
   terms = Terms { sold: revision.shop_ids, send: revision.send, keep: revision.keep }
   contents = assembly.propose(edit tx, viewer, terms)
   named = vetting.vet(edit tx, vetting.as_seller(viewer), contents, revision.replacements)
@@ -156,8 +157,9 @@ fn revise_offer(viewer: Viewer, edit tx: Tx, id: OfferId, revision: Revision) ->
   offers.show_offer(viewer, edit tx, id)
 }
 
-fn cancel_offer(viewer: Viewer, edit tx: Tx, id: OfferId) -> OfferView {
-  Turn { offer, party, status } = take_turn(edit tx, viewer, id, :cancel)
+fn cancel_offer(decider: Decider, edit tx: Tx, id: OfferId) -> OfferView {
+  viewer = decider.viewer
+  Turn { offer, party, status } = take_turn(edit tx, decider, id, :cancel)
   seller = viewer.acting_for(offer.heading.seller_id)
   tx.must_change("update {seller.offers()} set status = {status} where id = {id}")
   offers.release_shops(edit tx, seller, id)

@@ -140,7 +140,7 @@ test "staff who are barred get the other refusals first, and may still cancel" {
 }
 
 // The approval has signed in by the time that the token changes, and its body is still arriving.
-test "an approval counts against the issuer of its own token, even if that's gone when it's saved" {
+test "an approval whose token is gone before it's saved is refused, and bars nobody" {
   (is_sellers, method) = (each(true, false), each("POST", "DELETE"))
   with_server(() => {
     town = set_up_town()
@@ -157,10 +157,11 @@ test "an approval counts against the issuer of its own token, even if that's gon
         omar.call(method, "/accounts/{firm.id + 1}/token", "").status()
       },
     )
-    expect approved == 200 and changed is 201 | 204
+    expect approved == 401 and changed is 201 | 204
 
+    expect approve(firm.with_token_from(omar).client, id, branch_id: branch_id).status() == 200
     if is_sellers { _ = town.zuri.accept(id) }
-    expect approve(noor, id).text_at("code") == "issued_token"
-    expect approve(omar, id).text_at("status") == "completed"
+    expect approve(omar, id).text_at("code") == "issued_token"
+    expect approve(noor, id).text_at("status") == "completed"
   })
 }

@@ -28,8 +28,8 @@ import ./vetting
 // Whichever route calls for a handover, the caller is network staff, the offer only lacks their
 // approval, and the deal is that offer's. The same transaction has found it to be up to date.
 claim before handover.carry_out(_, deal) inside db.change {
-  any offers.find_for_update(_, viewer, _) returned offer {
-    viewer.company_id is none
+  any offers.find_for_update(_, decider, _) returned offer {
+    decider.viewer.company_id is none
       and offer.heading.status is :awaiting_network
       and deal.offer_id == offer.heading.id
       and deal.seller.company_id == offer.heading.seller_id
@@ -84,12 +84,12 @@ claim before handover.carry_out(_, deal) inside db.change {
 
 // Apart from account 1, nobody completes a sale on an approval that came with a token they issued.
 claim before handover.carry_out(_, deal) inside db.change {
-  any offers.find_for_update(_, viewer, _) returned offer {
+  any offers.find_for_update(_, decider, _) returned offer {
     deal.offer_id == offer.heading.id
-      and deal.seller.account_id == viewer.account_id
-      and (viewer.account_id == AccountId(1)
-        or offer.seller_token_issued_by != some(viewer.account_id)
-          and offer.buyer_token_issued_by != some(viewer.account_id))
+      and deal.seller.account_id == decider.viewer.account_id
+      and (decider.viewer.account_id == AccountId(1)
+        or offer.seller_token_issued_by != some(decider.viewer.account_id)
+          and offer.buyer_token_issued_by != some(decider.viewer.account_id))
   }
 }
 
@@ -107,8 +107,8 @@ claim before access.Viewer.looking_at(viewer, company_id) {
 // A caller acts for a company only once it has found an offer, which that company is a party to.
 claim before access.Viewer.acting_for(viewer, company_id) inside db.change {
   any offers.find_for_update(_, finder, _) returned offer {
-    finder.account_id == viewer.account_id
-      and finder.company_id == viewer.company_id
+    finder.viewer.account_id == viewer.account_id
+      and finder.viewer.company_id == viewer.company_id
       and (company_id == offer.heading.seller_id or company_id == offer.heading.buyer_id)
   }
 }

@@ -8,7 +8,7 @@ import server/http { Created }
 import server/row
 import server/verbs { Verbs }
 import ./access {
-  AccountId, Bearer, BranchId, CompanyId, Manager, OfferId, ResourceId, ShopId, Viewer,
+  AccountId, Bearer, BranchId, CompanyId, Decider, Manager, OfferId, ResourceId, ShopId, Viewer,
 }
 import ./approvals { Party, Status }
 import ./assembly { Contents }
@@ -87,13 +87,18 @@ pub fn find(edit tx: Tx, viewer: Viewer, id: OfferId) -> Offer {
 }
 
 // Locks the seller and the buyer, and returns the offer as it is once they're locked.
-pub fn find_for_update(edit tx: Tx, viewer: Viewer, id: OfferId) -> Offer {
+pub fn find_for_update(edit tx: Tx, decider: Decider, id: OfferId) -> Offer {
   // It returns what it read last, and it reads again after each lock.
   claim if succeeds {
     last find(_, _, found_id) returned offer and found_id == id and identical(offer, result)
   }
 
   claim after access.lock_company(_, _) returned _ { fails or find called }
+
+  // The caller's token still worked after each wait.
+  claim after access.lock_company(_, _) returned _ {
+    fails or access.check_token(bearer: decider.bearer) returned _
+  }
 
   claim if succeeds {
     any find(_, _, _) returned offer {
@@ -107,10 +112,11 @@ pub fn find_for_update(edit tx: Tx, viewer: Viewer, id: OfferId) -> Offer {
     every access.lock_company(_, earlier) returned _ { earlier <= later }
   }
 
-  parties = find(edit tx, viewer, id).heading  // An offer's parties never change.
+  parties = find(edit tx, decider.viewer, id).heading  // An offer's parties never change.
   access.lock_company(edit tx, min(parties.seller_id, parties.buyer_id))
   access.lock_company(edit tx, max(parties.seller_id, parties.buyer_id))
-  find(edit tx, viewer, id)
+  access.check_token(edit tx, decider.bearer)
+  find(edit tx, decider.viewer, id)
 }
 
 pub fn Offer.party_of(self, viewer: Viewer) -> Party {

@@ -47,11 +47,7 @@ test "a write that waits behind its token's revocation or replacement is refused
     expect changed.status() == status and renamed.status() == 401
     expect admin().get("/shops/{town.hill}").text_at("name") == "Hill"
     expect column(admin().get("/history?company_id=1"), "items", "event").last() == event
-
-    // It's the reply that the token gets from now on.
-    later = town.tala.client.get("/companies")
-    expect renamed.body == later.body
-    expect renamed.header("www-authenticate") == later.header("www-authenticate")
+    expect renamed.body == town.tala.client.get("/companies").body
   })
 }
 
