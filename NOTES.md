@@ -1,15 +1,7 @@
 # Notes
 
 ## Open questions for the owner
-Each has the answer that the program follows today.
-
-- **May `changed` list one company's replacements to the other?** The ticket makes no exception, but
-  that would break rule 13. So a replacement is listed as such only to the company that named it,
-  and to network staff. The other company may see an offer that's out of date and lists nothing.
-- **May `changed` tell the buyer of an entry that would appear?** The ticket makes no exception
-  here either, but the seller hasn't shown the buyer that shop, attendant, device or branch, so it's
-  taken to break rule 7. The buyer is told only of the offer's own entries that would differ or
-  disappear. The seller and network staff are told of all three sorts.
+None.
 
 ## Rules that must always hold
 1. My shop has one managing company, and its attendants, devices and branch are that company's.
@@ -32,8 +24,8 @@ Each has the answer that the program follows today.
 13. Nothing about an offer, its history or its refusals tells the other company which attendants or
     devices I named as replacements.
 14. An offer that's up to date, or has ended, lists nothing as changed.
-15. A sale within the limits takes about the time that README.md gives, however new either company is
-    and however large the network.
+15. A sale within the limits takes about the time that README.md gives, however new either company
+    is and however large the network.
 16. Only ADMIN_TOKEN acts as account 1.
 17. Once a member of staff other than account 1 is revoked, no token that they issued before then
     works.
@@ -53,8 +45,8 @@ Each has the answer that the program follows today.
 - History has who did what. Adding a branch, a company or an account isn't recorded, and nor is
   anything about a network account's token.
 - Issuing or revoking a company account's token takes its turn among that company's writes. So it
-  waits for the company's handover. Until then the old token can still read, and a write with it that
-  was ahead in the queue is saved.
+  waits for the company's handover. Until then the old token can still read, and a write with it
+  that was ahead in the queue is saved.
 - Revoking or replacing a member of staff's token waits for the writes that they've begun, even a
   handover. Revoking also takes its turn at each company that has a token of theirs, in order of id,
   so a handover at one of those can delay the others' writes too.
@@ -62,7 +54,8 @@ Each has the answer that the program follows today.
   after it has signed in. A read that has signed in is still answered.
 - A company's people all have the same rights. Network staff can't edit a company's register.
 - A token or an approval from before issuers were recorded counts as issued by account 1, and isn't
-  revoked. So staff who kept such tokens can complete a sale alone, until those are replaced.
+  revoked, even along with whoever really issued it. So staff who kept such tokens can complete a
+  sale alone, until those are replaced.
 - Two members of staff can complete a sale between them, if one issues both companies' tokens and
   the other gives the last approval. The companies' histories show who issued the tokens.
 - Company names are unique as they're spelled, so `Tala`, `tala` and `Tala ` are different
@@ -95,6 +88,8 @@ Each has the answer that the program follows today.
   the offer sends only one of that kind, the seller may suspect it. And a company that buys an
   attendant in a second sale, and then sees the first offer go out of date, may suspect that they
   were named.
+- `changed` doesn't list one company's replacements to the other, or tell the buyer of an entry that
+  would appear. So a company may see an offer that's out of date and lists nothing.
 - `changed` only explains. It has no say in whether an offer is out of date, or can be approved.
 - For `changed`, a shop's links after the handover are those that it would keep if the offer were
   assembled now, and all of its replacements, even inactive or sold ones. One that already serves it

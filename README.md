@@ -6,8 +6,7 @@ seller, the buyer and network staff approve that in turn, and each company may n
 what its shops will lack. The handover then links those, renumbers clashing staff codes, and reports
 the shops that need an attendant or a device before they can reopen.
 
-It's an HTTP service that keeps its data in Postgres 14 or later. NOTES.md has its rules, and the
-questions that are still open.
+It's an HTTP service that keeps its data in Postgres 14 or later. NOTES.md has its rules.
 
 ## Running it
 
@@ -57,7 +56,15 @@ both would have closed.
 To upgrade, stop the old copies first. One that goes on serving doesn't keep the newer rules, and an
 old build won't start on the migrated database. **After an upgrade, replace any tokens from before
 issuers were recorded,** with `POST /accounts/:id/token`. They count as account 1's, so a member of
-staff who kept some could still complete a sale alone.
+staff who kept some could still complete a sale alone, even once revoked.
+
+**An upgrade doesn't revoke the tokens that were issued by staff who had already been revoked.** To
+do that, send `DELETE /accounts/:id/token` for each of those members of staff again.
+
+**After changing ADMIN_TOKEN, check the accounts** with `GET /accounts`. Tokens that account 1
+issued to others go on working, so whoever had the old setting may hold some. Revoke any account
+that you don't know, and replace any token that you doubt. A company's history shows when its tokens
+were issued. Nothing shows that for network staff, so replace all of theirs.
 
 ## Routes
 
@@ -70,7 +77,7 @@ own register, and network staff read every company's. Another company's row gets
 | `GET /companies` | All | |
 | `POST /accounts` | Network, and only account 1 for the role `network` | `name`, `role` (`company` or `network`), and a company's `company_id` |
 | `GET /accounts` | Network | |
-| `POST /accounts/:id/token` | Network, and only account 1 for a network account | |
+| `POST /accounts/:id/token` | Network, and only account 1 for a network account. Nobody for account 1 | |
 | `DELETE /accounts/:id/token` | Network | |
 | `POST /branches` | Company | `name` |
 | `GET /branches` | All | `company_id` |
@@ -99,8 +106,20 @@ header is done once, apart from issuing a token. An error has an `error` message
 Serials that match without their hyphens are the same, so the second gets 409 `serial_taken`. Each
 is shown as it was entered.
 
+### Tokens
+
 Issuing or revoking a company account's token adds `token_issued` or `token_revoked` to that
 company's history, in the name of the member of staff. Revoking when there's no token adds nothing.
+
+Revoking a member of network staff also revokes every working token that they issued, all at once,
+even if they have none themselves. Each adds `token_revoked`, in the name of whoever revoked.
+Replacing their token revokes no other, and approvals that were already given stand.
+
+A write either takes effect wholly before its token is revoked or replaced, or gets 401 and changes
+nothing.
+
+Only ADMIN_TOKEN acts as account 1. Asking for a token for that account gets 403, and one that it
+had before an upgrade gets 401. Revoking it gets 204 and does nothing.
 
 ## Offers
 
@@ -133,9 +152,10 @@ may have 20,000 links in all. Past that, an offer or a revision gets 422 `too_la
 split the sale. If it has just one shop, it's told to unlink what that shares, with the name and id
 of its attendant or device that serves the most shops, the lowest id on a tie.
 
-A handover of the largest size takes 5 to 15 seconds. The seller's and the buyer's writes wait for
-it, and everyone else's wait for its last few seconds. If those fill the database connections
-(SQL_POOL, which is 16), reads wait too.
+A handover of the largest size takes 5 to 15 seconds, and making, reading, revising or approving its
+offer about a second. That holds for new companies too, and nobody has to analyze the database. The
+seller's and the buyer's writes wait for it, and everyone else's wait for its last few seconds. If
+those fill the database connections (SQL_POOL, which is 16), reads wait too.
 
 ### What changed
 
@@ -255,6 +275,14 @@ Callers who act at once (2, 4, 5):
 - A decision on an offer locks both parties, lower id first, and then reads the offer again. The
   checks before a handover come after those locks.
 
+Tokens (16, 18):
+- No stored token signs anyone in as account 1.
+- Whoever is let in to change their register, or decides on an offer, has their token checked again
+  after the companies are locked.
+- Network staff who decide on an offer, or are let in to change companies and accounts, have locked
+  their own token. The latter have it checked again afterward.
+- That the check refuses an old token, and that a revocation waits for those locks, is only tested.
+
 ### Checked by the database, at every commit
 
 These are checked as the program runs, and hold for plain SQL too, unless it turns the checks off.
@@ -284,9 +312,10 @@ date, or what an entry's summary says.
 
 ### Only tested
 
-That leaves reading the register for a plan, what's written to history and paging through it,
-sign-in, who may add accounts and issue tokens, that valid requests work, and which rows each caller
-can see or change, which is most of rules 6 and 7.
+That leaves reading the register for a plan, what's written to history and paging through it, sign-
+in, who may add accounts and issue tokens, which tokens a revocation stops, how long a sale takes,
+that valid requests work, and which rows each caller can see or change, which is most of rules 6 and
+7.
 - The server is compared with a plain model of three companies and three members of staff, on
   generated actions, four long runs and twenty short ones. Offers wait, overlap, go out of date, and
   are revised and canceled, while staff issue tokens and both sides name replacements. The test
@@ -301,8 +330,14 @@ can see or change, which is most of rules 6 and 7.
   a handover. A run tries only some of the orders and faults.
 - Staff and companies follow the history while each kind of write is stalled before its commit, and
   staff follow it through a real handover of 300 shops (8).
-- An approval's token is replaced or revoked while it's under way (9). Serials are drawn with all
-  kinds of hyphens (10), and the server is started on a database that has duplicates.
+- Each route that writes is raced against its token's revocation, its replacement and its issuer's
+  revocation (18). The model says whose tokens still work after each revocation, and the built
+  program revokes a member of staff who issued tokens to 20,000 companies (17).
+- Serials are drawn with all kinds of hyphens (10), and the server is started on a database that has
+  duplicates.
 - The database's rules are sent plain SQL that breaks them, and the built program runs the largest
   sale while three companies work. It also runs one with 2,000 replacements from each side. Both go
   out of date on the way, and `changed` is checked.
+- Sales are timed through the built program, for a new buyer, and a new seller among 250,000 links
+  (15). slow/every_sale.py times seven shapes of sale under eight states of the database's
+  statistics, and the gate runs three of those. They've been run only on Postgres 15.

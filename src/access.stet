@@ -74,7 +74,8 @@ fn keep_token(edit tx: Tx, id: AccountId) {
   _ = tx.one<Text>("select pg_advisory_xact_lock_shared({token_locks}::bigint + {id})")
 }
 
-// Waits for whoever is keeping or changing the account's token, and holds them off until the commit.
+// Waits for whoever is keeping or changing the account's token, and holds them off until the
+// commit.
 fn lock_token(edit tx: Tx, id: AccountId) {
   _ = tx.one<Text>("select pg_advisory_xact_lock({token_locks}::bigint + {id})")
 }
@@ -246,10 +247,10 @@ pub fn Manager.branches(self) -> sql.Writable<Branches, sql.Everyone> {
 
 type Ownership {}
 
-// Postgres can neither estimate this nor use an index for it, so a statement goes by the ids that it
-// names. Given a plain `=`, it takes a company that it hasn't analyzed to have one row, and may read
-// all of that company's rows for each one that it wants. The `all_` functions do have a plain `=`,
-// so they're only for going through a company's rows, as a list does.
+// Postgres can neither estimate this nor use an index for it, so a statement goes by the ids that
+// it names. Given a plain `=`, it takes a company that it hasn't analyzed to have one row, and may
+// read all of that company's rows for each one that it wants. The `all_` functions do have a plain
+// `=`, so they're only for going through a company's rows, as a list does.
 fn belongs_to(id: CompanyId) -> sql.Fragment<Ownership> { "coalesce(company_id = {id}, false)" }
 
 // ## Shops
