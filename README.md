@@ -201,8 +201,6 @@ gives its place in the list, counting from 0.
 
 ## What's checked, and how
 
-The numbers are those of the rules in NOTES.md.
-
 ### Proved
 
 The proofs cover the steps that decide things, and take the rows that were read as given. They stop
@@ -213,7 +211,7 @@ database or the tests:
 - That sign-in finds the right account, and that a company's lock keeps others out.
 - That a valid request is accepted, and that nothing panics.
 
-A sale's plan, before any replacements (2, 4, 7):
+A sale's plan, before any replacements:
 - It keeps a link exactly when both ends finish with the same company. It moves only what serves a
   sold shop, and a shop that's left behind loses only what the seller chose to send.
 - An open shop stays open exactly when it keeps an attendant and a device, and the plan says which
@@ -222,7 +220,7 @@ A sale's plan, before any replacements (2, 4, 7):
   serve a sold shop. Renaming, opening or closing any other shop makes no difference to it. Such a
   shop's id does show, if it shares one of those attendants or devices.
 
-Replacements (2, 11, 12, 13):
+Replacements:
 - A company's list passes its check exactly when all of these hold. Which refusal it gets otherwise
   is only tested.
   - It has at most 2,000 pairs, and no repeat.
@@ -238,7 +236,7 @@ Replacements (2, 11, 12, 13):
   kinds each shop is given, and on whether the offer is out of date. That the history and the
   refusals give nothing away is only tested.
 
-What's listed in `changed` (7, 14):
+What's listed in `changed`:
 - Comparing an offer with what it would be now finds exactly the entries that differ, disappear or,
   except for the buyer, appear. The lists are in ascending order, without repeats.
 - A replacement is found to be at fault in exactly three cases: it already serves its shop, its shop
@@ -248,13 +246,13 @@ What's listed in `changed` (7, 14):
 - When the buyer reads an offer, the lists have only ids of the offer's own entries and of the
   buyer's replacements.
 
-Renumbering (5):
+Renumbering:
 - No new code clashes, and only codes that clashed change. Those get the lowest free codes, in
   order.
 - It refuses exactly when there are more clashes than free codes. That can't happen if the buyer
   would have no more than 999,999 attendants.
 
-Approvals, and who may act on an offer (3, 4, 6, 7, 9, 11):
+Approvals, and who may act on an offer:
 - The rule for turns completes an offer only by the seller's, the buyer's and the network's
   approvals in a row, with no revision between them. It allows nothing once an offer has ended.
 - An approval succeeds only if it's from the party whose turn it is, and names the latest revision.
@@ -269,13 +267,13 @@ Approvals, and who may act on an offer (3, 4, 6, 7, 9, 11):
 - An offer that has ended is shown from its saved row alone, so no later change to a register shows
   in it. What the seller is shown of it doesn't depend on which codes were renumbered.
 
-Callers who act at once (2, 4, 5):
+Callers who act at once:
 - Whoever is let in to change their own register has locked their company first. So have staff who
   are let in to record a token in a company's history.
 - A decision on an offer locks both parties, lower id first, and then reads the offer again. The
   checks before a handover come after those locks.
 
-Tokens (16, 18):
+Tokens:
 - No stored token signs anyone in as account 1.
 - Whoever is let in to change their register, or decides on an offer, has their token checked again
   after the companies are locked.
@@ -287,25 +285,25 @@ Tokens (16, 18):
 
 These are checked as the program runs, and hold for plain SQL too, unless it turns the checks off.
 - A shop's links, resources and branch are its own company's, and only active resources are
-  linked (1).
-- An open shop has an attendant and a device (2).
+  linked.
+- An open shop has an attendant and a device.
 - An offer begins unapproved, and gains one approval at a time, in order, each in the name of an
-  account of that party. New contents undo the approvals, and its parties never change (3).
+  account of that party. New contents undo the approvals, and its parties never change.
 - Every token has an issuer. Each new approval by a seller or a buyer names one, which can't change
-  while it stands. Neither of those can give the last approval, unless it's account 1 (9).
+  while it stands. Neither of those can give the last approval, unless it's account 1.
 - A shop, an attendant or a device changes company only in the transaction that completes an offer
   which sends it. That transaction moves all that the offer sends, puts the shops under the buyer's
   chosen branch, keeps each link that the offer keeps, and leaves each shop that it shows open or
-  closed as it says (3, 4, 12).
+  closed as it says.
 - The seller's replacements change only in a revision, and the buyer's only as its approval is given
   or undone. Once the handover is done, each is linked, and a sold shop has no link that wasn't kept
-  or named (11). That a shop left behind gains no other is only tested.
+  or named. That a shop left behind gains no other is only tested.
 - A company's staff codes are unique. One changes only as its attendant changes company, and only if
-  someone there has it (5).
-- No two serials match without their hyphens, apart from those marked as old duplicates (10). No
+  someone there has it.
+- No two serials match without their hyphens, apart from those marked as old duplicates. No
   route marks one, though plain SQL could.
 - History is never changed or deleted. A company gets no entry about another's shop or resource,
-  apart from the seller's entries, in the handover, that they left or were unlinked (6, 7).
+  apart from the seller's entries, in the handover, that they left or were unlinked.
 
 The database doesn't know who really sent an approval or with which token, whether an offer is up to
 date, or what an entry's summary says.
@@ -314,30 +312,29 @@ date, or what an entry's summary says.
 
 That leaves reading the register for a plan, what's written to history and paging through it, sign-
 in, who may add accounts and issue tokens, which tokens a revocation stops, how long a sale takes,
-that valid requests work, and which rows each caller can see or change, which is most of rules 6 and
-7.
+that valid requests work, and which rows each caller can see or change.
 - The server is compared with a plain model of three companies and three members of staff, on
   generated actions, four long runs and twenty short ones. Offers wait, overlap, go out of date, and
   are revised and canceled, while staff issue tokens and both sides name replacements. The test
   compares each company's register, offers and history, apart from the entries' wording and order.
   That includes what each party is told has changed, though no shop in the model is ever full.
 - Each route is tried as another company. Seven scenes are played with two different secrets, and an
-  outsider has to get the same replies in both. In three, the secret is which replacement was named
-  (13). Gaps in ids do give something away, and a company may guess at a replacement (NOTES.md).
+  outsider has to get the same replies in both. In three, the secret is which replacement was named.
+  Gaps in ids do give something away, and a company may guess at a replacement (NOTES.md).
 - A handover with replacements is run on a database that refuses to close any shop, even until the
-  commit (12).
+  commit.
 - Callers race each other, and none may make a long write start again. Failures are injected during
   a handover. A run tries only some of the orders and faults.
 - Staff and companies follow the history while each kind of write is stalled before its commit, and
-  staff follow it through a real handover of 300 shops (8).
+  staff follow it through a real handover of 300 shops.
 - Each route that writes is raced against its token's revocation, its replacement and its issuer's
-  revocation (18). The model says whose tokens still work after each revocation, and the built
-  program revokes a member of staff who issued tokens to 20,000 companies (17).
-- Serials are drawn with all kinds of hyphens (10), and the server is started on a database that has
+  revocation. The model says whose tokens still work after each revocation, and the built
+  program revokes a member of staff who issued tokens to 20,000 companies.
+- Serials are drawn with all kinds of hyphens, and the server is started on a database that has
   duplicates.
 - The database's rules are sent plain SQL that breaks them, and the built program runs the largest
   sale while three companies work. It also runs one with 2,000 replacements from each side. Both go
   out of date on the way, and `changed` is checked.
-- Sales are timed through the built program, for a new buyer, and a new seller among 250,000 links
-  (15). slow/every_sale.py times seven shapes of sale under eight states of the database's
+- Sales are timed through the built program, for a new buyer, and a new seller among 250,000 links.
+  slow/every_sale.py times seven shapes of sale under eight states of the database's
   statistics, and the gate runs three of those. They've been run only on Postgres 15.
