@@ -175,8 +175,7 @@ fn Network.revoke_token(edit self, edit now: Model, revoker: Int, holder: Int) -
 
 // Expects the model's answer, and returns it.
 fn expect_answer(reply: Reply, expected: Str) -> Text {
-  var answer = "{reply.status()}"
-  if reply.status() is 409 | 422 { answer.add(" {reply.text_at("code")}") }
+  answer = scenes.answer(reply)
   expect expected.split_text(" or ").has(answer)
   answer
 }

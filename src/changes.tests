@@ -1,7 +1,5 @@
 // What an offer lists as changed, through the server. The numbered cases are those of the ticket.
-import server/db
 import server/scenarios { Reply }
-import server/test_db
 import ./replacing { agree_as_usual, is_out_of_date, set_active, set_up, usual_offer }
 import ./scenes { Firm, add_company, admin, approve, named, with_server }
 
@@ -115,18 +113,7 @@ test "case 8: the largest sale lists just what changed, and one that's too large
   set_time_limit(5m)
   with_server(() => {
     (tala, zuri) = set_up()
-    with db.Pool = db.new_pool(), db.Db = test_db.of_scene() {
-      _ = db.execute("""
-        insert into shop (company_id, name, branch_id) select 1, 'Kiosk', 1 from generate_series(1, 1000)
-        """)
-      _ = db.execute("""
-        insert into resource (company_id, kind, name, staff_code)
-        select 1, 'attendant', 'Clerk', 100 + n from generate_series(1, 20000) n
-        """)
-      _ = db.execute("insert into link select 1, 4 + id % 1000, id from resource where id > 6")
-    }
-
-    expect tala.offer(zuri, List.filled_by(1000, at => 4 + at)).status() == 201
+    expect tala.offer(zuri, tala.add_staffed_shops(1000, per_shop: 20)).status() == 201
     rename(tala, "/shops/1003")
     rename(tala, "/shops/4")
     expect told(tala) == listing(shops: [4, 1003])

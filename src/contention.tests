@@ -2,10 +2,11 @@
 // it would never finish on a busy network. Nothing takes time in a scene, so a retry would soon win
 // here, and these tests look for the retry itself.
 import tasks
-import server/db
 import server/scenarios { Reply }
 import server/test_db
-import ./scenes { Firm, Town, add_company, admin, approve, named, set_up_town, with_server }
+import ./scenes {
+  Firm, Town, add_company, admin, approve, named, run_sql, set_up_town, with_server,
+}
 
 with scenarios
 
@@ -118,13 +119,13 @@ test "when six attendants race for a shop's last place, only one gets it" {
     market = tala.add_shop("Market")
 
     // Sending 200 requests instead would leave time for only a few orders of the race.
-    with db.Pool = db.new_pool(), db.Db = test_db.of_scene() {
-      _ = db.execute("""
+    run_sql([
+      """
         insert into resource (company_id, kind, name, staff_code)
         select 1, 'attendant', 'Clerk', code from generate_series(1, 105) code
-        """)
-      _ = db.execute("insert into link select 1, 1, id from resource where id <= 99")
-    }
+        """,
+      "insert into link select 1, 1, id from resource where id <= 99",
+    ])
 
     statuses = simulate(only: [], () => tasks.map_index(6, at => {
       tala.client.put("/shops/{market}/resources/{100 + at}", "").status()

@@ -2,24 +2,16 @@
 import json
 import sql
 import server/scenarios { wait }
-import server/test_db
 import ./scenes {
-  Town, add_company, add_staff, admin, approve, column, named, set_up_town, with_old_database,
-  with_server, with_token,
+  Town, add_company, add_staff, admin, approve, column, named, run_sql, set_up_town,
+  with_old_database, with_server, with_token,
 }
 
 with scenarios
 
 // Sends the statements in one transaction, and returns why the database refused it, if it did.
 fn refusal(statements: [Sql]) -> Text? {
-  with db.Pool = db.new_pool(), db.Db = test_db.of_scene() {
-    db.transaction(tx => {
-      for statement in statements { tx.execute(db.unchecked(statement)) }
-    }) catch e {
-      return e.operator_message()
-    }
-  }
-
+  run_sql(statements) catch e { return e.operator_message() }
   none
 }
 

@@ -1,10 +1,8 @@
 import json
 import random
 import tasks
-import server/db
 import server/scenarios { Reply }
-import server/test_db
-import ./scenes { add_company, admin, column, set_up_town, with_server }
+import ./scenes { add_company, admin, column, run_sql, set_up_town, with_server }
 
 with scenarios
 
@@ -75,24 +73,8 @@ test "when a shop is offered to two buyers at once, only one offer is made" {
 
 // ## Sales that are too large
 
-// Gives Tala shops that each have this many attendants of their own.
-fn add_crowded_shops(shops: Int, attendants: Int) {
-  with db.Pool = db.new_pool(), db.Db = test_db.of_scene() {
-    _ = db.execute("""
-      insert into shop (company_id, name, branch_id) select 1, 'Kiosk', 1 from generate_series(1, {shops})
-      """)
-    _ = db.execute("""
-      insert into resource (company_id, kind, name, staff_code)
-      select 1, 'attendant', 'Clerk', code from generate_series(1, {shops * attendants}) code
-      """)
-    _ = db.execute("insert into link select 1, 1 + (id - 1) % {shops}, id from resource")
-  }
-}
-
 fn share(resource_id: Int, shop_ids: [Int]) {
-  with db.Pool = db.new_pool(), db.Db = test_db.of_scene() {
-    _ = db.execute("insert into link select 1, unnest({shop_ids}::bigint[]), {resource_id}")
-  }
+  run_sql(["insert into link select 1, unnest({shop_ids}::bigint[]), {resource_id}"])
 }
 
 fn advice_in(reply: Reply) -> Text {
@@ -104,9 +86,9 @@ test "a single shop that's too large to offer is told what to unlink" {
   set_time_limit(5m)
   with_server(() => {
     (tala, zuri) = (add_company("Tala"), add_company("Zuri"))
-    add_crowded_shops(shops: 201, attendants: 99)
+    shops = tala.add_staffed_shops(201, per_shop: 99)
     rover = tala.add_attendant("Rover", 99_999)
-    share(rover, List.filled_by(201, at => at + 1))
+    share(rover, shops)
 
     advice = advice_in(tala.offer(zuri, [1]))
     expect advice.contains("unlink") and advice.contains("Rover") and advice.contains("{rover}")
@@ -128,7 +110,7 @@ test "following the advice always gets a single shop offered" {
   var rng = random.new(each(1, 2))
   with_server(() => {
     (tala, zuri) = (add_company("Tala"), add_company("Zuri"))
-    add_crowded_shops(shops: 250, attendants: 96)
+    _ = tala.add_staffed_shops(250, per_shop: 96)
     draft = tala.offer(zuri, [tala.add_shop("Depot")]).int_at("id")
 
     var sharers = List<Sharer>()

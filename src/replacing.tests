@@ -1,10 +1,10 @@
 // Replacements, through the server. The numbered cases are those of the ticket that added them.
 import json { Json }
 import tasks
-import server/db
 import server/scenarios { Reply }
-import server/test_db
-import ./scenes { Firm, add_company, admin, approve, column, named, replacements_in, with_server }
+import ./scenes {
+  Firm, add_company, admin, answer, approve, column, named, replacements_in, run_sql, with_server,
+}
 
 with scenarios
 
@@ -48,14 +48,6 @@ fn links_recorded(firm: Firm) -> List<(Int?, Int?)> {
   entries_of_offer(firm)
     .filter(each => each.event == "linked")
     .map(each => (each.shop_id, each.resource_id))
-}
-
-fn answer(reply: Reply) -> Text {
-  if reply.status() is 409 | 422 {
-    "{reply.status()} {reply.text_at("code")}"
-  } else {
-    "{reply.status()}"
-  }
 }
 
 // Returns the seller's list and the buyer's.
@@ -351,10 +343,7 @@ test "a shop that stays open isn't closed even for a moment" {
   with_server(() => {
     (tala, zuri) = set_up()
     agree_as_usual(tala, zuri)
-    with db.Pool = db.new_pool(), db.Db = test_db.of_scene() {
-      _ = db.execute(db.unchecked("alter table shop add check (is_open)"))
-    }
-
+    run_sql(["alter table shop add check (is_open)"])
     expect approve(admin(), 1).status() == 200
   })
 }

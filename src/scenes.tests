@@ -19,6 +19,23 @@ pub fn with_old_database(migrations: Size, inserts: [Sql], scene: fn()) {
   test_db.run(main.main, steps, settings: ["ADMIN_TOKEN={admin_token}"], inserts: inserts, scene)
 }
 
+// Sends the statements to the scene's database in one transaction.
+pub fn run_sql(statements: [Sql]) {
+  before_commit(statements, () => {})
+}
+
+// The same, but calls `meanwhile` before the commit, while the statements' locks are still held.
+pub fn before_commit<T: Owned>(statements: [Sql], meanwhile: fn() -> T) -> T {
+  var connection = test_db.of_scene()
+  connection.idle_transaction_timeout = none
+  with db.Db = connection {
+    db.transaction_no_retry(tx => {
+      for statement in statements { _ = tx.execute_and_count(db.unchecked(statement)) }
+      meanwhile()
+    })
+  }
+}
+
 pub fn with_token(name: Str, token: Str) -> TestClient {
   as_user(name).with_header("authorization", "Bearer {token}")
 }
@@ -38,13 +55,19 @@ pub fn add_staff(name: Str) -> TestClient {
 }
 
 // Has `staff` add an account to the company and issue its token. Returns its id and its client.
-pub fn add_person(staff: TestClient, company_id: Int) -> (Int, TestClient) {
-  body = json.object().put("name", "Tumi").put("role", "company").put("company_id", company_id)
+pub fn add_person(staff: TestClient, company_id: Int, name: Str = "Tumi") -> (Int, TestClient) {
+  body = json.object().put("name", name).put("role", "company").put("company_id", company_id)
   id = staff.post("/accounts", body.finish()).int_at("id")
   (id, issue_token(staff, id))
 }
 
 pub fn named(name: Str) -> Text { json.object().put("name", name).finish() }
+
+// Describes a reply by its status and any refusal's code, as in "404" or "409 out_of_date".
+pub fn answer(reply: Reply) -> Text {
+  status = reply.status()
+  if status is 409 | 422 { "{status} {reply.text_at("code")}" } else { "{status}" }
+}
 
 // Returns one field of each item of a list in the reply.
 pub fn column(reply: Reply, list: Str, field: Str) -> List<Text> {
@@ -56,10 +79,7 @@ pub data Firm { id: Int, branch_id: Int, client: TestClient }
 
 pub fn add_company(name: Str) -> Firm {
   id = admin().post("/companies", named(name)).int_at("id")
-  body = json.object().put("name", name).put("role", "company").put("company_id", id).finish()
-  account_id = admin().post("/accounts", body).int_at("id")
-  token = admin().post("/accounts/{account_id}/token", "").text_at("token")
-  client = with_token(name, token)
+  (_, client) = add_person(admin(), id, name)
   Firm { id, branch_id: client.post("/branches", named("{name} House")).int_at("id"), client }
 }
 
@@ -95,6 +115,25 @@ pub fn Firm.open_shop(self, name: Str, resource_ids: [Int]) -> Int {
   @link(id, resource_ids)
   expect @client.post("/shops/{id}/open", "").status() == 200
   id
+}
+
+// Adds shops that each have this many attendants of their own, faster than the routes could, and
+// returns their ids. The attendants' codes begin at 101.
+pub fn Firm.add_staffed_shops(self, count: Size, per_shop: Int) -> List<Int> {
+  statement: Sql = """
+    with shops as (
+      insert into shop (company_id, name, branch_id)
+      select {@id}, 'Kiosk', {@branch_id} from generate_series(1, {count}) returning id),
+    staff as (
+      insert into resource (company_id, kind, name, staff_code)
+      select {@id}, 'attendant', 'Clerk', 100 + n from generate_series(1, {count * per_shop}) n
+      returning id)
+    insert into link select {@id}, (select min(id) from shops) + id % {count}, id from staff
+    """
+  run_sql([statement])
+
+  newest = test_db.rows("select id from shop order by id").last_items(count)
+  newest.map(row => row[0]?.to_int() else panic("an id is a number"))
 }
 
 pub fn Firm.is_open(self, shop_id: Int) -> Bool {

@@ -1,9 +1,9 @@
 // Holds a write up before its commit, since nothing takes time in a scene.
 import sql
 import tasks
-import server/db
 import server/scenarios { Call, wait }
 import server/test_db
+import ./scenes { before_commit, run_sql }
 
 const stalling: List<Sql> = [
   "create sequence stalled",
@@ -34,24 +34,19 @@ fn trigger_on(name: Sql) -> Sql {
 
 // Sends a write, and stalls it at that point until `meanwhile` returns.
 pub fn while_stalled<T: Owned>(write: Call, point: Point, meanwhile: concurrent fn() -> T) -> T {
-  var database = test_db.of_scene()
-  database.idle_transaction_timeout = none  // The stall lasts as long as `meanwhile` does.
-  with db.Pool = db.new_pool(), db.Db = database {
-    for statement in stalling + point.triggers() { _ = db.execute(db.unchecked(statement)) }
-    (status, result) = tasks.all(
-      () => {
-        wait(100ms)
-        write.send().status()
-      },
-      () => db.transaction_no_retry(tx => {
-        _ = tx.execute_and_count("select pg_advisory_xact_lock(1)")
-        wait(500ms)
-        expect test_db.rows("select is_called from stalled") == [[some("t")]]
-        meanwhile()
-      }),
-    )
+  run_sql(stalling + point.triggers())
+  (status, result) = tasks.all(
+    () => {
+      wait(100ms)
+      write.send().status()
+    },
+    () => before_commit(["select pg_advisory_xact_lock(1)"], () => {
+      wait(500ms)
+      expect test_db.rows("select is_called from stalled") == [[some("t")]]
+      meanwhile()
+    }),
+  )
 
-    expect status is 200 | 201 | 204
-    result
-  }
+  expect status is 200 | 201 | 204
+  result
 }
