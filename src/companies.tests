@@ -11,3 +11,11 @@ test "network staff add a company, under a name of its own" {
     expect admin().post("/companies", named(" ")).status() == 400
   })
 }
+
+test "names that differ only in case or spaces are different companies" {
+  with_server(() => {
+    for name in ["Tala", "tala", "Tala "] {
+      expect admin().post("/companies", named(name)).status() == 201
+    }
+  })
+}

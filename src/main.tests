@@ -1,11 +1,26 @@
-// Tests of the whole server: callers who act at once, failures, and every route's access.
+// Tests of the whole server: starting it, callers who act at once, failures, and every route's access.
 import json
 import tasks
 import server/access_test { Customer }
-import server/scenarios
+import server/scenarios { anonymous, run_command }
 import ./scenes { add_company, admin, approve, column, set_up_town, with_server }
 
 with scenarios
+
+test "anyone may ask whether the server is up" {
+  with_server(() => {
+    reply = anonymous().get("/healthz")
+    expect reply.status() == 200 and reply.body.trim() == "ok"
+  })
+}
+
+test "the server won't start without an ADMIN_TOKEN of at least 16 bytes" {
+  setting = each("", "ADMIN_TOKEN={"a".repeat(15)}")
+  scenarios.run(main, autostart: false, () => {
+    ended = run_command(setting)
+    expect ended.exit_code == 2 and ended.stderr.contains("ADMIN_TOKEN")
+  })
+}
 
 test "whatever fails, a handover is done whole or not at all, and a retry does it once" {
   set_time_limit(5m)

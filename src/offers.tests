@@ -2,7 +2,7 @@ import json
 import random
 import tasks
 import server/scenarios { Reply }
-import ./scenes { add_company, admin, column, run_sql, set_up_town, with_server }
+import ./scenes { Firm, add_company, admin, answer, column, run_sql, set_up_town, with_server }
 
 with scenarios
 
@@ -68,6 +68,60 @@ test "when a shop is offered to two buyers at once, only one offer is made" {
     })
 
     expect statuses.sorted() == [201, 409] and admin().get("/offers").int_at("items.size") == 1
+  })
+}
+
+// ## What a refusal points to
+
+// Amina serves Market and Pier. Baraka and Chao serve nothing, and Chao is inactive.
+data Register { tala: Firm, zuri: Firm, market: Int, pier: Int, amina: Int, baraka: Int, chao: Int }
+
+fn set_up_register() -> Register {
+  (tala, zuri) = (add_company("Tala"), add_company("Zuri"))
+  (market, pier) = (tala.add_shop("Market"), tala.add_shop("Pier"))
+  (amina, baraka) = (tala.add_attendant("Amina", 1), tala.add_attendant("Baraka", 2))
+  chao = tala.add_attendant("Chao", 3)
+  for shop in [market, pier] { tala.link(shop, [amina]) }
+  expect tala.client.patch("/resources/{chao}", `{"is_active":false}`).status() == 200
+  Register { tala, zuri, market, pier, amina, baraka, chao }
+}
+
+test "a refusal of a replacement begins with its place in the list" {
+  with_server(() => {
+    Register { tala, zuri, market, pier, amina, baraka, chao } = set_up_register()
+    refusals: List<((Int, Int), Text)> = [
+      ((pier, chao), "409 inactive"),
+      ((pier, baraka), "400"),
+      ((pier, amina), "422 bad_replacement"),
+      ((market, baraka), "422 bad_replacement"),
+      ((pier, 99), "404"),
+    ]
+    for (second, why) in refusals {
+      reply = tala.offer(zuri, [market], send: [amina], replacing: [(pier, baraka), second])
+      expect answer(reply) == why and reply.text_at("error").starts_with("replacements[1]")
+    }
+  })
+}
+
+fn bad_field(reply: Reply) -> Text {
+  expect reply.status() == 400
+  reply.text_at("field")
+}
+
+test "an offer and a revision each take just their own fields, and name any that's wrong" {
+  with_server(() => {
+    Register { tala, zuri, market, amina, .. } = set_up_register()
+    expect bad_field(tala.client.post("/offers", `{"shop_ids":[1]}`)) == "buyer_id"
+    expect bad_field(tala.offer(zuri, [market, market])) == "shop_ids[1]"
+
+    expect tala.offer(zuri, [market], send: [amina]).status() == 201
+    with_buyer = tala.client.post("/offers/1/revise", `{"buyer_id":2,"shop_ids":[1]}`)
+    expect with_buyer.status() == 400 and with_buyer.text_at("code") == "unknown_name"
+    expect bad_field(tala.client.post("/offers/1/revise", `{"send":[1]}`)) == "shop_ids"
+
+    revised = tala.client.post("/offers/1/revise", `{"shop_ids":[1]}`)
+    expect revised.status() == 200 and revised.int_at("revision") == 2
+    expect revised.json_at("terms") == `{"shop_ids":[1],"send":[],"keep":[]}`
   })
 }
 

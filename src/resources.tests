@@ -47,6 +47,16 @@ test "a company lists and edits its own attendants and devices" {
   })
 }
 
+test "a staff code has up to six digits, and a serial up to 40 characters" {
+  with_server(() => {
+    tala = add_company("Tala")
+    expect tala.client.post("/attendants", `{"name":"Amina","staff_code":999999}`).status() == 201
+    expect tala.client.post("/attendants", `{"name":"Chao","staff_code":1000000}`).status() == 400
+    expect register(tala, "A".repeat(40)).status() == 201
+    expect register(tala, "A".repeat(41)).status() == 400
+  })
+}
+
 // ## Hyphens in serials
 
 fn register(firm: Firm, serial: Str) -> Reply {

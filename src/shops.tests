@@ -1,5 +1,5 @@
-import server/scenarios
-import ./scenes { add_company, admin, named, with_server }
+import server/scenarios { Reply, TestClient }
+import ./scenes { add_company, admin, column, named, with_server }
 
 with scenarios
 
@@ -31,5 +31,39 @@ test "a company reaches only its own shops and branches, and network staff read 
     expect admin().get("/shops?company_id={tala.id}").int_at("items.size") == 1
     expect admin().get("/branches").int_at("items.size") == 2
     expect admin().patch("/shops/{market}", named("Ours")).status() == 403
+  })
+}
+
+fn second_page(client: TestClient) -> Reply {
+  first = client.get("/shops")
+  expect first.int_at("items.size") == 100
+  client.get("/shops?after={first.text_at("next").percent_encode()}")
+}
+
+test "a list has up to 100 of the caller's rows, or as few as its limit" {
+  with_server(() => {
+    (tala, zuri) = (add_company("Tala"), add_company("Zuri"))
+    for _ in 0..101 { _ = tala.add_shop("Kiosk") }
+    _ = zuri.add_shop("Depot")
+
+    rest = second_page(tala.client)
+    expect column(rest, "items", "id") == ["101"] and not rest.body.contains(`"next"`)
+    expect column(second_page(admin()), "items", "id") == ["101", "102"]
+    expect tala.client.get("/shops?company_id={zuri.id}").int_at("items.size") == 0
+
+    expect tala.client.get("/shops?limit=2").int_at("items.size") == 2
+    for limit in [0, 101] {
+      expect tala.client.get("/shops?limit={limit}").status() == 400
+    }
+  })
+}
+
+test "a shop's name has up to 100 characters, however many bytes those take" {
+  with_server(() => {
+    tala = add_company("Tala")
+    for (size, status) in [(100, 201), (101, 400)] {
+      body = json.object().put("name", "é".repeat(size)).put("branch_id", tala.branch_id)
+      expect tala.client.post("/shops", body.finish()).status() == status
+    }
   })
 }
