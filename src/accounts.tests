@@ -1,9 +1,10 @@
 import tasks
 import server/scenarios { TestClient, anonymous }
 import ./scenes {
-  Firm, add_company, add_person, add_staff, admin, approve, column, issue_token, named, set_up_town,
+  Firm, add_company, add_person, add_staff, admin, approve, column, issue_token, named,
   with_old_database, with_server, with_token,
 }
+import ./town
 
 with scenarios
 
@@ -130,21 +131,21 @@ test "revoking a member of staff revokes the tokens that they issued" {
 
 test "revoking staff leaves approvals, and tokens that others have since replaced" {
   with_server(() => {
-    town = set_up_town()
+    (tala, zuri) = town.set_up()
     (noor, omar) = (add_staff("Noor"), add_staff("Omar"))
-    (_, first) = add_person(noor, town.tala.id)
-    second = issue_token(omar, add_person(noor, town.tala.id).0)
+    (_, first) = add_person(noor, tala.id)
+    second = issue_token(omar, add_person(noor, tala.id).0)
     _ = issue_token(admin(), 4)
     expect sign_in_statuses([copy first, copy second]) == [200, 200]
 
-    id = Firm { ..copy town.tala, client: first }.offer(town.zuri, [town.market]).int_at("id")
+    id = Firm { ..copy tala, client: first }.offer(zuri, [town.market]).int_at("id")
     expect approve(first, id).status() == 200
     expect admin().delete("/accounts/4/token").status() == 204
     expect sign_in_statuses([first, second]) == [401, 200]
-    expect revocations(town.tala.id) == [(1, "The token of Tumi (account 6) was revoked")]
+    expect revocations(tala.id) == [(1, "The token of Tumi (account 6) was revoked")]
 
     expect admin().get("/offers/{id}").int_at("seller_approved_by") == 6
-    expect town.zuri.accept(id).status() == 200
+    expect zuri.accept(id).status() == 200
     expect approve(omar, id).text_at("status") == "completed"
   })
 }

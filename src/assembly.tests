@@ -1,14 +1,15 @@
 import tasks
 import server/scenarios
-import ./scenes { Town, admin, approve, named, set_up_town, with_server }
+import ./scenes { Firm, admin, approve, named, with_server }
+import ./town
 
 with scenarios
 
 // A write by the seller, which has to succeed.
 data Edit { method: Text, path: Text, body: Text = "" }
 
-fn Town.make(self, change: Edit) {
-  expect @tala.client.call(change.method, change.path, change.body).status() is 200 | 204
+fn Firm.make(self, change: Edit) {
+  expect @client.call(change.method, change.path, change.body).status() is 200 | 204
 }
 
 fn patch(path: Str, body: Str) -> Edit { Edit { method: "PATCH", path, body } }
@@ -36,12 +37,12 @@ fn moving(shop_id: Int, from: Int, to: Int) -> (Edit, Edit) {
 // shop left under Market's branch.
 test "any change to what an offer shows stops the handover, until it's undone" {
   with_server(() => {
-    town = set_up_town()
-    (tala, market, pier) = (town.tala, town.market, town.pier)
+    (tala, zuri) = town.set_up()
+    (market, pier) = (town.market, town.pier)
     coast = tala.client.post("/branches", named("Coast")).int_at("id")
-    town.make(moving(pier, tala.branch_id, coast).0)
+    tala.make(moving(pier, tala.branch_id, coast).0)
     spare = tala.add_attendant("Dalia", 4)
-    id = tala.agree(town.zuri, [market], send: [town.amina])
+    id = tala.agree(zuri, [market], send: [town.amina])
 
     for (change, undoing) in [
       renaming("/shops/{market}", "Market"),
@@ -57,9 +58,9 @@ test "any change to what an offer shows stops the handover, until it's undone" {
       moving(market, tala.branch_id, coast),
       moving(town.hill, tala.branch_id, coast),  // The branch would no longer be shared.
     ] {
-      town.make(change)
+      tala.make(change)
       expect approve(admin(), id).text_at("code") == "out_of_date"
-      town.make(undoing)
+      tala.make(undoing)
       expect admin().get("/offers/{id}").json_at("is_out_of_date") == "false"
     }
 
@@ -69,16 +70,15 @@ test "any change to what an offer shows stops the handover, until it's undone" {
 
 test "work on what an offer doesn't show leaves it current" {
   with_server(() => {
-    town = set_up_town()
-    tala = town.tala
+    (tala, zuri) = town.set_up()
     spare = tala.add_attendant("Dalia", 4)
-    id = tala.agree(town.zuri, [town.market])
+    id = tala.agree(zuri, [town.market])
 
     // Pier shares with Market, but it loses nothing.
     for shop_id in [town.pier, town.hill] {
-      town.make(renaming("/shops/{shop_id}", "").0)
-      town.make(closing(shop_id).0)
-      town.make(linking(shop_id, spare).0)
+      tala.make(renaming("/shops/{shop_id}", "").0)
+      tala.make(closing(shop_id).0)
+      tala.make(linking(shop_id, spare).0)
     }
 
     expect approve(admin(), id).text_at("status") == "completed"
@@ -87,15 +87,15 @@ test "work on what an offer doesn't show leaves it current" {
 
 test "a handover doesn't close a shop that has opened since it was offered" {
   with_server(() => {
-    town = set_up_town()
+    (tala, zuri) = town.set_up()
     (close, open) = closing(town.hill)
-    town.make(close)
-    id = town.tala.agree(town.zuri, [town.hill])
+    tala.make(close)
+    id = tala.agree(zuri, [town.hill])
     (approved, opened) = simulate(
       only: [],
       () => tasks.all(
         () => approve(admin(), id).status(),
-        () => town.tala.client.post(open.path, "").status(),
+        () => tala.client.post(open.path, "").status(),
       ),
     )
     expect (approved, opened) is (200, 404) | (409, 200)

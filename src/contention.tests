@@ -4,9 +4,8 @@
 import tasks
 import server/scenarios { Reply }
 import server/test_db
-import ./scenes {
-  Firm, Town, add_company, admin, approve, named, run_sql, set_up_town, with_server,
-}
+import ./scenes { Firm, add_company, admin, approve, named, run_sql, with_server }
+import ./town
 
 with scenarios
 
@@ -19,18 +18,18 @@ fn has_undone_work() -> Bool {
 type LongWrite = offer | revise | approve | hand_over | cancel | deactivate
 
 // Takes the town's first offer as far as the write needs it to be.
-fn LongWrite.prepare(self, town: Town) {
+fn LongWrite.prepare(self, tala: Firm, zuri: Firm) {
   match self {
     :offer | :deactivate => {}
-    :revise | :approve => _ = town.tala.offer(town.zuri, [town.market])
-    :hand_over | :cancel => _ = town.tala.agree(town.zuri, [town.market])
+    :revise | :approve => _ = tala.offer(zuri, [town.market])
+    :hand_over | :cancel => _ = tala.agree(zuri, [town.market])
   }
 }
 
-fn LongWrite.send(self, town: Town) -> Reply {
-  seller = town.tala.client
+fn LongWrite.send(self, tala: Firm, zuri: Firm) -> Reply {
+  seller = tala.client
   match self {
-    :offer => town.tala.offer(town.zuri, [town.market])
+    :offer => tala.offer(zuri, [town.market])
     :revise => seller.post("/offers/1/revise", "\{\"shop_ids\":[{town.pier}]}")
     :approve => approve(seller, 1)
     :hand_over => approve(admin(), 1)
@@ -43,15 +42,15 @@ test "no company's daily work makes a long write start again" {
   set_time_limit(5m)
   write = each(LongWrite.all)
   with_server(() => {
-    town = set_up_town()
-    firms = [town.tala, town.zuri, add_company("Neema")]
+    (tala, zuri) = town.set_up()
+    firms = [tala, zuri, add_company("Neema")]
     spares = firms.map(firm => firm.add_device("Spare"))
-    write.prepare(town)
+    write.prepare(tala, zuri)
 
     (long, daily) = simulate(
       only: [],
       () => tasks.all(
-        () => write.send(town).status(),
+        () => write.send(tala, zuri).status(),
         () => tasks.map_index(3, at => {
           firms[at].client.patch("/resources/{spares[at]}", named("Till")).status()
         }),
@@ -67,12 +66,12 @@ test "changing the seller's token doesn't make a long write start again" {
   set_time_limit(5m)
   (write, method) = (each(LongWrite.all), each("POST", "DELETE"))
   with_server(() => {
-    town = set_up_town()
-    write.prepare(town)
+    (tala, zuri) = town.set_up()
+    write.prepare(tala, zuri)
     (long, changed) = simulate(
       only: [],
       () => tasks.all(
-        () => write.send(town).status(),
+        () => write.send(tala, zuri).status(),
         () => admin().call(method, "/accounts/2/token", "").status(),
       ),
     )
@@ -137,13 +136,13 @@ test "when six attendants race for a shop's last place, only one gets it" {
 
 test "a shop that's renamed during its handover either stops it or is refused" {
   with_server(() => {
-    town = set_up_town()
-    id = town.tala.agree(town.zuri, [town.market])
+    (tala, zuri) = town.set_up()
+    id = tala.agree(zuri, [town.market])
     statuses = simulate(
       only: [],
       () => tasks.all(
         () => approve(admin(), id).status(),
-        () => town.tala.client.patch("/shops/{town.market}", named("Bazaar")).status(),
+        () => tala.client.patch("/shops/{town.market}", named("Bazaar")).status(),
       ),
     )
 
@@ -153,17 +152,17 @@ test "a shop that's renamed during its handover either stops it or is refused" {
 
 test "a code that the buyer gives out during a handover is either passed over or refused" {
   with_server(() => {
-    town = set_up_town()
-    id = town.tala.agree(town.zuri, [town.market])
+    (tala, zuri) = town.set_up()
+    id = tala.agree(zuri, [town.market])
     (approved, added) = simulate(
       only: [],
       () => tasks.all(
         () => approve(admin(), id).status(),
-        () => town.zuri.client.post("/attendants", `{"name":"Zawadi","staff_code":2}`).status(),
+        () => zuri.client.post("/attendants", `{"name":"Zawadi","staff_code":2}`).status(),
       ),
     )
 
-    baraka = town.zuri.client.get("/resources/{town.baraka}")
+    baraka = zuri.client.get("/resources/{town.baraka}")
     expect approved == 200 and (added, baraka.int_at("staff_code")) is (201, 1) | (409, 2)
   })
 }

@@ -3,9 +3,10 @@ import json
 import sql
 import server/scenarios { wait }
 import ./scenes {
-  Town, add_company, add_staff, admin, approve, column, named, run_sql, set_up_town,
-  with_old_database, with_server, with_token,
+  Firm, add_company, add_staff, admin, approve, column, named, run_sql, with_old_database,
+  with_server, with_token,
 }
+import ./town
 
 with scenarios
 
@@ -59,12 +60,12 @@ test "the database keeps a handset registered once" {
 
 test "the database keeps an offer as it was approved" {
   with_server(() => {
-    town = set_up_town()
-    _ = approve(town.tala.client, town.tala.offer(town.zuri, [town.market]).int_at("id"))
+    (tala, zuri) = town.set_up()
+    _ = approve(tala.client, tala.offer(zuri, [town.market]).int_at("id"))
     expect is_refused("update offer set status = 'awaiting_network'", "status_follows_approvals")
     expect is_refused("update offer set contents = '[]'", "revision_undoes_approvals")
 
-    _ = town.zuri.client.post("/offers/1/cancel", "")
+    _ = zuri.client.post("/offers/1/cancel", "")
     expect is_refused("update offer set status = 'awaiting_buyer'", "ended_offer_is_final")
   })
 }
@@ -72,9 +73,9 @@ test "the database keeps an offer as it was approved" {
 // In the town, account 1 is the network's, 2 is Tala's and 3 is Zuri's.
 test "the database takes each approval only from its own party" {
   with_server(() => {
-    town = set_up_town()
+    (tala, zuri) = town.set_up()
     rule = "approvers_belong_to_their_parties"
-    id = town.tala.offer(town.zuri, [town.market]).int_at("id")
+    id = tala.offer(zuri, [town.market]).int_at("id")
     for account in [1, 3] {
       expect is_refused(
         "update offer set status = 'awaiting_buyer', seller_approved_by = {account}",
@@ -82,7 +83,7 @@ test "the database takes each approval only from its own party" {
       )
     }
 
-    _ = approve(town.tala.client, id)
+    _ = approve(tala.client, id)
     for account in [1, 2] {
       expect is_refused(
         "update offer set status = 'awaiting_network', buyer_approved_by = {account}, buyer_branch_id = 2",
@@ -90,7 +91,7 @@ test "the database takes each approval only from its own party" {
       )
     }
 
-    _ = town.zuri.accept(id)
+    _ = zuri.accept(id)
     for account in [2, 3] {
       expect are_refused(handover_and([], approver: account), rule)
     }
@@ -103,9 +104,9 @@ test "the database takes each approval only from its own party" {
 
 test "the database takes the approvals one at a time, in turn" {
   with_server(() => {
-    town = set_up_town()
+    (tala, zuri) = town.set_up()
     rule = "approvals_come_in_turn"
-    id = town.tala.offer(town.zuri, [town.market]).int_at("id")
+    id = tala.offer(zuri, [town.market]).int_at("id")
     expect is_refused("update offer set buyer_approved_by = 3, buyer_branch_id = 2", rule)
     expect is_refused("update offer set network_approved_by = 1", rule)
     expect is_refused(
@@ -116,11 +117,11 @@ test "the database takes the approvals one at a time, in turn" {
       rule,
     )
 
-    _ = approve(town.tala.client, id)
+    _ = approve(tala.client, id)
     expect is_refused("update offer set network_approved_by = 1", rule)
 
-    _ = town.zuri.accept(id)
-    coast = town.zuri.client.post("/branches", named("Coast")).int_at("id")
+    _ = zuri.accept(id)
+    coast = zuri.client.post("/branches", named("Coast")).int_at("id")
     expect is_refused("update offer set buyer_branch_id = {coast}", rule)
     expect is_refused(
       "update offer set status = 'awaiting_seller', seller_approved_by = null",
@@ -138,9 +139,9 @@ test "the database takes the approvals one at a time, in turn" {
 
 test "the database doesn't let an offer change under someone who has read it" {
   with_server(() => {
-    town = set_up_town()
+    (tala, zuri) = town.set_up()
     neema = add_company("Neema")
-    _ = town.tala.offer(town.zuri, [town.market])
+    _ = tala.offer(zuri, [town.market])
     expect is_refused("update offer set buyer_id = {neema.id}", "offer_keeps_its_parties")
     expect is_refused("update offer set seller_id = {neema.id}", "offer_keeps_its_parties")
     expect is_refused("update offer set contents = '[]'", "new_contents_are_a_new_revision")
@@ -150,8 +151,8 @@ test "the database doesn't let an offer change under someone who has read it" {
 
 test "the database doesn't let a shop move before the last approval" {
   with_server(() => {
-    town = set_up_town()
-    _ = town.tala.agree(town.zuri, [town.tala.add_shop("Kiosk")])
+    (tala, zuri) = town.set_up()
+    _ = tala.agree(zuri, [tala.add_shop("Kiosk")])
     expect is_refused(
       "update offer set status = 'completed', completed_at = now()",
       "status_follows_approvals",
@@ -165,8 +166,8 @@ test "the database doesn't let a shop move before the last approval" {
 
 test "the database refuses a later entry in the seller's history" {
   with_server(() => {
-    town = set_up_town()
-    _ = town.tala.sell(town.zuri, [town.market])
+    (tala, zuri) = town.set_up()
+    _ = tala.sell(zuri, [town.market])
     wait(1s)
     event = each("linked", "unlinked")
     subjects: List<(Int?, Int?)> = [(town.market, none), (none, town.baraka)]
@@ -185,11 +186,11 @@ test "the database refuses a later entry in the seller's history" {
 // ## A handover in plain SQL
 
 // Market is to be sold, with Baraka. Shop 4 and attendant 6 are Tala's too, and have no links.
-fn agree_on_market() -> Town {
-  town = set_up_town()
-  _ = (town.tala.add_shop("Kiosk"), town.tala.add_attendant("Dalia", 4))
-  _ = town.tala.agree(town.zuri, [town.market])
-  town
+fn agree_on_market() -> (Firm, Firm) {
+  (tala, zuri) = town.set_up()
+  _ = (tala.add_shop("Kiosk"), tala.add_attendant("Dalia", 4))
+  _ = tala.agree(zuri, [town.market])
+  (tala, zuri)
 }
 
 fn completion(approver: Int = 1) -> Sql {
@@ -228,9 +229,9 @@ fn handover_and(more: [Sql], approver: Int = 1) -> List<Sql> {
 
 test "the database doesn't let staff complete a sale on a token that they issued" {
   with_server(() => {
-    town = set_up_town()
+    var (tala, zuri) = town.set_up()
     (noor, omar, _) = (add_staff("Noor"), add_staff("Omar"), add_staff("Pendo"))
-    (tala, zuri) = (town.tala.with_token_from(noor), town.zuri.with_token_from(omar))
+    (tala, zuri) = (tala.with_token_from(noor), zuri.with_token_from(omar))
     expect is_refused("update account set token_issued_by = null", "token_has_an_issuer")
 
     rule = "approval_keeps_its_issuer"
@@ -255,8 +256,8 @@ test "the database doesn't let staff complete a sale on a token that they issued
 
 test "the database takes a handover only as it was approved, and whole" {
   with_server(() => {
-    town = agree_on_market()
-    _ = town.zuri.client.post("/branches", named("Coast"))
+    (tala, zuri) = agree_on_market()
+    _ = zuri.client.post("/branches", named("Coast"))
     (shops, resources) =
       ("handover_moves_the_approved_shops", "handover_moves_the_approved_resources")
     expect is_refused(completion(), shops)
@@ -282,14 +283,14 @@ test "the database takes a handover only as it was approved, and whole" {
     )
 
     expect refusal(handover_and([])) is none
-    expect town.zuri.serving(town.market) == ["Baraka"]
+    expect zuri.serving(town.market) == ["Baraka"]
   })
 }
 
 test "the database doesn't let a handover close a shop that was to stay open" {
   with_server(() => {
-    town = set_up_town()
-    _ = town.tala.agree(town.zuri, [town.hill])
+    (tala, zuri) = town.set_up()
+    _ = tala.agree(zuri, [town.hill])
     moves: List<Sql> = [
       "update link set company_id = 2 where shop_id = 3",
       "update resource set company_id = 2 where id in (4, 5)",
@@ -341,14 +342,14 @@ test "the database doesn't carry out an old offer again, once its shop has been 
 
 test "the database changes a staff code only if it clashes in a handover" {
   with_server(() => {
-    town = agree_on_market()
+    (tala, zuri) = agree_on_market()
     rule = "staff_code_changes_only_on_a_clash"
     expect is_refused("update resource set staff_code = 9 where id = 1", rule)
 
     renumbering: List<Sql> = ["update resource set company_id = 2, staff_code = 9 where id = 2"]
     expect are_refused(renumbering + handover_and([]), rule)
 
-    _ = town.zuri.add_attendant("Zawadi", 2)
+    _ = zuri.add_attendant("Zawadi", 2)
     expect are_refused(handover_and([]), "staff_code_is_unique")
     expect refusal(renumbering + handover_and([])) is none
   })
@@ -356,14 +357,14 @@ test "the database changes a staff code only if it clashes in a handover" {
 
 test "the database doesn't let a handover tell a company of another's shops and staff" {
   with_server(() => {
-    town = agree_on_market()
-    (tala, zuri, neema) = (town.tala.id, town.zuri.id, add_company("Neema").id)
+    (tala, zuri) = agree_on_market()
+    neema = add_company("Neema")
     entries: List<(Int, Text, Int?, Int?)> = [
-      (tala, "renumbered", none, town.baraka),
-      (tala, "shop_closed", town.market, none),
-      (zuri, "shop_closed", town.pier, none),
-      (zuri, "unlinked", town.market, town.amina),
-      (neema, "unlinked", town.market, none),
+      (tala.id, "renumbered", none, town.baraka),
+      (tala.id, "shop_closed", town.market, none),
+      (zuri.id, "shop_closed", town.pier, none),
+      (zuri.id, "unlinked", town.market, town.amina),
+      (neema.id, "unlinked", town.market, none),
     ]
     for (company_id, event, shop_id, resource_id) in entries {
       entry: Sql = """
@@ -377,10 +378,10 @@ test "the database doesn't let a handover tell a company of another's shops and 
 
 test "a handover that the database refuses is the server's fault, and changes nothing" {
   with_server(() => {
-    town = agree_on_market()
+    (tala, zuri) = agree_on_market()
     expect refusal([dalia_left]) is none  // The offer's history now names someone who isn't sold.
     expect approve(admin(), 1).status() == 500
-    expect town.tala.serving(town.market) == ["Amina", "Baraka", "Shared phone"]
+    expect tala.serving(town.market) == ["Amina", "Baraka", "Shared phone"]
   })
 }
 
@@ -395,12 +396,12 @@ const approval_with_till: Sql = `
 
 test "the database keeps replacements as they were approved" {
   with_server(() => {
-    town = set_up_town()
-    _ = (town.zuri.add_device("Till"), town.tala.offer(town.zuri, [town.market]))
+    (tala, zuri) = town.set_up()
+    _ = (zuri.add_device("Till"), tala.offer(zuri, [town.market]))
     rule = "replacements_stay_as_approved"
     expect is_refused(`update offer set seller_replacements = '[{}]'`, rule)
 
-    _ = approve(town.tala.client, 1)
+    _ = approve(tala.client, 1)
     expect is_refused(`update offer set seller_replacements = '[{}]', revision = 2`, rule)
     expect is_refused(
       `update offer set buyer_replacements = '[{}]'`,
@@ -414,9 +415,9 @@ test "the database keeps replacements as they were approved" {
 
 test "the database takes a handover only with its replacements, and with their shop still open" {
   with_server(() => {
-    town = set_up_town()
-    _ = (town.zuri.add_device("Till"), town.zuri.add_device("Spare"))
-    _ = approve(town.tala.client, town.tala.offer(town.zuri, [town.market]).int_at("id"))
+    (tala, zuri) = town.set_up()
+    _ = (zuri.add_device("Till"), zuri.add_device("Spare"))
+    _ = approve(tala.client, tala.offer(zuri, [town.market]).int_at("id"))
     expect refusal([approval_with_till]) is none
 
     link_till: Sql = "insert into link values (2, 1, 6)"

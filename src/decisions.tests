@@ -1,13 +1,13 @@
 import tasks
 import server/scenarios { wait }
-import ./scenes { add_company, add_staff, admin, approve, column, named, set_up_town, with_server }
+import ./scenes { add_company, add_staff, admin, approve, column, named, with_server }
+import ./town
 
 with scenarios
 
 test "the seller approves first, and then the buyer, who names a branch of its own" {
   with_server(() => {
-    town = set_up_town()
-    (tala, zuri) = (town.tala, town.zuri)
+    (tala, zuri) = town.set_up()
     id = tala.offer(zuri, [town.market]).int_at("id")
     expect zuri.accept(id).status() == 404
     expect approve(admin(), id).text_at("code") == "out_of_turn"
@@ -30,8 +30,7 @@ test "the seller approves first, and then the buyer, who names a branch of its o
 
 test "an offer that's out of date has to be revised, and approved again" {
   with_server(() => {
-    town = set_up_town()
-    (tala, zuri) = (town.tala, town.zuri)
+    (tala, zuri) = town.set_up()
     id = tala.offer(zuri, [town.market]).int_at("id")
     _ = approve(tala.client, id)
 
@@ -63,25 +62,25 @@ test "an offer that's out of date has to be revised, and approved again" {
 
 test "any party can cancel an offer, which frees its shops" {
   with_server(() => {
-    town = set_up_town()
-    for party in [copy town.tala.client, copy town.zuri.client, admin()] {
-      id = town.tala.offer(town.zuri, [town.market]).int_at("id")
-      _ = approve(town.tala.client, id)
+    (tala, zuri) = town.set_up()
+    for party in [copy tala.client, copy zuri.client, admin()] {
+      id = tala.offer(zuri, [town.market]).int_at("id")
+      _ = approve(tala.client, id)
       expect party.post("/offers/{id}/cancel", "").text_at("status") == "canceled"
-      expect town.zuri.accept(id).text_at("code") == "ended"
+      expect zuri.accept(id).text_at("code") == "ended"
     }
   })
 }
 
 test "the buyer never hears of a draft" {
   with_server(() => {
-    town = set_up_town()
-    id = town.tala.offer(town.zuri, [town.market]).int_at("id")
-    expect town.tala.client.post("/offers/{id}/revise", `{"shop_ids":[2]}`).status() == 200
-    expect town.zuri.client.post("/offers/{id}/cancel", "").status() == 404
-    expect town.tala.client.post("/offers/{id}/cancel", "").status() == 200
-    expect town.zuri.client.get("/offers").int_at("items.size") == 0
-    expect column(town.zuri.client.get("/history"), "items", "event") == ["token_issued"]
+    (tala, zuri) = town.set_up()
+    id = tala.offer(zuri, [town.market]).int_at("id")
+    expect tala.client.post("/offers/{id}/revise", `{"shop_ids":[2]}`).status() == 200
+    expect zuri.client.post("/offers/{id}/cancel", "").status() == 404
+    expect tala.client.post("/offers/{id}/cancel", "").status() == 200
+    expect zuri.client.get("/offers").int_at("items.size") == 0
+    expect column(zuri.client.get("/history"), "items", "event") == ["token_issued"]
   })
 }
 
@@ -89,10 +88,9 @@ test "the buyer never hears of a draft" {
 
 test "staff can't complete a sale that was approved with tokens which they issued" {
   with_server(() => {
-    town = set_up_town()
+    (tala, zuri) = town.set_up()
     (noor, omar) = (add_staff("Noor"), add_staff("Omar"))
-    (tala, zuri) = (town.tala.with_token_from(noor), town.zuri.with_token_from(noor))
-    id = tala.agree(zuri, [town.market])
+    id = tala.with_token_from(noor).agree(zuri.with_token_from(noor), [town.market])
     history = admin().get("/history").body
 
     expect approve(noor, id, revision: 2).text_at("code") == "wrong_revision"
@@ -108,14 +106,14 @@ test "staff can't complete a sale that was approved with tokens which they issue
 
 test "replacing the token doesn't lift the bar, but a revision does" {
   with_server(() => {
-    town = set_up_town()
-    (tala, noor, omar) = (town.tala, add_staff("Noor"), add_staff("Omar"))
-    id = tala.agree(town.zuri.with_token_from(noor), [town.market])
-    zuri = town.zuri.with_token_from(omar)
+    (tala, zuri) = town.set_up()
+    (noor, omar) = (add_staff("Noor"), add_staff("Omar"))
+    id = tala.agree(zuri.with_token_from(noor), [town.market])
+    renewed = zuri.with_token_from(omar)
     expect approve(noor, id).text_at("code") == "issued_token"
 
     _ = tala.client.post("/offers/{id}/revise", "\{\"shop_ids\":[{town.market}]}")
-    _ = (approve(tala.client, id, revision: 2), zuri.accept(id, revision: 2))
+    _ = (approve(tala.client, id, revision: 2), renewed.accept(id, revision: 2))
     expect approve(omar, id, revision: 2).text_at("code") == "issued_token"
     expect approve(noor, id, revision: 2).text_at("status") == "completed"
   })
@@ -123,17 +121,17 @@ test "replacing the token doesn't lift the bar, but a revision does" {
 
 test "staff who are barred get the other refusals first, and may still cancel" {
   with_server(() => {
-    town = set_up_town()
+    (tala, zuri) = town.set_up()
     noor = add_staff("Noor")
-    tala = town.tala.with_token_from(noor)
-    id = tala.offer(town.zuri, [town.market]).int_at("id")
-    _ = approve(tala.client, id)
+    seller = tala.with_token_from(noor)
+    id = seller.offer(zuri, [town.market]).int_at("id")
+    _ = approve(seller.client, id)
     expect approve(noor, id).text_at("code") == "out_of_turn"
 
-    _ = (town.zuri.accept(id), tala.client.post("/shops/{town.market}/close", ""))
+    _ = (zuri.accept(id), seller.client.post("/shops/{town.market}/close", ""))
     expect approve(noor, id).text_at("code") == "out_of_date"
 
-    _ = (tala.client.post("/shops/{town.market}/open", ""), noor.delete("/accounts/2/token"))
+    _ = (seller.client.post("/shops/{town.market}/open", ""), noor.delete("/accounts/2/token"))
     expect approve(noor, id).text_at("code") == "issued_token"
     expect noor.post("/offers/{id}/cancel", "").text_at("status") == "canceled"
   })
@@ -143,12 +141,12 @@ test "staff who are barred get the other refusals first, and may still cancel" {
 test "an approval whose token is gone before it's saved is refused, and bars nobody" {
   (is_sellers, method) = (each(true, false), each("POST", "DELETE"))
   with_server(() => {
-    town = set_up_town()
+    (tala, zuri) = town.set_up()
     (noor, omar) = (add_staff("Noor"), add_staff("Omar"))
-    id = town.tala.offer(town.zuri, [town.market]).int_at("id")
-    if not is_sellers { _ = approve(town.tala.client, id) }
+    id = tala.offer(zuri, [town.market]).int_at("id")
+    if not is_sellers { _ = approve(tala.client, id) }
 
-    firm = (if is_sellers { town.tala } else { town.zuri }).with_token_from(noor)
+    firm = (if is_sellers { tala } else { zuri }).with_token_from(noor)
     branch_id = if is_sellers { none } else { some(firm.branch_id) }
     (approved, changed) = tasks.all(
       () => approve(firm.client.with_slow_body(2s), id, branch_id: branch_id).status(),
@@ -160,7 +158,7 @@ test "an approval whose token is gone before it's saved is refused, and bars nob
     expect approved == 401 and changed is 201 | 204
 
     expect approve(firm.with_token_from(omar).client, id, branch_id: branch_id).status() == 200
-    if is_sellers { _ = town.zuri.accept(id) }
+    if is_sellers { _ = zuri.accept(id) }
     expect approve(omar, id).text_at("code") == "issued_token"
     expect approve(noor, id).text_at("status") == "completed"
   })

@@ -1,5 +1,6 @@
 import server/scenarios { Reply }
-import ./scenes { admin, column, named, set_up_town, with_server }
+import ./scenes { admin, column, named, with_server }
+import ./town
 
 with scenarios
 
@@ -7,11 +8,11 @@ fn summaries(reply: Reply) -> List<Text> { column(reply, "items", "summary") }
 
 test "each company's history has its own side of a handover" {
   with_server(() => {
-    town = set_up_town()
-    _ = town.zuri.add_attendant("Zawadi", 1)
-    _ = town.tala.sell(town.zuri, [town.market], send: [town.amina])
+    (tala, zuri) = town.set_up()
+    _ = zuri.add_attendant("Zawadi", 1)
+    _ = tala.sell(zuri, [town.market], send: [town.amina])
 
-    expect summaries(town.tala.client.get("/history?offer_id=1"))[3..] == [
+    expect summaries(tala.client.get("/history?offer_id=1"))[3..] == [
       "The network approved revision 1",
       "Amina stopped serving Pier",
       "Amina went to Zuri",
@@ -21,7 +22,7 @@ test "each company's history has its own side of a handover" {
       "Pier closed, as it has no attendant",
     ]
 
-    expect summaries(town.zuri.client.get("/history?offer_id=1"))[2..] == [
+    expect summaries(zuri.client.get("/history?offer_id=1"))[2..] == [
       "The network approved revision 1",
       "Market was taken over from Tala",
       "Market closed, as it has no device",
@@ -36,8 +37,8 @@ test "each company's history has its own side of a handover" {
 
 test "the seller keeps its earlier history, and sees nothing recorded after the handover" {
   with_server(() => {
-    town = set_up_town()
-    (tala, zuri, market) = (town.tala, town.zuri, town.market)
+    (tala, zuri) = town.set_up()
+    market = town.market
     path = "/history?shop_id={market}"
     earlier = summaries(tala.client.get(path))
     _ = tala.sell(zuri, [market])
@@ -73,14 +74,12 @@ test "the seller keeps its earlier history, and sees nothing recorded after the 
 
 test "a company that buys a shop back doesn't see the time between" {
   with_server(() => {
-    town = set_up_town()
-    _ = town.tala.sell(town.zuri, [town.hill])
-    for name in ["Secret", "Hill"] {
-      _ = town.zuri.client.patch("/shops/{town.hill}", named(name))
-    }
+    (tala, zuri) = town.set_up()
+    _ = tala.sell(zuri, [town.hill])
+    for name in ["Secret", "Hill"] { _ = zuri.client.patch("/shops/{town.hill}", named(name)) }
 
-    _ = town.zuri.sell(town.tala, [town.hill])
-    history = town.tala.client.get("/history")
+    _ = zuri.sell(tala, [town.hill])
+    history = tala.client.get("/history")
     expect history.contains("Hill was added") and not history.contains("Secret")
   })
 }

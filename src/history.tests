@@ -1,8 +1,9 @@
 import json { Json }
 import tasks
 import server/scenarios { Call, TestClient, wait }
-import ./scenes { Town, add_company, admin, column, issue_token, named, set_up_town, with_server }
+import ./scenes { Firm, add_company, admin, column, issue_token, named, with_server }
 import ./stalls { while_stalled }
+import ./town
 
 with scenarios
 
@@ -47,12 +48,12 @@ fn Follower.caught_up(self, limit: Int) -> Follower {
 }
 
 // Returns a request to each route that adds to the history.
-fn recorded_writes(town: Town) -> List<Call> {
-  (tala, market, pier) = (town.tala, town.market, town.pier)
+fn recorded_writes(tala: Firm, zuri: Firm) -> List<Call> {
+  (market, pier) = (town.market, town.pier)
   kiosk = tala.add_shop("Kiosk")
   _ = tala.client.post("/shops/{pier}/close", "")
-  agreed = tala.agree(town.zuri, [town.hill])
-  draft = tala.offer(town.zuri, [kiosk]).int_at("id")
+  agreed = tala.agree(zuri, [town.hill])
+  draft = tala.offer(zuri, [kiosk]).int_at("id")
   clerk = admin().post("/accounts", `{"name":"Tumi","role":"company","company_id":1}`).int_at("id")
   _ = issue_token(admin(), clerk)
   [
@@ -70,7 +71,7 @@ fn recorded_writes(town: Town) -> List<Call> {
     tala.client.new_request("POST", "/offers", "\{\"buyer_id\":2,\"shop_ids\":[{market}]}"),
     tala.client.new_request("POST", "/offers/{draft}/revise", "\{\"shop_ids\":[{pier}]}"),
     tala.client.new_request("POST", "/offers/{draft}/approve", `{"revision":1}`),
-    town.zuri.client.new_request("POST", "/offers/{agreed}/cancel", ""),
+    zuri.client.new_request("POST", "/offers/{agreed}/cancel", ""),
     admin().new_request("POST", "/offers/{agreed}/approve", `{"revision":1}`),
   ]
 }
@@ -78,9 +79,9 @@ fn recorded_writes(town: Town) -> List<Call> {
 test "whichever write is slow to commit, nobody who follows the history misses an entry" {
   set_time_limit(5m)
   with_server(() => {
-    town = set_up_town()
-    firms = [town.tala, town.zuri, add_company("Neema")]
-    writes = recorded_writes(town)
+    (tala, zuri) = town.set_up()
+    firms = [tala, zuri, add_company("Neema")]
+    writes = recorded_writes(tala, zuri)
     slow = writes[each(0..writes.size)]
 
     queries: List<Text> = ["", "company_id=1", "company_id=2", "company_id=3", "offer_id=1"]

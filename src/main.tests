@@ -1,9 +1,11 @@
-// Tests of the whole server: starting it, callers who act at once, failures, and every route's access.
+// Tests of the whole server: starting it, callers who act at once, failures, and every route's
+// access.
 import json
 import tasks
 import server/access_test { Customer }
 import server/scenarios { anonymous, run_command }
-import ./scenes { add_company, admin, approve, column, set_up_town, with_server }
+import ./scenes { add_company, admin, approve, column, with_server }
+import ./town
 
 with scenarios
 
@@ -25,51 +27,49 @@ test "the server won't start without an ADMIN_TOKEN of at least 16 bytes" {
 test "whatever fails, a handover is done whole or not at all, and a retry does it once" {
   set_time_limit(5m)
   with_server(() => {
-    town = set_up_town()
-    _ = town.zuri.add_attendant("Zawadi", 2)
-    id = town.tala.agree(town.zuri, [town.market])
+    (tala, zuri) = town.set_up()
+    _ = zuri.add_attendant("Zawadi", 2)
+    id = tala.agree(zuri, [town.market])
     staff = admin().with_header("idempotency-key", "handover")
     first = simulate(() => approve(staff, id))
 
     is_done = admin().get("/offers/{id}").text_at("status") == "completed"
     expect is_done or first.end is not :status(200)
-    expect town.zuri.serving(town.market).size == if is_done { 1 } else { 0 }
-    expect town.tala.serving(town.market).size == if is_done { 0 } else { 3 }
+    expect zuri.serving(town.market).size == if is_done { 1 } else { 0 }
+    expect tala.serving(town.market).size == if is_done { 0 } else { 3 }
 
     expect approve(staff, id).int_at("handover.renumbered.0.new_code") == 1
-    events = column(town.zuri.client.get("/history?shop_id={town.market}"), "items", "event")
+    events = column(zuri.client.get("/history?shop_id={town.market}"), "items", "event")
     expect events == ["shop_arrived", "shop_closed", "linked"]
   })
 }
 
 test "when the seller cancels as network staff approve, only one of them succeeds" {
   with_server(() => {
-    town = set_up_town()
-    id = town.tala.agree(town.zuri, [town.market])
+    (tala, zuri) = town.set_up()
+    id = tala.agree(zuri, [town.market])
     (approved, canceled) = simulate(
       only: [],
       () => tasks.all(
         () => approve(admin(), id).status(),
-        () => town.tala.client.post("/offers/{id}/cancel", "").status(),
+        () => tala.client.post("/offers/{id}/cancel", "").status(),
       ),
     )
     expect (approved, canceled) is (200, 409) | (409, 200)
-    expect town.zuri.client.get("/shops").int_at("items.size")
-      == if approved == 200 { 1 } else { 0 }
+    expect zuri.client.get("/shops").int_at("items.size") == if approved == 200 { 1 } else { 0 }
   })
 }
 
 test "when the seller revises as the buyer approves, the new terms have no approval" {
   with_server(() => {
-    town = set_up_town()
-    id = town.tala.offer(town.zuri, [town.market]).int_at("id")
-    _ = approve(town.tala.client, id)
+    (tala, zuri) = town.set_up()
+    id = tala.offer(zuri, [town.market]).int_at("id")
+    _ = approve(tala.client, id)
     (accepted, revised) = simulate(
       only: [],
       () => tasks.all(
-        () => town.zuri.accept(id).status(),
-        () => town.tala.client.post("/offers/{id}/revise", "\{\"shop_ids\":[{town.hill}]}")
-          .status(),
+        () => zuri.accept(id).status(),
+        () => tala.client.post("/offers/{id}/revise", "\{\"shop_ids\":[{town.hill}]}").status(),
       ),
     )
     expect accepted is 200 | 404 and revised == 200
@@ -81,13 +81,13 @@ test "when the seller revises as the buyer approves, the new terms have no appro
 
 test "a link that's made during a handover either stops it or is refused" {
   with_server(() => {
-    town = set_up_town()
-    id = town.tala.agree(town.zuri, [town.market])
+    (tala, zuri) = town.set_up()
+    id = tala.agree(zuri, [town.market])
     (approved, linked) = simulate(
       only: [],
       () => tasks.all(
         () => approve(admin(), id).status(),
-        () => town.tala.client.put("/shops/{town.hill}/resources/{town.baraka}", "").status(),
+        () => tala.client.put("/shops/{town.hill}/resources/{town.baraka}", "").status(),
       ),
     )
     expect (approved, linked) is (200, 404) | (409, 204)
@@ -96,10 +96,10 @@ test "a link that's made during a handover either stops it or is refused" {
 
 test "an attendant who's sent in two offers at once goes to only one buyer" {
   with_server(() => {
-    town = set_up_town()
+    (tala, zuri) = town.set_up()
     ids = [
-      town.tala.agree(town.zuri, [town.market], send: [town.amina]),
-      town.tala.agree(add_company("Neema"), [town.pier], send: [town.amina]),
+      tala.agree(zuri, [town.market], send: [town.amina]),
+      tala.agree(add_company("Neema"), [town.pier], send: [town.amina]),
     ]
     statuses =
       simulate(only: [], () => tasks.map_index(2, at => approve(admin(), ids[at]).status()))

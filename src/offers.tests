@@ -2,14 +2,15 @@ import json
 import random
 import tasks
 import server/scenarios { Reply }
-import ./scenes { Firm, add_company, admin, answer, column, run_sql, set_up_town, with_server }
+import ./scenes { Firm, add_company, admin, answer, column, run_sql, with_server }
+import ./town
 
 with scenarios
 
 test "an offer shows what moves and which links are cut, and changes nothing yet" {
   with_server(() => {
-    town = set_up_town()
-    offer = town.tala.offer(town.zuri, [town.market], send: [town.amina])
+    (tala, zuri) = town.set_up()
+    offer = tala.offer(zuri, [town.market], send: [town.amina])
     expect offer.status() == 201
 
     expect column(offer, "resources", "name") == ["Amina", "Baraka", "Shared phone"]
@@ -24,18 +25,18 @@ test "an offer shows what moves and which links are cut, and changes nothing yet
     expect offer.json_at("supervision")
       == `[{"branch_id":1,"name":"Tala House","cut_shop_ids":[1],"is_shared":true}]`
 
-    expect town.tala.is_open(town.market)
-    expect town.tala.serving(town.market) == ["Amina", "Baraka", "Shared phone"]
+    expect tala.is_open(town.market)
+    expect tala.serving(town.market) == ["Amina", "Baraka", "Shared phone"]
     expect admin().get("/offers/1").body.replace(`,"buyer_replacements":[]`, "") == offer.body
-    expect town.zuri.client.get("/offers/1").status() == 404
-    expect town.zuri.client.get("/offers").int_at("items.size") == 0
+    expect zuri.client.get("/offers/1").status() == 404
+    expect zuri.client.get("/offers").int_at("items.size") == 0
   })
 }
 
 test "nothing is shared if every shop is sold" {
   with_server(() => {
-    town = set_up_town()
-    offer = town.tala.offer(town.zuri, [town.market, town.pier, town.hill])
+    (tala, zuri) = town.set_up()
+    offer = tala.offer(zuri, [town.market, town.pier, town.hill])
     expect column(offer, "resources", "goes_to").all(side => side == "buyer")
     expect column(offer, "shops", "stays_open") == ["true", "true", "true"]
     expect offer.json_at("supervision.0.is_shared") == "false"
@@ -44,8 +45,8 @@ test "nothing is shared if every shop is sold" {
 
 test "terms that make no sense are refused" {
   with_server(() => {
-    town = set_up_town()
-    (tala, zuri, market) = (town.tala, town.zuri, town.market)
+    (tala, zuri) = town.set_up()
+    market = town.market
     expect tala.offer(tala, [market]).status() == 400
     expect tala.offer(zuri, []).status() == 400
     expect tala.offer(zuri, List.filled_by(1001, at => at + 1)).status() == 400
@@ -61,10 +62,10 @@ test "terms that make no sense are refused" {
 
 test "when a shop is offered to two buyers at once, only one offer is made" {
   with_server(() => {
-    town = set_up_town()
-    buyers = [copy town.zuri, add_company("Neema")]
+    (tala, zuri) = town.set_up()
+    buyers = [copy zuri, add_company("Neema")]
     statuses = simulate(only: [], () => {
-      tasks.map_index(2, at => town.tala.offer(buyers[at], [town.market]).status())
+      tasks.map_index(2, at => tala.offer(buyers[at], [town.market]).status())
     })
 
     expect statuses.sorted() == [201, 409] and admin().get("/offers").int_at("items.size") == 1

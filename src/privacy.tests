@@ -5,27 +5,28 @@ import json
 import server/scenarios { Reply }
 import server/two_worlds
 import ./replacing
-import ./scenes { Firm, Town, add_company, admin, approve, named, set_up_town, with_server }
+import ./scenes { Firm, add_company, admin, approve, named, with_server }
+import ./town
 
 with scenarios
 
 // The seller sends the writes that two_worlds can't make up.
-fn try_to_take_back(town: Town) {
-  _ = town.tala.client.post("/offers/1/revise", "\{\"shop_ids\":[{town.market}]}")
-  _ = town.tala.client.post("/offers/1/cancel", "")
-  _ = town.tala.offer(town.zuri, [town.market])
-  _ = town.tala.offer(town.zuri, [town.hill], send: [town.baraka])
+fn try_to_take_back(tala: Firm, zuri: Firm) {
+  _ = tala.client.post("/offers/1/revise", "\{\"shop_ids\":[{town.market}]}")
+  _ = tala.client.post("/offers/1/cancel", "")
+  _ = tala.offer(zuri, [town.market])
+  _ = tala.offer(zuri, [town.hill], send: [town.baraka])
 }
 
 test "the seller can't tell what the buyer does with a shop after the handover" {
   set_time_limit(5m)
   two_worlds.run(with_server, worlds => {
-    town = set_up_town()
-    (zuri, market) = (town.zuri, town.market)
-    _ = town.tala.sell(zuri, [market], send: [town.phone])
+    (tala, zuri) = town.set_up()
+    market = town.market
+    _ = tala.sell(zuri, [market], send: [town.phone])
     _ = worlds.secretly_either(
       owner: zuri.client,
-      outsiders: [town.tala.client],
+      outsiders: [tala.client],
       () => {
         _ = zuri.client.patch("/shops/{market}", named("Bazaar"))
         _ = zuri.client.patch("/resources/{town.phone}", named("Till"))
@@ -34,33 +35,32 @@ test "the seller can't tell what the buyer does with a shop after the handover" 
       // This records three entries too, since Baraka leaves the shop, and it closes.
       () => zuri.client.patch("/resources/{town.baraka}", `{"is_active":false}`),
     )
-    try_to_take_back(town)
+    try_to_take_back(tala, zuri)
   })
 }
 
 test "the seller can't tell whose staff code clashed, or what it became" {
   set_time_limit(5m)
   two_worlds.run(with_server, worlds => {
-    town = set_up_town()
+    (tala, zuri) = town.set_up()
     _ = worlds.secretly_either(
-      owner: town.zuri.client,
-      outsiders: [town.tala.client],
-      () => town.zuri.client.post("/attendants", `{"name":"Zawadi","staff_code":1}`),
-      () => town.zuri.client.post("/attendants", `{"name":"Zawadi","staff_code":2}`),
+      owner: zuri.client,
+      outsiders: [tala.client],
+      () => zuri.client.post("/attendants", `{"name":"Zawadi","staff_code":1}`),
+      () => zuri.client.post("/attendants", `{"name":"Zawadi","staff_code":2}`),
     )
-    _ = town.tala.sell(town.zuri, [town.market, town.pier])
-    try_to_take_back(town)
+    _ = tala.sell(zuri, [town.market, town.pier])
+    try_to_take_back(tala, zuri)
   })
 }
 
 test "the buyer can't tell what becomes of the shops that an offer doesn't show" {
   set_time_limit(5m)
   two_worlds.run(with_server, worlds => {
-    town = set_up_town()
-    tala = town.tala
+    (tala, zuri) = town.set_up()
     _ = worlds.secretly_either(
       owner: tala.client,
-      outsiders: [town.zuri.client],
+      outsiders: [zuri.client],
       () => {
         _ = tala.client.post("/shops/{town.pier}/close", "")
         tala.client.post("/shops/{town.hill}/close", "")
@@ -72,27 +72,27 @@ test "the buyer can't tell what becomes of the shops that an offer doesn't show"
     )
 
     // Pier shares with Market, but it loses nothing.
-    _ = approve(tala.client, tala.offer(town.zuri, [town.market]).int_at("id"))
-    _ = town.zuri.accept(1)
+    _ = approve(tala.client, tala.offer(zuri, [town.market]).int_at("id"))
+    _ = zuri.accept(1)
   })
 }
 
 test "a company can't tell that a draft is for it, or what's in it" {
   set_time_limit(5m)
   two_worlds.run(with_server, worlds => {
-    town = set_up_town()
+    (tala, zuri) = town.set_up()
     neema = add_company("Neema")
     _ = worlds.secretly_either(
-      owner: town.tala.client,
-      outsiders: [town.zuri.client],
-      () => town.tala.offer(town.zuri, [town.market]),
-      () => town.tala.offer(neema, [town.hill]),
+      owner: tala.client,
+      outsiders: [zuri.client],
+      () => tala.offer(zuri, [town.market]),
+      () => tala.offer(neema, [town.hill]),
     )
 
     // It gets the same refusal for a shop that's on offer as for one that isn't.
-    _ = town.zuri.offer(neema, [town.market])
-    _ = town.zuri.accept(1)
-    _ = town.zuri.client.post("/offers/1/revise", "\{\"shop_ids\":[{town.market}]}")
+    _ = zuri.offer(neema, [town.market])
+    _ = zuri.accept(1)
+    _ = zuri.client.post("/offers/1/revise", "\{\"shop_ids\":[{town.market}]}")
   })
 }
 

@@ -201,26 +201,3 @@ pub fn Firm.sell(self, buyer: Firm, shop_ids: [Int], send: [Int] = [], keep: [In
   expect done.status() == 200
   done
 }
-
-// Tala has three open shops, and Zuri has none. Market and Pier share Amina and a phone. Baraka
-// serves only Market, and Hill has an attendant and a device to itself.
-pub data Town {
-  tala: Firm,
-  zuri: Firm,
-  market: Int,
-  pier: Int,
-  hill: Int,
-  amina: Int,
-  baraka: Int,
-  phone: Int,
-}
-
-pub fn set_up_town() -> Town {
-  (tala, zuri) = (add_company("Tala"), add_company("Zuri"))
-  (amina, baraka) = (tala.add_attendant("Amina", 1), tala.add_attendant("Baraka", 2))
-  phone = tala.add_device("Shared phone")
-  market = tala.open_shop("Market", [amina, baraka, phone])
-  pier = tala.open_shop("Pier", [amina, phone])
-  hill = tala.open_shop("Hill", [tala.add_attendant("Chao", 3), tala.add_device("Hill phone")])
-  Town { tala, zuri, market, pier, hill, amina, baraka, phone }
-}

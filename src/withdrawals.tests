@@ -3,19 +3,21 @@ import tasks
 import server/scenarios { Call, Reply, wait }
 import server/test_db
 import ./scenes {
-  Town, add_person, add_staff, admin, approve, column, named, set_up_town, with_server, with_token,
+  Firm, add_person, add_staff, admin, approve, column, named, with_server, with_token,
 }
 import ./stalls { while_stalled }
+import ./town
 
 with scenarios
 
 // Sends two requests half a second apart, while Tala's handover of Market is under way.
 fn during_handover(
-  town: Town,
+  tala: Firm,
+  zuri: Firm,
   first: concurrent fn() -> Reply,
   second: concurrent fn() -> Reply,
 ) -> (Reply, Reply) {
-  id = town.tala.agree(town.zuri, [town.market])
+  id = tala.agree(zuri, [town.market])
   handover = admin().new_request("POST", "/offers/{id}/approve", `{"revision":1}`)
   (_, replies) = tasks.all(
     () => while_stalled(handover, :history, () => wait(2s)),
@@ -37,26 +39,28 @@ fn during_handover(
 test "a write that waits behind its token's revocation or replacement is refused" {
   (method, status, event) = each(("DELETE", 204, "token_revoked"), ("POST", 201, "token_issued"))
   with_server(() => {
-    town = set_up_town()
+    (tala, zuri) = town.set_up()
     (changed, renamed) = during_handover(
-      town,
+      tala,
+      zuri,
       () => admin().call(method, "/accounts/2/token", ""),
-      () => town.tala.client.patch("/shops/{town.hill}", named("Hilltop")),
+      () => tala.client.patch("/shops/{town.hill}", named("Hilltop")),
     )
 
     expect changed.status() == status and renamed.status() == 401
     expect admin().get("/shops/{town.hill}").text_at("name") == "Hill"
     expect column(admin().get("/history?company_id=1"), "items", "event").last() == event
-    expect renamed.body == town.tala.client.get("/companies").body
+    expect renamed.body == tala.client.get("/companies").body
   })
 }
 
 test "staff who are revoked as they wait for a token are left with none that works" {
   with_server(() => {
-    town = set_up_town()
+    (tala, zuri) = town.set_up()
     noor = add_staff("Noor")
     (issued, revoked) = during_handover(
-      town,
+      tala,
+      zuri,
       () => noor.post("/accounts/2/token", ""),
       () => admin().delete("/accounts/4/token"),
     )
@@ -72,9 +76,9 @@ test "staff who are revoked as they wait for a token are left with none that wor
 // Returns a request to each route that writes, for each kind of caller, with the sender's account.
 // Noor, who is account 4, has issued both companies' tokens. Omar is 5, and Tumi is 6.
 fn every_write() -> List<(Int, Call)> {
-  town = set_up_town()
+  firms = town.set_up()
   (noor, omar, _) = (add_staff("Noor"), add_staff("Omar"), add_person(admin(), 1))
-  (seller, buyer) = (town.tala.with_token_from(noor), town.zuri.with_token_from(noor))
+  (seller, buyer) = (firms.0.with_token_from(noor), firms.1.with_token_from(noor))
   (tala, zuri, market, pier) = (seller.client, buyer.client, town.market, town.pier)
   _ = tala.post("/shops/{pier}/close", "")
   (draft, sent) = (seller.add_shop("Kiosk"), seller.add_shop("Depot"))
