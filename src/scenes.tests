@@ -110,6 +110,14 @@ pub fn Firm.link(self, shop_id: Int, resource_ids: [Int]) {
   }
 }
 
+pub fn Firm.unlink(self, shop_id: Int, resource_id: Int) {
+  expect @client.delete("/shops/{shop_id}/resources/{resource_id}").status() == 204
+}
+
+pub fn Firm.set_active(self, resource_id: Int, is_active: Bool) {
+  expect @client.patch("/resources/{resource_id}", "\{\"is_active\":{is_active}}").status() == 200
+}
+
 pub fn Firm.open_shop(self, name: Str, resource_ids: [Int]) -> Int {
   id = @add_shop(name)
   @link(id, resource_ids)
@@ -171,6 +179,18 @@ pub fn Firm.offer(
 ) -> Reply {
   terms = json.object().put("shop_ids", shop_ids).put("send", send).put("keep", keep)
   @client.post("/offers", with_replacements(terms.put("buyer_id", buyer.id), replacing))
+}
+
+pub fn Firm.revise(
+  self,
+  offer_id: Int,
+  shop_ids: [Int],
+  send: [Int] = [],
+  replacing: [(Int, Int)] = [],
+) -> Reply {
+  var terms = json.object().put("shop_ids", shop_ids)
+  if not send.is_empty() { terms = terms.put("send", send) }
+  @client.post("/offers/{offer_id}/revise", with_replacements(terms, replacing))
 }
 
 pub fn approve(
