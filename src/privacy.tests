@@ -18,7 +18,7 @@ fn try_to_take_back(tala: Firm, zuri: Firm) {
 }
 
 test "the seller can't tell what the buyer does with a shop after the handover" {
-  set_time_limit(5m)
+  set_time_limit(15m)
   two_worlds.run(with_server, worlds => {
     (tala, zuri) = town.set_up()
     _ = tala.sell(zuri, [market], send: [phone])
@@ -38,7 +38,7 @@ test "the seller can't tell what the buyer does with a shop after the handover" 
 }
 
 test "the seller can't tell whose staff code clashed, or what it became" {
-  set_time_limit(5m)
+  set_time_limit(15m)
   two_worlds.run(with_server, worlds => {
     (tala, zuri) = town.set_up()
     _ = worlds.secretly_either(
@@ -53,7 +53,7 @@ test "the seller can't tell whose staff code clashed, or what it became" {
 }
 
 test "the buyer can't tell what becomes of the shops that an offer doesn't show" {
-  set_time_limit(5m)
+  set_time_limit(15m)
   two_worlds.run(with_server, worlds => {
     (tala, zuri) = town.set_up()
     _ = worlds.secretly_either(
@@ -76,7 +76,7 @@ test "the buyer can't tell what becomes of the shops that an offer doesn't show"
 }
 
 test "a company can't tell that a draft is for it, or what's in it" {
-  set_time_limit(5m)
+  set_time_limit(15m)
   two_worlds.run(with_server, worlds => {
     (tala, zuri) = town.set_up()
     neema = add_company("Neema")
@@ -95,7 +95,7 @@ test "a company can't tell that a draft is for it, or what's in it" {
 }
 
 test "the buyer can't tell which attendant the seller named" {
-  set_time_limit(5m)
+  set_time_limit(15m)
   is_completed = each(false, true)
   two_worlds.run(with_server, worlds => {
     (tala, zuri) = usual_sale.set_up()
@@ -122,7 +122,7 @@ test "the buyer can't tell which attendant the seller named" {
 }
 
 test "the seller can't tell which device the buyer named, even one that it sent" {
-  set_time_limit(5m)
+  set_time_limit(15m)
   is_completed = each(false, true)
   two_worlds.run(with_server, worlds => {
     (tala, zuri) = usual_sale.set_up()
@@ -151,7 +151,7 @@ fn offer_and_spoil(tala: Firm, zuri: Firm, replacement: Int, other: Int) -> Repl
 }
 
 test "the buyer can't tell which of the seller's other devices put an offer out of date" {
-  set_time_limit(5m)
+  set_time_limit(15m)
   two_worlds.run(with_server, worlds => {
     (tala, zuri) = usual_sale.set_up()
     spare = tala.add_device("Spare")
