@@ -1,9 +1,10 @@
 import json { Json }
 import tasks
-import server/scenarios { Call, TestClient, wait }
-import ./scenes { Firm, add_company, admin, column, issue_token, named, with_server }
+import server/scenarios { TestClient, wait }
+import ./scenes { Firm, add_company, add_person, admin, column, named, with_server }
 import ./stalls { while_stalled }
 import ./town
+import ./writes { agreed_offer, every_write }
 
 with scenarios
 
@@ -47,44 +48,24 @@ fn Follower.caught_up(self, limit: Int) -> Follower {
   }
 }
 
-// Returns a request to each route that adds to the history.
-fn recorded_writes(tala: Firm, zuri: Firm) -> List<Call> {
-  (market, pier) = (town.market, town.pier)
-  kiosk = tala.add_shop("Kiosk")
-  _ = tala.client.post("/shops/{pier}/close", "")
-  agreed = tala.agree(zuri, [town.hill])
-  draft = tala.offer(zuri, [kiosk]).int_at("id")
-  clerk = admin().post("/accounts", `{"name":"Tumi","role":"company","company_id":1}`).int_at("id")
-  _ = issue_token(admin(), clerk)
-  [
-    admin().new_request("POST", "/accounts/{clerk}/token", ""),
-    admin().new_request("DELETE", "/accounts/{clerk}/token", ""),
-    tala.client.new_request("POST", "/shops", `{"name":"Depot","branch_id":1}`),
-    tala.client.new_request("PATCH", "/shops/{market}", named("Bazaar")),
-    tala.client.new_request("POST", "/shops/{pier}/open", ""),
-    tala.client.new_request("POST", "/shops/{market}/close", ""),
-    tala.client.new_request("POST", "/attendants", `{"name":"Dalia","staff_code":4}`),
-    tala.client.new_request("POST", "/devices", `{"name":"Till","serial":"T"}`),
-    tala.client.new_request("PATCH", "/resources/{town.amina}", `{"is_active":false}`),
-    tala.client.new_request("PUT", "/shops/{pier}/resources/{town.baraka}", ""),
-    tala.client.new_request("DELETE", "/shops/{market}/resources/{town.phone}", ""),
-    tala.client.new_request("POST", "/offers", "\{\"buyer_id\":2,\"shop_ids\":[{market}]}"),
-    tala.client.new_request("POST", "/offers/{draft}/revise", "\{\"shop_ids\":[{pier}]}"),
-    tala.client.new_request("POST", "/offers/{draft}/approve", `{"revision":1}`),
-    zuri.client.new_request("POST", "/offers/{agreed}/cancel", ""),
-    admin().new_request("POST", "/offers/{agreed}/approve", `{"revision":1}`),
-  ]
-}
-
 test "whichever write is slow to commit, nobody who follows the history misses an entry" {
   set_time_limit(5m)
   with_server(() => {
     (tala, zuri) = town.set_up()
-    firms = [tala, zuri, add_company("Neema")]
-    writes = recorded_writes(tala, zuri)
-    slow = writes[each(0..writes.size)]
+    recorded = every_write(tala, zuri).filter(write => write.is_recorded)
+    slow = recorded[each(0..recorded.size)].call
 
-    queries: List<Text> = ["", "company_id=1", "company_id=2", "company_id=3", "offer_id=1"]
+    // No write revokes these people's tokens.
+    firms = [tala, zuri].map(firm => Firm { ..copy firm, client: add_person(admin(), firm.id).1 })
+      + [add_company("Neema")]
+
+    queries: List<Text> = [
+      "",
+      "company_id=1",
+      "company_id=2",
+      "company_id=3",
+      "offer_id={agreed_offer}",
+    ]
     readers = queries.map(query => Follower { client: admin(), query })
       + firms.map(firm => Follower { client: firm.client, query: "" })
     ready = readers.map(reader => reader.caught_up(limit: 10))

@@ -1,12 +1,11 @@
 // Tokens that are revoked or replaced while writes are under way.
 import tasks
-import server/scenarios { Call, Reply, wait }
+import server/scenarios { Reply, wait }
 import server/test_db
-import ./scenes {
-  Firm, add_person, add_staff, admin, approve, column, named, with_server, with_token,
-}
+import ./scenes { Firm, add_staff, admin, column, named, with_server, with_token }
 import ./stalls { while_stalled }
 import ./town
+import ./writes { Write, every_write, noor_id, omar_id }
 
 with scenarios
 
@@ -73,44 +72,6 @@ test "staff who are revoked as they wait for a token are left with none that wor
 
 // ## Every write
 
-// Returns a request to each route that writes, for each kind of caller, with the sender's account.
-// Noor, who is account 4, has issued both companies' tokens. Omar is 5, and Tumi is 6.
-fn every_write() -> List<(Int, Call)> {
-  firms = town.set_up()
-  (noor, omar, _) = (add_staff("Noor"), add_staff("Omar"), add_person(admin(), 1))
-  (seller, buyer) = (firms.0.with_token_from(noor), firms.1.with_token_from(noor))
-  (tala, zuri, market, pier) = (seller.client, buyer.client, town.market, town.pier)
-  _ = tala.post("/shops/{pier}/close", "")
-  (draft, sent) = (seller.add_shop("Kiosk"), seller.add_shop("Depot"))
-  _ = (seller.offer(buyer, [draft]), seller.offer(buyer, [sent]), approve(tala, 2))
-  _ = seller.agree(buyer, [town.hill])
-  [
-    (2, tala.new_request("POST", "/branches", named("Coast"))),
-    (2, tala.new_request("POST", "/shops", `{"name":"Depot","branch_id":1}`)),
-    (2, tala.new_request("PATCH", "/shops/{market}", named("Bazaar"))),
-    (2, tala.new_request("POST", "/shops/{pier}/open", "")),
-    (2, tala.new_request("POST", "/shops/{market}/close", "")),
-    (2, tala.new_request("POST", "/attendants", `{"name":"Dalia","staff_code":4}`)),
-    (2, tala.new_request("POST", "/devices", `{"name":"Till","serial":"T"}`)),
-    (2, tala.new_request("PATCH", "/resources/{town.amina}", `{"is_active":false}`)),
-    (2, tala.new_request("PUT", "/shops/{pier}/resources/{town.baraka}", "")),
-    (2, tala.new_request("DELETE", "/shops/{market}/resources/{town.phone}", "")),
-    (2, tala.new_request("POST", "/offers", "\{\"buyer_id\":2,\"shop_ids\":[{market}]}")),
-    (2, tala.new_request("POST", "/offers/1/revise", "\{\"shop_ids\":[{pier}]}")),
-    (2, tala.new_request("POST", "/offers/1/approve", `{"revision":1}`)),
-    (2, tala.new_request("POST", "/offers/1/cancel", "")),
-    (3, zuri.new_request("POST", "/offers/2/approve", `{"revision":1,"branch_id":2}`)),
-    (3, zuri.new_request("POST", "/offers/2/cancel", "")),
-    (5, omar.new_request("POST", "/offers/3/approve", `{"revision":1}`)),
-    (5, omar.new_request("POST", "/offers/3/cancel", "")),
-    (5, omar.new_request("POST", "/companies", named("Neema"))),
-    (5, omar.new_request("POST", "/accounts", `{"name":"Eve","role":"company","company_id":1}`)),
-    (5, omar.new_request("POST", "/accounts/6/token", "")),
-    (5, omar.new_request("DELETE", "/accounts/6/token", "")),
-    (5, omar.new_request("DELETE", "/accounts/4/token", "")),
-  ]
-}
-
 // All that's stored, apart from the tokens of accounts 2 to 5 and what the admin has recorded.
 fn stored_rows() -> List<List<Text?>> {
   test_db.rows("""
@@ -132,13 +93,14 @@ type Withdrawal = revoke | replace | revoke_issuer
 test "whatever the write and however its token is withdrawn, one that comes later changes nothing" {
   set_time_limit(5m)
   with_server(() => {
-    writes = every_write()
-    (sender, write) = writes[each(0..writes.size)]
+    (tala, zuri) = town.set_up()
+    choices = every_write(tala, zuri)
+    Write { sender, call, .. } = choices[each(0..choices.size)]
     withdrawal = match each(Withdrawal.all) {
       :revoke => admin().new_request("DELETE", "/accounts/{sender}/token", "")
       :replace => admin().new_request("POST", "/accounts/{sender}/token", "")
-      :revoke_issuer if sender == 5 => return  // Account 1 can't be revoked.
-      :revoke_issuer => admin().new_request("DELETE", "/accounts/4/token", "")
+      :revoke_issuer if sender == omar_id => return  // Account 1 can't be revoked.
+      :revoke_issuer => admin().new_request("DELETE", "/accounts/{noor_id}/token", "")
     }
 
     before = stored_rows()
@@ -146,7 +108,7 @@ test "whatever the write and however its token is withdrawn, one that comes late
       () => while_stalled(withdrawal, :any_change, () => wait(1s)),
       () => {
         wait(1s)
-        write.send().status()
+        call.send().status()
       },
     )
 
@@ -158,11 +120,12 @@ test "whatever the write and however its token is withdrawn, one that comes late
 test "whatever the write, its token isn't revoked until one that came earlier has been saved" {
   set_time_limit(5m)
   with_server(() => {
-    writes = every_write()
-    (sender, write) = writes[each(0..writes.size)]
+    (tala, zuri) = town.set_up()
+    choices = every_write(tala, zuri)
+    Write { sender, call, .. } = choices[each(0..choices.size)]
     before = stored_rows()
     (_, when_revoked) = tasks.all(
-      () => while_stalled(write, :any_change, () => wait(1s)),
+      () => while_stalled(call, :any_change, () => wait(1s)),
       () => {
         wait(1s)
         expect admin().delete("/accounts/{sender}/token").status() == 204
