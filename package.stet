@@ -7,7 +7,7 @@ limits src/main.stet
 
   // One file says which rows a statement can reach. Plain SQL can reach any (stet doc POSTGRES).
   only src/access may use server/tables
-  only src/offers may use src/access.Viewer.looking_at
+  only src/standings may use src/access.Viewer.looking_at
   only src/decisions may use src/access.Viewer.acting_for
   only src/accounts may use src/access.Registrar.acting_for
   only src/handover may use src/access.Manager.shops_going_to, src/access.Manager.resources_going_to

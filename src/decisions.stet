@@ -12,13 +12,16 @@ import ./branches
 import ./handover { Deal }
 import ./handover_history
 import ./history { Event, Happening }
-import ./offers { Offer, OfferView }
+import ./offer_routes
+import ./offer_views { OfferView, show_offer }
+import ./offers { Offer }
 import ./replacements { Pair }
+import ./standings
 import ./untangling { Terms }
 import ./vetting
 
 pub fn add_routes(edit router: http.Router<Bearer>) {
-  router.with(offers.limits, group => {
+  router.with(offer_routes.limits, group => {
     group.change("POST /offers/:id/approve", approve_offer)
     group.change("POST /offers/:id/revise", revise_offer)
     group.change("POST /offers/:id/cancel", cancel_offer)
@@ -70,7 +73,7 @@ fn approve_offer(decider: Decider, edit tx: Tx, id: OfferId, approval: Approval)
     fail error.conflict("that isn't the offer's latest revision", code: "wrong_revision")
   }
 
-  if offers.is_out_of_date(edit tx, viewer, offer) {
+  if standings.is_out_of_date(edit tx, viewer, offer) {
     fail error.conflict("the shops have changed, so the seller has to revise", code: "out_of_date")
   }
 
@@ -111,7 +114,7 @@ fn approve_offer(decider: Decider, edit tx: Tx, id: OfferId, approval: Approval)
   }
 
   tx.must_change("update {seller.offers()} set {changes} where id = {id}")
-  offers.show_offer(viewer, edit tx, id)
+  show_offer(viewer, edit tx, id)
 }
 
 fn deal_of(viewer: Viewer, offer: Offer) -> Deal {
@@ -154,7 +157,7 @@ fn revise_offer(decider: Decider, edit tx: Tx, id: OfferId, revision: Revision) 
   offers.release_shops(edit tx, seller, id)
   offers.hold_shops(edit tx, seller, id, terms)
   record(edit tx, viewer, offer, :offer_revised, "The seller revised the offer")
-  offers.show_offer(viewer, edit tx, id)
+  show_offer(viewer, edit tx, id)
 }
 
 fn cancel_offer(decider: Decider, edit tx: Tx, id: OfferId) -> OfferView {
@@ -164,7 +167,7 @@ fn cancel_offer(decider: Decider, edit tx: Tx, id: OfferId) -> OfferView {
   tx.must_change("update {seller.offers()} set status = {status} where id = {id}")
   offers.release_shops(edit tx, seller, id)
   record(edit tx, viewer, offer, :offer_canceled, "The {party.name} canceled the offer")
-  offers.show_offer(viewer, edit tx, id)
+  show_offer(viewer, edit tx, id)
 }
 
 // `offer` is as it was before the event. The buyer hears nothing of one that it hasn't been sent.

@@ -20,6 +20,7 @@ import ./decisions
 import ./handover
 import ./history
 import ./links
+import ./offer_routes
 import ./offers
 import ./resources
 import ./shops
@@ -121,7 +122,7 @@ fn add_routes(edit router: http.Router<Bearer>) {
   history.add_routes(edit router)
   resources.add_routes(edit router)
   links.add_routes(edit router)
-  offers.add_routes(edit router)
+  offer_routes.add_routes(edit router)
   decisions.add_routes(edit router)
   router.health("/healthz", () => true)
 }
@@ -150,7 +151,7 @@ fn main() {
   http_config = http.Config {
     max_body: 65_536,
     staff_role: Int(Role.network),
-    time_limit: offers.time_limit,
+    time_limit: offer_routes.time_limit,
   }
 
   // Check the settings first, since a migration can't be undone.
