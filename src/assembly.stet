@@ -88,13 +88,9 @@ fn too_large(edit tx: Tx, seller: Viewer, terms: Terms) -> error.Error {
 }
 
 // Returns whether assembling the offer again would show anything different. `contents` counts the
-// replacements, so a change that they make up for doesn't matter.
-pub fn is_out_of_date(
-  edit tx: Tx,
-  seller: Viewer,
-  contents: Contents,
-  named: [Replacement],
-) -> Bool {
+// replacements, so a change that they make up for doesn't matter. This is only one way for an offer
+// to be out of date, and `standings.is_out_of_date` asks about both.
+pub fn would_differ(edit tx: Tx, seller: Viewer, contents: Contents, named: [Replacement]) -> Bool {
   claim if succeeds {
     any assemble(_, owner, terms) returned current {
       owner.company_id == seller.company_id

@@ -43,7 +43,7 @@ claim before handover.carry_out(_, deal) inside db.change {
 }
 
 claim before handover.carry_out(_, deal) inside db.change {
-  any assembly.is_out_of_date(_, seller, contents, named) returned false {
+  any assembly.would_differ(_, seller, contents, named) returned false {
     seller.company_id == some(deal.seller.company_id)
       and identical(contents, deal.contents)
       and named == deal.seller_replacements + deal.buyer_replacements
@@ -53,7 +53,7 @@ claim before handover.carry_out(_, deal) inside db.change {
 // It did that with both companies locked, so the register can't have changed since.
 claim before handover.carry_out(_, deal) inside db.change {
   after offers.find_for_update(_, _, _) returned _ {
-    any assembly.is_out_of_date(_, _, contents, _) returned false {
+    any assembly.would_differ(_, _, contents, _) returned false {
       identical(contents, deal.contents)
     }
   }

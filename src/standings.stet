@@ -3,20 +3,44 @@ import server/db { Tx }
 import ./access { ResourceId, Viewer }
 import ./assembly { Contents }
 import ./offers { Offer }
-import ./vetting
+import ./replacements { Replacement }
+import ./untangling { Side }
+import ./vetting { Namer }
 
-// An offer that has ended is never compared with the register again.
+fn sellers_register(viewer: Viewer, offer: Offer) -> Viewer {
+  viewer.looking_at(offer.heading.seller_id)
+}
+
+// One company's replacements.
+data Naming { namer: Namer, named: List<Replacement> }
+
+// Returns none if the buyer has named nothing, since its register may not be looked at until then.
+fn naming_by(side: Side, viewer: Viewer, offer: Offer) -> Naming? {
+  seller = sellers_register(viewer, offer)
+  match side {
+    :seller => Naming { namer: vetting.as_seller(seller), named: offer.seller_replacements.value }
+    :buyer if offer.buyer_replacements.value.is_empty() => none
+    :buyer => Naming {
+      namer: vetting.as_buyer(viewer.looking_at(offer.heading.buyer_id), seller),
+      named: offer.buyer_replacements.value,
+    }
+  }
+}
+
+fn is_refused(edit tx: Tx, naming: Naming?, shown: Contents) -> Bool {
+  Naming { namer, named } = naming else return false
+  vetting.would_refuse(edit tx, namer, shown, named)
+}
+
+// An offer is out of date while it would show something different, or a replacement would be
+// refused. One that has ended is never compared with the register again.
 pub fn is_out_of_date(edit tx: Tx, viewer: Viewer, offer: Offer) -> Bool {
   if offer.heading.status.has_ended() { return false }
 
-  (seller, contents) = (viewer.looking_at(offer.heading.seller_id), offer.shown())
-  (sellers, buyers) = (offer.seller_replacements.value, offer.buyer_replacements.value)
-  if assembly.is_out_of_date(edit tx, seller, contents, offer.replacements()) { return true }
-  if vetting.would_refuse(edit tx, vetting.as_seller(seller), contents, sellers) { return true }
-  if buyers.is_empty() { return false }
-
-  buyer = viewer.looking_at(offer.heading.buyer_id)
-  vetting.would_refuse(edit tx, vetting.as_buyer(buyer, seller), contents, buyers)
+  shown = offer.shown()
+  assembly.would_differ(edit tx, sellers_register(viewer, offer), shown, offer.replacements())
+    or is_refused(edit tx, naming_by(:seller, viewer, offer), shown)
+    or is_refused(edit tx, naming_by(:buyer, viewer, offer), shown)
 }
 
 // How an offer compares with the register. A sale that has grown too large can't be assembled.
@@ -48,16 +72,23 @@ pub fn standing_of(edit tx: Tx, viewer: Viewer, offer: Offer) -> Standing {
 
   if not is_out_of_date(edit tx, viewer, offer) { return :up_to_date }
 
-  (seller, offered) = (viewer.looking_at(offer.heading.seller_id), offer.contents.value)
-  (sellers, buyers) = (offer.seller_replacements.value, offer.buyer_replacements.value)
-  current = assembly.assemble(edit tx, seller, offered.terms) else return :too_large
-  seller_spoiled =
-    vetting.find_spoiled(edit tx, vetting.as_seller(seller), offered, current, sellers)
-  if buyers.is_empty() {
-    return :changed(Findings { current, seller_spoiled, buyer_spoiled: [] })
-  }
+  offered = offer.contents.value
+  current = assembly.assemble(edit tx, sellers_register(viewer, offer), offered.terms)
+    else return :too_large
 
-  buyer = vetting.as_buyer(viewer.looking_at(offer.heading.buyer_id), seller)
-  buyer_spoiled = vetting.find_spoiled(edit tx, buyer, offered, current, buyers)
-  :changed(Findings { current, seller_spoiled, buyer_spoiled })
+  :changed(Findings {
+    seller_spoiled: spoiled_in(edit tx, naming_by(:seller, viewer, offer), offered, current),
+    buyer_spoiled: spoiled_in(edit tx, naming_by(:buyer, viewer, offer), offered, current),
+    current,
+  })
+}
+
+fn spoiled_in(
+  edit tx: Tx,
+  naming: Naming?,
+  offered: Contents,
+  current: Contents,
+) -> List<ResourceId> {
+  Naming { namer, named } = naming else return []
+  vetting.find_spoiled(edit tx, namer, offered, current, named)
 }
