@@ -5,9 +5,8 @@ import sql
 import server/db { Tx }
 import server/http
 import server/verbs { Verbs }
-import ./access { Bearer, BranchId, Decider, OfferId, ResourceId, ShopId, Viewer }
+import ./access { Bearer, BranchId, Decider, OfferId, Viewer }
 import ./approvals { Action, Party, Status }
-import ./assembly
 import ./branches
 import ./handover { Deal }
 import ./handover_history
@@ -15,9 +14,9 @@ import ./history { Event, Happening }
 import ./offer_routes
 import ./offer_views { OfferView, show_offer }
 import ./offers { Offer }
+import ./proposals { Proposal }
 import ./replacements { Pair }
 import ./standings
-import ./untangling { Terms }
 import ./vetting
 
 pub fn add_routes(edit router: http.Router<Bearer>) {
@@ -130,20 +129,11 @@ fn deal_of(viewer: Viewer, offer: Offer) -> Deal {
   }
 }
 
-data Revision is Json {
-  shop_ids: Set<ShopId>,
-  send: Set<ResourceId> = Set(),
-  keep: Set<ResourceId> = Set(),
-  replacements: List<Pair> = [],
-}
-
 // Assembles the offer again, on these terms.
-fn revise_offer(decider: Decider, edit tx: Tx, id: OfferId, revision: Revision) -> OfferView {
+fn revise_offer(decider: Decider, edit tx: Tx, id: OfferId, proposal: Proposal) -> OfferView {
   viewer = decider.viewer
   Turn { offer, status, .. } = take_turn(edit tx, decider, id, :revise)
-  terms = Terms { sold: revision.shop_ids, send: revision.send, keep: revision.keep }
-  contents = assembly.propose(edit tx, viewer, terms)
-  named = vetting.vet(edit tx, vetting.as_seller(viewer), contents, revision.replacements)
+  (contents, named) = proposal.draw_up(edit tx, viewer)
   seller = viewer.acting_for(offer.heading.seller_id)
   tx.must_change("""
     update {seller.offers()}
@@ -155,7 +145,7 @@ fn revise_offer(decider: Decider, edit tx: Tx, id: OfferId, revision: Revision) 
     """)
 
   offers.release_shops(edit tx, seller, id)
-  offers.hold_shops(edit tx, seller, id, terms)
+  offers.hold_shops(edit tx, seller, id, contents.terms)
   record(edit tx, viewer, offer, :offer_revised, "The seller revised the offer")
   show_offer(viewer, edit tx, id)
 }

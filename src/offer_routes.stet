@@ -7,15 +7,13 @@ import server/row
 import server/verbs { Verbs }
 import ./access { Bearer, CompanyId, Manager, OfferId, ResourceId, ShopId, Viewer }
 import ./approvals { Status }
-import ./assembly
 import ./companies
 import ./fields { Paging }
 import ./history { Happening }
 import ./offer_views { OfferView, show_offer }
 import ./offers { Heading }
+import ./proposals { Proposal }
 import ./replacements { Pair }
-import ./untangling { Terms }
-import ./vetting
 
 // Any write may have to wait for a handover, so every route has as long as a handover does.
 pub const time_limit = 2m
@@ -39,6 +37,8 @@ fn list_offers(viewer: Viewer, edit tx: Tx, filter: Filter, paging: Paging) -> P
   tx.page<Heading>(rows, "id", paging.page())
 }
 
+// A Proposal's fields are written out here. As a `format.Flat`, they would be read apart from
+// `buyer_id`, which changes the field that a 400 names.
 data NewOffer is Json {
   buyer_id: CompanyId,
   shop_ids: Set<ShopId>,
@@ -47,19 +47,21 @@ data NewOffer is Json {
   replacements: List<Pair> = [],
 }
 
+fn NewOffer.proposal(self) -> Proposal {
+  Proposal { shop_ids: @shop_ids, send: @send, keep: @keep, replacements: @replacements }
+}
+
 fn make_offer(seller: Manager, edit tx: Tx, new: NewOffer) -> Created<OfferView> {
   if new.buyer_id == seller.company_id { fail error.bad_request("a company can't sell to itself") }
   buyer = companies.find(edit tx, new.buyer_id)
-  terms = Terms { sold: new.shop_ids, send: new.send, keep: new.keep }
-  contents = assembly.propose(edit tx, seller.as_viewer(), terms)
-  named = vetting.vet(edit tx, vetting.as_seller(seller.as_viewer()), contents, new.replacements)
+  (contents, named) = new.proposal().draw_up(edit tx, seller.as_viewer())
 
   id = row.required(tx.execute_one<OfferId>("""
     insert into {seller.offers()} (seller_id, buyer_id, contents, seller_replacements)
     values ({seller.company_id}, {buyer.id}, {json.AsText(contents)}, {json.AsText(named)})
     returning id
     """))
-  offers.hold_shops(edit tx, seller, id, terms)
+  offers.hold_shops(edit tx, seller, id, contents.terms)
 
   summary = "An offer to {buyer.name} was drawn up"
   history.record(edit tx, seller, [Happening { event: :offer_made, summary, offer_id: id }])

@@ -112,7 +112,10 @@ fn bad_field(reply: Reply) -> Text {
 test "an offer and a revision each take just their own fields, and name any that's wrong" {
   with_server(() => {
     Register { tala, zuri, market, amina, .. } = set_up_register()
-    expect bad_field(tala.client.post("/offers", `{"shop_ids":[1]}`)) == "buyer_id"
+    for body in [`{"shop_ids":[1]}`, `{}`] {
+      expect bad_field(tala.client.post("/offers", body)) == "buyer_id"
+    }
+
     expect bad_field(tala.offer(zuri, [market, market])) == "shop_ids[1]"
 
     expect tala.offer(zuri, [market], send: [amina]).status() == 201
