@@ -62,8 +62,27 @@ fn approve_offer(decider: Decider, edit tx: Tx, id: OfferId, approval: Approval)
     }
   }
 
-  (viewer, token_issued_by) = (decider.viewer, decider.bearer.token_issued_by)
+  viewer = decider.viewer
   Turn { offer, party, status } = take_turn(edit tx, decider, id, :approve)
+  check_approval(edit tx, viewer, offer, party, approval)
+
+  var changes = signature_of(decider, party)
+  changes.add("status = {status}")
+  if approval.branch_id is some(branch_id) {
+    changes.add(buyers_choices(edit tx, viewer, offer, branch_id, approval.replacements))
+  }
+
+  summary = "The {party.name} approved revision {approval.revision}"
+  record(edit tx, viewer, offer, :offer_approved, summary)
+  if status is :completed { changes.add(hand_over(edit tx, viewer, offer)) }
+
+  seller = viewer.acting_for(offer.heading.seller_id)
+  tx.must_change("update {seller.offers()} set {changes} where id = {id}")
+  show_offer(viewer, edit tx, id)
+}
+
+// Refuses an approval that's in turn, but wrong in another way. Callers can rely on this order.
+fn check_approval(edit tx: Tx, viewer: Viewer, offer: Offer, party: Party, approval: Approval) {
   if (party is :buyer) != (approval.branch_id is not none) {
     fail error.bad_request("the buyer has to send a branch_id, and nobody else may")
   }
@@ -86,34 +105,40 @@ fn approve_offer(decider: Decider, edit tx: Tx, id: OfferId, approval: Approval)
   if party is not :buyer and not approval.replacements.is_empty() {
     fail error.bad_request("only the buyer may send replacements with its approval")
   }
+}
 
-  seller = viewer.acting_for(offer.heading.seller_id)
-  var changes: sql.Assign<access.Offers, sql.Everyone> = match party {
-    :seller =>
-      "seller_approved_by = {viewer.account_id}, seller_token_issued_by = {token_issued_by}"
-    :buyer => "buyer_approved_by = {viewer.account_id}, buyer_token_issued_by = {token_issued_by}"
-    :network => "network_approved_by = {viewer.account_id}"
+// Columns of an offer's row, with their new values. An approval sets them all in one statement.
+type Columns = sql.Assign<access.Offers, sql.Everyone>
+
+// Says who approved and, for a company, who issued the token that they sent.
+fn signature_of(decider: Decider, party: Party) -> Columns {
+  (account_id, issuer_id) = (decider.viewer.account_id, decider.bearer.token_issued_by)
+  match party {
+    :seller => "seller_approved_by = {account_id}, seller_token_issued_by = {issuer_id}"
+    :buyer => "buyer_approved_by = {account_id}, buyer_token_issued_by = {issuer_id}"
+    :network => "network_approved_by = {account_id}"
   }
+}
 
-  changes.add("status = {status}")
-  if approval.branch_id is some(branch_id) {
-    branch = branches.find(edit tx, viewer.acting_for(offer.heading.buyer_id), branch_id)
-    namer = vetting.as_buyer(viewer, seller.as_viewer())
-    named = vetting.vet(edit tx, namer, offer.contents.value, approval.replacements)
-    changes.add("buyer_branch_id = {branch.id}, buyer_replacements = {json.AsText(named)}")
-  }
+// Refuses a branch or a replacement that the buyer may not name.
+fn buyers_choices(
+  edit tx: Tx,
+  viewer: Viewer,
+  offer: Offer,
+  branch_id: BranchId,
+  wanted: [Pair],
+) -> Columns {
+  branch = branches.find(edit tx, viewer.acting_for(offer.heading.buyer_id), branch_id)
+  seller = viewer.acting_for(offer.heading.seller_id).as_viewer()
+  named = vetting.vet(edit tx, vetting.as_buyer(viewer, seller), offer.contents.value, wanted)
+  "buyer_branch_id = {branch.id}, buyer_replacements = {json.AsText(named)}"
+}
 
-  summary = "The {party.name} approved revision {approval.revision}"
-  record(edit tx, viewer, offer, :offer_approved, summary)
-  if status is :completed {
-    deal = deal_of(viewer, offer)
-    renumbered = handover.carry_out(edit tx, deal)
-    handover_history.record(edit tx, deal, renumbered)
-    changes.add("completed_at = now(), renumbered = {json.AsText(renumbered)}")
-  }
-
-  tx.must_change("update {seller.offers()} set {changes} where id = {id}")
-  show_offer(viewer, edit tx, id)
+fn hand_over(edit tx: Tx, viewer: Viewer, offer: Offer) -> Columns {
+  deal = deal_of(viewer, offer)
+  renumbered = handover.carry_out(edit tx, deal)
+  handover_history.record(edit tx, deal, renumbered)
+  "completed_at = now(), renumbered = {json.AsText(renumbered)}"
 }
 
 fn deal_of(viewer: Viewer, offer: Offer) -> Deal {
