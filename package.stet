@@ -8,8 +8,8 @@ limits src/main.stet
   // One file says which rows a statement can reach. Plain SQL can reach any (stet doc POSTGRES).
   only src/access may use server/tables
   only src/standings may use src/access.Viewer.looking_at
-  only src/decisions may use src/access.Viewer.acting_for
-  only src/accounts may use src/access.Registrar.acting_for
+  only src/decisions may use src/access.Decider.manage_locked_party
+  only src/accounts may use src/access.Registrar.lock_and_manage
   only src/handover may use src/access.Manager.shops_going_to, src/access.Manager.resources_going_to
   only src/handover may use src/access.Manager.links_going_to
   nobody may use db.unchecked

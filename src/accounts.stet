@@ -103,7 +103,7 @@ fn lock_companies(
 ) -> Map<CompanyId, Manager> {
   var managers = Map<CompanyId, Manager>()
   for id in Set.of(accounts.filter_map(account => account.company_id)).keys().sorted() {
-    managers[id] = registrar.acting_for(edit tx, id)
+    managers[id] = registrar.lock_and_manage(edit tx, id)
   }
 
   managers

@@ -62,23 +62,22 @@ fn approve_offer(decider: Decider, edit tx: Tx, id: OfferId, approval: Approval)
     }
   }
 
-  viewer = decider.viewer
   Turn { offer, party, status } = take_turn(edit tx, decider, id, :approve)
-  check_approval(edit tx, viewer, offer, party, approval)
+  check_approval(edit tx, decider.viewer, offer, party, approval)
 
   var changes = signature_of(decider, party)
   changes.add("status = {status}")
   if approval.branch_id is some(branch_id) {
-    changes.add(buyers_choices(edit tx, viewer, offer, branch_id, approval.replacements))
+    changes.add(buyers_choices(edit tx, decider, offer, branch_id, approval.replacements))
   }
 
   summary = "The {party.name} approved revision {approval.revision}"
-  record(edit tx, viewer, offer, :offer_approved, summary)
-  if status is :completed { changes.add(hand_over(edit tx, viewer, offer)) }
+  record(edit tx, decider, offer, :offer_approved, summary)
+  if status is :completed { changes.add(hand_over(edit tx, decider, offer)) }
 
-  seller = viewer.acting_for(offer.heading.seller_id)
+  seller = decider.manage_locked_party(offer.heading.seller_id)
   tx.must_change("update {seller.offers()} set {changes} where id = {id}")
-  show_offer(viewer, edit tx, id)
+  show_offer(decider.viewer, edit tx, id)
 }
 
 // Refuses an approval that's in turn, but wrong in another way. Callers can rely on this order.
@@ -123,29 +122,30 @@ fn signature_of(decider: Decider, party: Party) -> Columns {
 // Refuses a branch or a replacement that the buyer may not name.
 fn buyers_choices(
   edit tx: Tx,
-  viewer: Viewer,
+  decider: Decider,
   offer: Offer,
   branch_id: BranchId,
   wanted: [Pair],
 ) -> Columns {
-  branch = branches.find(edit tx, viewer.acting_for(offer.heading.buyer_id), branch_id)
-  seller = viewer.acting_for(offer.heading.seller_id).as_viewer()
-  named = vetting.vet(edit tx, vetting.as_buyer(viewer, seller), offer.contents.value, wanted)
+  branch = branches.find(edit tx, decider.manage_locked_party(offer.heading.buyer_id), branch_id)
+  seller = decider.manage_locked_party(offer.heading.seller_id).as_viewer()
+  namer = vetting.as_buyer(decider.viewer, seller)
+  named = vetting.vet(edit tx, namer, offer.contents.value, wanted)
   "buyer_branch_id = {branch.id}, buyer_replacements = {json.AsText(named)}"
 }
 
-fn hand_over(edit tx: Tx, viewer: Viewer, offer: Offer) -> Columns {
-  deal = deal_of(viewer, offer)
+fn hand_over(edit tx: Tx, decider: Decider, offer: Offer) -> Columns {
+  deal = deal_of(decider, offer)
   renumbered = handover.carry_out(edit tx, deal)
   handover_history.record(edit tx, deal, renumbered)
   "completed_at = now(), renumbered = {json.AsText(renumbered)}"
 }
 
-fn deal_of(viewer: Viewer, offer: Offer) -> Deal {
+fn deal_of(decider: Decider, offer: Offer) -> Deal {
   Deal {
     offer_id: offer.heading.id,
-    seller: viewer.acting_for(offer.heading.seller_id),
-    buyer: viewer.acting_for(offer.heading.buyer_id),
+    seller: decider.manage_locked_party(offer.heading.seller_id),
+    buyer: decider.manage_locked_party(offer.heading.buyer_id),
     buyer_branch_id: offer.heading.buyer_branch_id
       else panic("the buyer's approval names a branch"),
     contents: offer.shown(),
@@ -156,10 +156,9 @@ fn deal_of(viewer: Viewer, offer: Offer) -> Deal {
 
 // Assembles the offer again, on these terms.
 fn revise_offer(decider: Decider, edit tx: Tx, id: OfferId, proposal: Proposal) -> OfferView {
-  viewer = decider.viewer
   Turn { offer, status, .. } = take_turn(edit tx, decider, id, :revise)
-  (contents, named) = proposal.draw_up(edit tx, viewer)
-  seller = viewer.acting_for(offer.heading.seller_id)
+  (contents, named) = proposal.draw_up(edit tx, decider.viewer)
+  seller = decider.manage_locked_party(offer.heading.seller_id)
   tx.must_change("""
     update {seller.offers()}
     set status = {status}, revision = revision + 1, contents = {json.AsText(contents)},
@@ -171,25 +170,24 @@ fn revise_offer(decider: Decider, edit tx: Tx, id: OfferId, proposal: Proposal) 
 
   offers.release_shops(edit tx, seller, id)
   offers.hold_shops(edit tx, seller, id, contents.terms)
-  record(edit tx, viewer, offer, :offer_revised, "The seller revised the offer")
-  show_offer(viewer, edit tx, id)
+  record(edit tx, decider, offer, :offer_revised, "The seller revised the offer")
+  show_offer(decider.viewer, edit tx, id)
 }
 
 fn cancel_offer(decider: Decider, edit tx: Tx, id: OfferId) -> OfferView {
-  viewer = decider.viewer
   Turn { offer, party, status } = take_turn(edit tx, decider, id, :cancel)
-  seller = viewer.acting_for(offer.heading.seller_id)
+  seller = decider.manage_locked_party(offer.heading.seller_id)
   tx.must_change("update {seller.offers()} set status = {status} where id = {id}")
   offers.release_shops(edit tx, seller, id)
-  record(edit tx, viewer, offer, :offer_canceled, "The {party.name} canceled the offer")
-  show_offer(viewer, edit tx, id)
+  record(edit tx, decider, offer, :offer_canceled, "The {party.name} canceled the offer")
+  show_offer(decider.viewer, edit tx, id)
 }
 
 // `offer` is as it was before the event. The buyer hears nothing of one that it hasn't been sent.
-fn record(edit tx: Tx, viewer: Viewer, offer: Offer, event: Event, summary: Str) {
+fn record(edit tx: Tx, decider: Decider, offer: Offer, event: Event, summary: Str) {
   happening = Happening { event, summary, offer_id: offer.heading.id }
-  history.record(edit tx, viewer.acting_for(offer.heading.seller_id), [happening])
+  history.record(edit tx, decider.manage_locked_party(offer.heading.seller_id), [happening])
   if event is :offer_approved or offer.heading.seller_approved_by is not none {
-    history.record(edit tx, viewer.acting_for(offer.heading.buyer_id), [happening])
+    history.record(edit tx, decider.manage_locked_party(offer.heading.buyer_id), [happening])
   }
 }

@@ -40,7 +40,7 @@ pub fn carry_out(edit tx: Tx, deal: Deal) -> List<Renumbering> {
 // An inactive attendant's code is still taken, since they may come back.
 fn renumber(edit tx: Tx, buyer: Manager, moving: [Placement]) -> List<Renumbering> {
   taken = tx.all<StaffCode>(
-    "select staff_code from {buyer.as_viewer().all_resources()} where staff_code is not null"
+    "select staff_code from {buyer.as_viewer().resources_to_scan()} where staff_code is not null"
   )
   attendants = moving.filter(resource => resource.kind is :attendant)
   old_codes = attendants.map(each => each.staff_code else panic("an attendant has a staff code"))

@@ -106,10 +106,11 @@ claim before access.Viewer.looking_at(viewer, company_id) {
 }
 
 // A caller acts for a company only once it has found an offer, which that company is a party to.
-claim before access.Viewer.acting_for(viewer, company_id) inside db.change {
+// Finding it has locked both parties.
+claim before access.Decider.manage_locked_party(decider, company_id) inside db.change {
   any offers.find_for_update(_, finder, _) returned offer {
-    finder.viewer.account_id == viewer.account_id
-      and finder.viewer.company_id == viewer.company_id
+    finder.viewer.account_id == decider.viewer.account_id
+      and finder.viewer.company_id == decider.viewer.company_id
       and (company_id == offer.heading.seller_id or company_id == offer.heading.buyer_id)
   }
 }

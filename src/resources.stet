@@ -74,7 +74,7 @@ data Filter is http.Query {
 }
 
 fn list_resources(viewer: Viewer, edit tx: Tx, filter: Filter, paging: Paging) -> Page<Resource> {
-  var rows = viewer.all_resources()
+  var rows = viewer.resources_to_scan()
   if filter.company_id is some(id) { rows = rows.where("company_id = {id}") }
   if filter.kind is some(kind) { rows = rows.where("kind = {kind}") }
   if filter.shop_id is some(id) {

@@ -77,7 +77,7 @@ data Filter is http.Query {
 }
 
 fn list_shops(viewer: Viewer, edit tx: Tx, filter: Filter, paging: Paging) -> Page<Shop> {
-  var rows = viewer.all_shops()
+  var rows = viewer.shops_to_scan()
   if filter.company_id is some(id) { rows = rows.where("company_id = {id}") }
   if filter.branch_id is some(id) { rows = rows.where("branch_id = {id}") }
   if filter.is_open is some(is_open) { rows = rows.where("is_open = {is_open}") }

@@ -1,4 +1,8 @@
 // The four kinds of caller. Each is evidence of what has been checked and locked.
+// - A Viewer reads, and holds no lock.
+// - A Manager changes one company's register, and holds that company's lock.
+// - A Decider acts on an offer, and holds both parties' locks once it has found that.
+// - A Registrar changes companies and accounts, and holds the lock on their own token.
 part of access
 
 // Someone who reads the register. Network staff have no company, and may read every company's.
@@ -18,6 +22,12 @@ pub Viewer is verbs.Caller<Bearer> {
   fn admit(take by: SignedIn<Bearer>, _given: (), edit tx: Tx) -> Viewer { viewer_of(edit tx, by) }
 }
 
+// Lets a party to an offer read the seller's or the buyer's register, to see whether the offer is
+// up to date. This checks nothing, so package.stet limits who may call it.
+pub fn Viewer.looking_at(self, company_id: CompanyId) -> Viewer {
+  Viewer { account_id: @account_id, company_id }
+}
+
 // Someone who approves, revises or cancels an offer. Their token is checked once its parties are
 // locked, by `offers.find_for_update`.
 pub check Decider { pub viewer: Viewer, pub bearer: Bearer }
@@ -35,6 +45,13 @@ pub Decider is verbs.Caller<Bearer> {
     if viewer.company_id is none { keep_token(edit tx, by.id.account_id) }
     Decider { viewer, bearer: by.id }
   }
+}
+
+// Lets a party to an offer change the seller's or the buyer's register, to do what its decision
+// calls for. `offers.find_for_update` has to have locked that company already. This checks nothing,
+// so package.stet limits who may call it, and main.stet claims that they've done so.
+pub fn Decider.manage_locked_party(self, company_id: CompanyId) -> Manager {
+  Manager { account_id: @viewer.account_id, company_id }
 }
 
 // Someone who may change one company's register. Their transaction has locked the company, so
@@ -60,18 +77,6 @@ pub fn Manager.as_viewer(self) -> Viewer {
   Viewer { account_id: @account_id, company_id: @company_id }
 }
 
-// Lets a party to an offer read the seller's or the buyer's register, to see whether the offer is
-// up to date. This checks nothing, so package.stet limits who may call it.
-pub fn Viewer.looking_at(self, company_id: CompanyId) -> Viewer {
-  Viewer { account_id: @account_id, company_id }
-}
-
-// Lets a party to an offer change the seller's or the buyer's register, to do what its decision
-// calls for. This checks and locks nothing, so package.stet limits who may call it.
-pub fn Viewer.acting_for(self, company_id: CompanyId) -> Manager {
-  Manager { account_id: @account_id, company_id }
-}
-
 // A member of network staff who may change companies and accounts. Their token works, and nobody
 // else can revoke or replace it until they commit.
 pub check Registrar { pub account_id: AccountId }
@@ -93,7 +98,7 @@ pub fn as_registrar(edit tx: Tx, staff: Staff<Bearer>, changing: AccountId? = no
 
 // Lets network staff add to a company's history. It would let them change its register too, so
 // package.stet limits who may call it.
-pub fn Registrar.acting_for(self, edit tx: Tx, company_id: CompanyId) -> Manager {
+pub fn Registrar.lock_and_manage(self, edit tx: Tx, company_id: CompanyId) -> Manager {
   claim if succeeds { lock_company(id: result.company_id) returned _ }
 
   lock_company(edit tx, company_id)

@@ -67,8 +67,7 @@ type Ownership {}
 
 // Postgres can neither estimate this nor use an index for it, so a statement goes by the ids that
 // it names. Given a plain `=`, it takes a company that it hasn't analyzed to have one row, and may
-// read all of that company's rows for each one that it wants. The `all_` functions do have a plain
-// `=`, so they're only for going through a company's rows, as a list does.
+// read all of that company's rows for each one that it wants.
 fn belongs_to(id: CompanyId) -> sql.Fragment<Ownership> { "coalesce(company_id = {id}, false)" }
 
 // ## Shops
@@ -87,7 +86,9 @@ pub fn Viewer.shops(self) -> sql.Rows<Shops> {
   if @company_id is some(id) { rows.where("{belongs_to(id)}") } else { rows }
 }
 
-pub fn Viewer.all_shops(self) -> sql.Rows<Shops> {
+// These are the same rows as `shops`, but Postgres may go by the company's index. So they're only
+// for going through a company's rows, as a list does.
+pub fn Viewer.shops_to_scan(self) -> sql.Rows<Shops> {
   rows = Shops.rows().read_only()
   if @company_id is some(id) { rows.where("company_id = {id}") } else { rows }
 }
@@ -116,7 +117,8 @@ pub fn Viewer.resources(self) -> sql.Rows<Resources> {
   if @company_id is some(id) { rows.where("{belongs_to(id)}") } else { rows }
 }
 
-pub fn Viewer.all_resources(self) -> sql.Rows<Resources> {
+// These are the same rows as `resources`, for the same use as `shops_to_scan`.
+pub fn Viewer.resources_to_scan(self) -> sql.Rows<Resources> {
   rows = Resources.rows().read_only()
   if @company_id is some(id) { rows.where("company_id = {id}") } else { rows }
 }
