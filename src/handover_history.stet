@@ -1,25 +1,26 @@
 // What a handover adds to the seller's history and to the buyer's.
 import sql { Row }
 import server/db { Tx }
-import ./access { Manager, OfferId, ResourceId }
+import ./access { Manager, OfferId, ResourceId, ShopId }
 import ./companies
 import ./handover { Deal, Renumbering }
 import ./history { Happening }
 import ./replacements { Replacement }
 import ./untangling { Outcome }
 
+type ShopNames = Map<ShopId, Text>
+
 pub fn record(edit tx: Tx, deal: Deal, renumbered: [Renumbering]) {
   seller_name = companies.find(edit tx, deal.seller.company_id).name
   buyer_name = companies.find(edit tx, deal.buyer.company_id).name
-  sellers_links = new_links(edit tx, deal.seller, deal, deal.seller_replacements)
-  buyers_links = new_links(edit tx, deal.buyer, deal, deal.buyer_replacements)
-  record_for(edit tx, deal.seller, deal.offer_id, for_seller(deal, buyer_name) + sellers_links)
-  record_for(
-    edit tx,
-    deal.buyer,
-    deal.offer_id,
-    for_buyer(deal, seller_name, renumbered) + buyers_links,
-  )
+  shop_names = Map.of(deal.contents.shops, shop => (shop.id, copy shop.name))
+  sellers = for_seller(deal, shop_names, buyer_name)
+    + new_links(edit tx, deal.seller, shop_names, deal.seller_replacements)
+  buyers = for_buyer(deal, shop_names, seller_name, renumbered)
+    + new_links(edit tx, deal.buyer, shop_names, deal.buyer_replacements)
+
+  record_for(edit tx, deal.seller, deal.offer_id, sellers)
+  record_for(edit tx, deal.buyer, deal.offer_id, buyers)
 }
 
 fn record_for(edit tx: Tx, manager: Manager, offer_id: OfferId, happenings: [Happening]) {
@@ -27,13 +28,12 @@ fn record_for(edit tx: Tx, manager: Manager, offer_id: OfferId, happenings: [Hap
 }
 
 // These are the seller's last entries about what it has sold.
-fn for_seller(deal: Deal, buyer_name: Str) -> List<Happening> {
-  shop_names = Map.of(deal.contents.shops, shop => (shop.id, copy shop.name))
+fn for_seller(deal: Deal, shop_names: ShopNames, buyer_name: Str) -> List<Happening> {
   var happenings = List<Happening>()
   for resource in deal.contents.resources {
     for shop_id in resource.cut_shop_ids {
-      summary = "{resource.name} stopped serving {shop_names[shop_id]}"
-      happenings.push(Happening { event: :unlinked, summary, shop_id, resource_id: resource.id })
+      cut = history.stopped_serving(resource.id, resource.name, shop_id, shop_names[shop_id])
+      happenings.push(cut)
     }
 
     if resource.goes_to is :buyer {
@@ -54,7 +54,12 @@ fn for_seller(deal: Deal, buyer_name: Str) -> List<Happening> {
   happenings
 }
 
-fn for_buyer(deal: Deal, seller_name: Str, renumbered: [Renumbering]) -> List<Happening> {
+fn for_buyer(
+  deal: Deal,
+  shop_names: ShopNames,
+  seller_name: Str,
+  renumbered: [Renumbering],
+) -> List<Happening> {
   var happenings = List<Happening>()
   for shop in deal.contents.shops.filter(each => each.goes_to is :buyer) {
     summary = "{shop.name} was taken over from {seller_name}"
@@ -62,7 +67,6 @@ fn for_buyer(deal: Deal, seller_name: Str, renumbered: [Renumbering]) -> List<Ha
     if closure_of(shop) is some(closure) { happenings.push(closure) }
   }
 
-  shop_names = Map.of(deal.contents.shops, shop => (shop.id, copy shop.name))
   for resource in deal.contents.resources.filter(each => each.goes_to is :buyer) {
     arrival = "{resource.name} came from {seller_name}"
     happenings.push(Happening {
@@ -87,29 +91,26 @@ fn for_buyer(deal: Deal, seller_name: Str, renumbered: [Renumbering]) -> List<Ha
 data ResourceName is Row { id: ResourceId, name: Text }
 
 // A replacement may have been renamed while the offer waited, so this reads the names as they are.
-fn new_links(edit tx: Tx, manager: Manager, deal: Deal, named: [Replacement]) -> List<Happening> {
+fn new_links(
+  edit tx: Tx,
+  manager: Manager,
+  shop_names: ShopNames,
+  named: [Replacement],
+) -> List<Happening> {
   if named.is_empty() { return [] }
 
   found = tx.all<ResourceName>("""
     select id, name from {manager.resources()} where id = any({named.map(each => each.resource_id)})
     """)
   names = Map.of(found, resource => (resource.id, copy resource.name))
-  shop_names = Map.of(deal.contents.shops, shop => (shop.id, copy shop.name))
-  named.map(each => Happening {
-    event: :linked,
-    summary: "{names[each.resource_id]} began to serve {shop_names[each.shop_id]}",
-    shop_id: each.shop_id,
-    resource_id: each.resource_id,
+  named.map(each => {
+    Replacement { shop_id, resource_id, .. } = each
+    history.began_to_serve(resource_id, names[resource_id], shop_id, shop_names[shop_id])
   })
 }
 
 // Returns none unless it's the handover that closes the shop.
 fn closure_of(shop: Outcome) -> Happening? {
   if shop.stays_open or not shop.was_open { return none }
-  lacking = shop.needs.map(kind => "no {kind.name}").join(" and ")
-  Happening {
-    event: :shop_closed,
-    summary: "{shop.name} closed, as it has {lacking}",
-    shop_id: shop.id,
-  }
+  history.closed_for_lack_of(shop.needs, shop.id, shop.name)
 }

@@ -6,7 +6,7 @@ import server/db { Page, Tx }
 import server/http
 import server/verbs { Verbs }
 import ./access { AccountId, Bearer, CompanyId, Manager, OfferId, ResourceId, ShopId, Viewer }
-import ./fields { Paging }
+import ./fields { Kind, Paging }
 
 // This isn't a `query`, whose snapshot would begin too early for `Viewer.history`.
 pub fn add_routes(edit router: http.Router<Bearer>) { router.read("GET /history", list_history) }
@@ -47,23 +47,46 @@ pub data Happening is Row {
   offer_id: OfferId? = none,
 }
 
+// Daily work and a handover both record these three.
+
+pub fn began_to_serve(
+  resource_id: ResourceId,
+  name: Str,
+  shop_id: ShopId,
+  shop_name: Str,
+) -> Happening {
+  Happening { event: :linked, summary: "{name} began to serve {shop_name}", shop_id, resource_id }
+}
+
+pub fn stopped_serving(
+  resource_id: ResourceId,
+  name: Str,
+  shop_id: ShopId,
+  shop_name: Str,
+) -> Happening {
+  summary = "{name} stopped serving {shop_name}"
+  Happening { event: :unlinked, summary, shop_id, resource_id }
+}
+
+pub fn closed_for_lack_of(kinds: [Kind], shop_id: ShopId, shop_name: Str) -> Happening {
+  lacking = kinds.map(kind => "no {kind.name}").join(" and ")
+  Happening { event: :shop_closed, summary: "{shop_name} closed, as it has {lacking}", shop_id }
+}
+
 data NewEntry is Row { company_id: CompanyId, account_id: AccountId, happening: Happening }
 
-pub fn record(edit tx: Tx, manager: Manager, happenings: [Happening]) {
-  entries = happenings.map(happening => {
-    NewEntry { company_id: manager.company_id, account_id: manager.account_id, happening }
-  })
+fn new_entry(manager: Manager, happening: Happening) -> NewEntry {
+  NewEntry { company_id: manager.company_id, account_id: manager.account_id, happening }
+}
 
-  _ = tx.insert_all(manager.history(), entries)
+pub fn record(edit tx: Tx, manager: Manager, happenings: [Happening]) {
+  _ = tx.insert_all(manager.history(), happenings.map(happening => new_entry(manager, happening)))
 }
 
 // Adds to many companies' histories in a few statements, since each statement takes an advisory
 // lock, and Postgres has room for only some thousands of those.
 pub fn record_across(edit tx: Tx, happenings: [(Manager, Happening)]) {
-  entries = happenings.map(((manager, happening)) => {
-    NewEntry { company_id: manager.company_id, account_id: manager.account_id, happening }
-  })
-
+  entries = happenings.map(((manager, happening)) => new_entry(manager, happening))
   _ = tx.insert_all(access.histories_of(happenings.map(each => each.0)), entries)
 }
 

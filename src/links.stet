@@ -5,7 +5,7 @@ import server/http
 import server/row
 import server/verbs { Verbs }
 import ./access { Bearer, Manager, ResourceId, ShopId }
-import ./history { Happening }
+import ./history
 import ./resources { Resource }
 import ./shops { Shop }
 
@@ -40,8 +40,8 @@ fn link(manager: Manager, edit tx: Tx, shop_id: ShopId, resource_id: ResourceId)
     )
   }
 
-  summary = "{resource.name} began to serve {shop.name}"
-  history.record(edit tx, manager, [Happening { event: :linked, summary, shop_id, resource_id }])
+  linked = history.began_to_serve(resource_id, resource.name, shop_id, shop.name)
+  history.record(edit tx, manager, [linked])
 }
 
 fn unlink(manager: Manager, edit tx: Tx, shop_id: ShopId, resource_id: ResourceId) {
@@ -64,12 +64,7 @@ fn take_off(edit tx: Tx, manager: Manager, resource: Resource, served: [Shop]) {
     "delete from {manager.links()} where resource_id = {resource.id} and shop_id = any({shop_ids})"
   )
 
-  history.record(edit tx, manager, served.map(shop => Happening {
-    event: :unlinked,
-    summary: "{resource.name} stopped serving {shop.name}",
-    shop_id: shop.id,
-    resource_id: resource.id,
-  }))
-
+  cuts = served.map(shop => history.stopped_serving(resource.id, resource.name, shop.id, shop.name))
+  history.record(edit tx, manager, cuts)
   shops.close_those_without(edit tx, manager, shop_ids, resource.kind)
 }

@@ -150,9 +150,6 @@ pub fn close_those_without(edit tx: Tx, manager: Manager, ids: [ShopId], kind: K
     returning *
     """)
 
-  history.record(edit tx, manager, closed.map(shop => Happening {
-    event: :shop_closed,
-    summary: "{shop.name} closed, as it has no {kind.name}",
-    shop_id: shop.id,
-  }))
+  closures = closed.map(shop => history.closed_for_lack_of([kind], shop.id, shop.name))
+  history.record(edit tx, manager, closures)
 }
