@@ -1,12 +1,33 @@
-// The tables, and the rules that the database keeps whichever route writes to them.
+// The tables, and the rules that the database keeps whichever route writes to them. The rules in
+// this file are in force, and those that have been replaced or dropped are in superseded.stet.
+//
+// Each table's keys and simple checks are in the steps that create it or add its columns. These
+// steps have the other rules:
+// - account: account_stays_with_its_party.
+// - shop: open_shop_is_equipped.
+// - resource: only_active_resources_serve, compare_serials_without_hyphens,
+//   index_staff_codes_by_code and check_staff_codes_by_their_index.
+// - offer: offer_begins_unapproved, offer_keeps_its_parties, new_contents_are_a_new_revision,
+//   revision_undoes_approvals, approvals_come_in_turn, approvers_belong_to_their_parties,
+//   approval_keeps_its_issuer, replacements_stay_as_approved and ended_offer_is_final.
+// - A handover: shop_moves_by_completed_offer, check_changes_of_company_by_offer_id and
+//   check_replacements_in_handovers.
+// - history: history_is_final, history_is_kept and history_stops_at_the_handover.
+//
+// The `check_` steps define triggers' functions of our own, so that only a handover pays for them.
+// As db_rules, they would slow every write to the tables that they read. They only rely on rows
+// that the transaction has itself changed, so overlapping ones can't break them. They raise
+// db_rules' SQLSTATE, so that a caller gets 500 for the server's mistake, and not 400.
 import server/db
 import server/db_rules
 import server/idempotency_sql
+import ./superseded
 
 pub type Migrations {}
 
 // At startup the server runs any of these that it hasn't run before. To change a table, add a step
-// at the end, and never edit one that has run.
+// at the end, and never edit one that has run. If it replaces a rule, move the old step to
+// superseded.stet, and keep its place in this list.
 pub Migrations is db.Schema {
   steps = [
     db.app_id("fce09324fd5a6bc6"),
@@ -65,6 +86,7 @@ pub Migrations is db.Schema {
     ),
     db_rules.on_update("history_is_final", "history", "false"),
     db_rules.on_delete("history_is_kept", "history", "false"),
+    // `index_staff_codes_by_code` later swaps the columns of staff_code_is_unique.
     db.step(
       "create_resource",
       """
@@ -184,19 +206,7 @@ pub Migrations is db.Schema {
             and offer.seller_id = old.company_id and offer.buyer_id = new.company_id)
         """,
     ),
-    // Only the handover itself may write to the seller's history about what it has sold.
-    db_rules.on_insert(
-      "history_goes_to_current_company",
-      "history",
-      """
-        exists (select 1 from offer where offer.id = new.offer_id and offer.completed_at = now())
-          or not exists (
-            select 1 from shop where shop.id = new.shop_id and shop.company_id <> new.company_id)
-          and not exists (
-            select 1 from resource
-            where resource.id = new.resource_id and resource.company_id <> new.company_id)
-        """,
-    ),
+    superseded.history_goes_to_current_company,
     db_rules.on_update(
       "account_stays_with_its_party",
       "account",
@@ -248,125 +258,11 @@ pub Migrations is db.Schema {
             or new.network_approved_by is not distinct from old.network_approved_by)
         """,
     ),
-    // These checks are triggers of our own, so that only a handover pays for them. As db_rules,
-    // they would slow every write to the tables that they read. They only rely on rows that the
-    // transaction has itself changed, so overlapping ones can't break them. They raise db_rules'
-    // SQLSTATE, so that a caller gets 500 for the server's mistake, and not 400.
-    //
-    // A row changes company only in the transaction that completes an offer which names it. Reading
-    // a large offer again for each row would be far too slow. So this looks for the row in the
-    // offer's history, and the next step compares that history with the offer, once.
-    db.step(
-      "check_changes_of_company",
-      """
-        create function check_change_of_company() returns trigger language plpgsql as $$
-        declare
-          offer_ids bigint[];
-        begin
-          if tg_table_name = 'shop' then
-            offer_ids = array(
-              select offer_id from history where shop_id = new.id and event = 'shop_left');
-          else
-            offer_ids = array(
-              select offer_id from history where resource_id = new.id and event = 'resource_left');
-          end if;
-
-          if not exists (
-            select 1 from offer
-            where id = any(offer_ids) and completed_at = now()
-              and seller_id = old.company_id and buyer_id = new.company_id
-          ) then
-            raise sqlstate '23R01' using constraint = tg_name;
-          end if;
-
-          return null;
-        end $$;
-        create constraint trigger shop_moves_only_in_its_handover after update on shop
-          initially deferred for each row when (new.company_id <> old.company_id)
-          execute function check_change_of_company();
-        create constraint trigger resource_moves_only_in_its_handover after update on resource
-          initially deferred for each row when (new.company_id <> old.company_id)
-          execute function check_change_of_company()
-        """,
-    ),
-    // The links that an offer cuts need no check, since their ends are now in different companies.
-    db.step(
-      "check_handovers",
-      """
-        create function check_handover() returns trigger language plpgsql as $$
-        declare
-          shops jsonb = new.contents -> 'shops';
-          resources jsonb = new.contents -> 'resources';
-        begin
-          if new.completed_at <> now() then
-            raise sqlstate '23R01' using constraint = 'handover_is_dated_now';
-          end if;
-
-          if array(
-            select id from jsonb_to_recordset(shops) shown (id bigint, goes_to text)
-            where goes_to = 'buyer' order by 1
-          ) <> array(
-            select (
-              select id from shop where id = history.shop_id
-                and company_id = new.buyer_id and branch_id = new.buyer_branch_id)
-            from history where offer_id = new.id and event = 'shop_left' order by 1
-          ) then
-            raise sqlstate '23R01' using constraint = 'handover_moves_the_approved_shops';
-          end if;
-
-          if array(
-            select id from jsonb_to_recordset(resources) shown (id bigint, goes_to text)
-            where goes_to = 'buyer' order by 1
-          ) <> array(
-            select (
-              select id from resource where id = history.resource_id and company_id = new.buyer_id)
-            from history where offer_id = new.id and event = 'resource_left' order by 1
-          ) then
-            raise sqlstate '23R01' using constraint = 'handover_moves_the_approved_resources';
-          end if;
-
-          if exists (
-            select 1 from jsonb_to_recordset(resources) shown (id bigint, kept_shop_ids bigint[])
-            where (kept_shop_ids <@ array(select shop_id from link where resource_id = shown.id))
-              is not true
-          ) then
-            raise sqlstate '23R01' using constraint = 'handover_keeps_the_approved_links';
-          end if;
-
-          if exists (
-            select 1 from jsonb_to_recordset(shops) shown (id bigint, stays_open boolean)
-            where stays_open is distinct from (select is_open from shop where shop.id = shown.id)
-          ) then
-            raise sqlstate '23R01' using constraint = 'handover_closes_the_approved_shops';
-          end if;
-
-          return null;
-        end $$;
-        create constraint trigger handover_is_as_approved after update on offer
-          initially deferred for each row when (new.status = 'completed')
-          execute function check_handover()
-        """,
-    ),
-    db.step(
-      "check_staff_codes",
-      """
-        create function check_staff_code() returns trigger language plpgsql as $$
-        begin
-          if new.company_id = old.company_id or not exists (
-            select 1 from resource where company_id = new.company_id and staff_code = old.staff_code
-          ) then
-            raise sqlstate '23R01' using constraint = tg_name;
-          end if;
-
-          return null;
-        end $$;
-        create constraint trigger staff_code_changes_only_on_a_clash after update on resource
-          initially deferred for each row when (new.staff_code is distinct from old.staff_code)
-          execute function check_staff_code()
-        """,
-    ),
-    // The earlier rule let a handover write anything to anyone's history. All that it may write
-    // about another company's rows is that they've left the seller.
+    superseded.check_changes_of_company,
+    superseded.check_handovers,
+    superseded.check_staff_codes,
+    // A company gets no entry about another's rows, except that a handover may tell the seller that
+    // they've left it.
     db_rules.on_insert(
       "history_stops_at_the_handover",
       "history",
@@ -486,8 +382,10 @@ pub Migrations is db.Schema {
           or old.buyer_approved_by is null or new.buyer_approved_by is null)
         """,
     ),
-    // The first four checks are as they were. An offer's contents leave out its replacements, so
-    // the last now counts those.
+    // This is the whole check of a handover against its offer. The trigger handover_is_as_approved
+    // runs it at the commit that completes one. An offer's contents leave out its replacements, so
+    // the check of which shops are open counts those itself. The links that an offer cuts need no
+    // check, since their ends are now in different companies.
     db.step(
       "check_replacements_in_handovers",
       """
@@ -583,8 +481,9 @@ pub Migrations is db.Schema {
           add constraint staff_code_is_unique unique (staff_code, company_id)
         """,
     ),
-    // The check is as it was. With `company_id =` in it, it could go by the company's index
-    // instead.
+    // A staff code changes only as its attendant changes company, and only if someone there has it.
+    // The trigger staff_code_changes_only_on_a_clash runs this at the commit, for each that has
+    // changed. With a plain `company_id =`, Postgres could go by the company's index instead.
     db.step(
       "check_staff_codes_by_their_index",
       """
@@ -610,7 +509,12 @@ pub Migrations is db.Schema {
       "expect_few_links_of_a_resource",
       "alter table link alter column resource_id set (n_distinct = -0.5); analyze link",
     ),
-    // The check is as it was. The `coalesce` keeps it from going through all of a party's offers.
+    // A row changes company only in the transaction that completes an offer which names it. The
+    // triggers shop_moves_only_in_its_handover and resource_moves_only_in_its_handover run this at
+    // the commit, for each row that has. Reading a large offer again for each would be far too
+    // slow. So this looks for the row in the offer's history, and `check_handover` compares that
+    // history with the offer, once. The `coalesce` keeps it from going through all of a party's
+    // offers.
     db.step(
       "check_changes_of_company_by_offer_id",
       """
