@@ -3,24 +3,14 @@
 Company 1 sells to company 2, and company 3 is an outsider. Each has to be quick in every pairing.
 """
 from built_program import ADMIN, add_company, call, serving, sql
-from timed_sales import TABLES, add_staffed_shops, agree, hand_over, load, shops_of, stop_autovacuum
+from registers import (
+    TABLES, add_shared_shops, add_staffed_shops, insert_resources, load, resources_of, shops_of,
+    stop_autovacuum,
+)
+from timed_sales import agree, hand_over
 
 # ## Shapes
 # Each adds the rows of a sale, and returns its terms and the buyer's replacements.
-
-
-def resources_of(company):
-    return [int(id) for id in sql(f"select id from resource where company_id = {company}").split()]
-
-
-def add_shared_shops(company, count):
-    """One attendant serves them all."""
-    load(f"""
-        with s as (insert into shop (company_id, name, branch_id)
-          select {company}, 'Kiosk', {company} from generate_series(1, {count}) returning id),
-        r as (insert into resource (company_id, kind, name, staff_code)
-          values ({company}, 'attendant', 'Shared', 1) returning id)
-        insert into link select {company}, s.id, r.id from s, r""")
 
 
 def own_staff():
@@ -52,9 +42,7 @@ def open_shops_and_clashing_codes():
 
 def every_link_cut_and_replaced():
     add_staffed_shops(1, 1000)
-    load("""
-        insert into resource (company_id, kind, name, staff_code)
-          select 2, 'attendant', 'Spare', n from generate_series(1, 2000) n""")
+    load(insert_resources(2, 2000))
     shops = shops_of(1)
     named = [{"shop_id": shops[at // 2], "resource_id": id} for at, id in enumerate(resources_of(2))]
     return {"shop_ids": shops, "keep": resources_of(1)}, named

@@ -5,6 +5,7 @@ import threading
 import time
 
 from built_program import ADMIN, add_company, call, serving, sql
+from registers import IN_ORDER, add_staffed_shops
 
 SHOPS, PER_SHOP = 300, 4
 
@@ -28,14 +29,8 @@ class Follower:
 
 
 def agree_on_sale(seller, buyer):
-    count = SHOPS * PER_SHOP
-    sql(f"""
-        insert into shop (company_id, name, branch_id)
-          select 1, 'Kiosk', 1 from generate_series(1, {SHOPS});
-        insert into resource (company_id, kind, name, staff_code)
-          select 1, 'attendant', 'Clerk', n from generate_series(1, {count}) n;
-        insert into link select 1, 1 + (n - 1) % {SHOPS}, n from generate_series(1, {count}) n""")
-    call(seller, "POST", "/offers", {"buyer_id": 2, "shop_ids": list(range(1, SHOPS + 1))}, 201)
+    shops = add_staffed_shops(1, SHOPS, PER_SHOP, codes=IN_ORDER, resource_name="Clerk", run=sql)
+    call(seller, "POST", "/offers", {"buyer_id": 2, "shop_ids": shops}, 201)
     call(seller, "POST", "/offers/1/approve", {"revision": 1})
     call(buyer, "POST", "/offers/1/approve", {"revision": 1, "branch_id": 2})
 

@@ -4,23 +4,18 @@
 The seller, the buyer and a third company all go on with their daily work meanwhile.
 """
 from built_program import ADMIN, add_company, call, daily_work, serving, sql
+from registers import IN_ORDER, add_staffed_shops, insert_resources
 
 SHOPS, PER_SHOP = 1000, 20  # Together these reach the limit on links.
 
 
 def fill_register():
     """Each shop has one device and 19 attendants. Names are the longest, and every code clashes."""
-    count = SHOPS * PER_SHOP
-    sql(f"""
-        insert into shop (company_id, name, branch_id)
-          select 1, repeat('🏪', 100), 1 from generate_series(1, {SHOPS});
-        insert into resource (company_id, kind, name, staff_code, serial)
-          select company, case when n <= {SHOPS} then 'device' else 'attendant' end, repeat('🙂', 100),
-            case when n > {SHOPS} then n end, case when n <= {SHOPS} then company || '-' || n end
-          from generate_series(1, 2) company, generate_series(1, {count}) n order by company, n;
-        insert into link select 1, 1 + (n - 1) % {SHOPS}, n from generate_series(1, {count}) n;
-        update shop set is_open = true;
-        analyze shop, resource, link""")
+    name = "🙂" * 100
+    add_staffed_shops(1, SHOPS, PER_SHOP, with_devices=True, codes=IN_ORDER, shop_name="🏪" * 100,
+                      resource_name=name, run=sql)
+    sql(insert_resources(2, SHOPS * PER_SHOP, devices=SHOPS, name=name))
+    sql("update shop set is_open = true; analyze shop, resource, link")
 
 
 def change_everything(tokens, path):

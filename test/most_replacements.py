@@ -1,30 +1,22 @@
 #!/usr/bin/env python3
 """Hands over the largest sales with the most replacements, while a third company works."""
 from built_program import ADMIN, add_company, call, daily_work, serving, sql
+from registers import add_staffed_shops, ids_in
 
 SHOPS = 1000
 
 
-def add_shops(company):
-    """Returns the ids of 1,000 new shops, which run on from one another."""
-    ids = sql(f"""
-        insert into shop (company_id, name, branch_id)
-          select {company}, 'Kiosk', {company} from generate_series(1, {SHOPS}) returning id""")
-    return [int(id) for id in ids.split()]
+def add_shops(per_shop, first_code):
+    """Gives the seller 1,000 shops, each with a device and attendants to make up the count.
 
-
-def equip(company, shops, count, first_code):
-    """Gives each shop one device of its own, and attendants to make up the count."""
-    sql(f"""
-        with added as (
-          insert into resource (company_id, kind, name, staff_code, serial)
-          select {company}, case when n < {SHOPS} then 'device' else 'attendant' end, 'Own',
-            case when n >= {SHOPS} then {first_code} + n end,
-            case when n < {SHOPS} then {shops[0]} || 'X' || n end
-          from generate_series(0, {SHOPS * count - 1}) n order by n returning id)
-        insert into link select {company}, {shops[0]} + id % {SHOPS}, id from added;
-        update shop set is_open = true where id between {shops[0]} and {shops[-1]} and {count} > 1;
-        analyze shop, resource, link""")
+    Those that have both are opened. Their ids run on from one another.
+    """
+    shops = add_staffed_shops(
+        1, SHOPS, per_shop, with_devices=True, codes=f"{first_code} + n - 1", run=sql)
+    if per_shop > 1:
+        sql(f"update shop set is_open = true where id between {shops[0]} and {shops[-1]}")
+    sql("analyze shop, resource, link")
+    return shops
 
 
 def spares(token, serial):
@@ -80,18 +72,15 @@ with serving():
     sellers_spares, buyers_spares = spares(seller, "TALA"), spares(buyer, "ZURI")
     with daily_work([bystander]):
         # Each shop has 20 links of its own.
-        sold = add_shops(1)
-        equip(1, sold, 20, first_code=0)
+        sold = add_shops(20, first_code=0)
         sell(seller, buyer, {"shop_ids": sold}, buyers_spares)
 
         # Each sold shop has 18, and takes the only attendant of a shop that's left behind.
-        sold, left = add_shops(1), add_shops(1)
-        equip(1, sold, 18, first_code=100_000)
-        equip(1, left, 1, first_code=200_000)
+        sold, left = add_shops(18, first_code=100_000), add_shops(1, first_code=200_000)
         shared = sql(f"""
             insert into link select 1, shop_id + {SHOPS}, max(resource_id) from link
               where shop_id between {sold[0]} and {sold[-1]} group by shop_id returning resource_id;
             update shop set is_open = true where company_id = 1""")
-        terms = {"shop_ids": sold, "send": [int(id) for id in shared.split()]}
+        terms = {"shop_ids": sold, "send": ids_in(shared)}
         sell(seller, buyer, {**terms, "replacements": pairs(left, sellers_spares)}, buyers_spares)
         assert count_links(sellers_spares) == 2000

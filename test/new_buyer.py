@@ -1,7 +1,8 @@
 #!/usr/bin/env python3
 """Sells 1,000 shops to a company that has no attendants or devices, just after `analyze`."""
 from built_program import add_company, serving, sql
-from timed_sales import add_staffed_shops, agree, hand_over, shops_of, stop_autovacuum
+from registers import add_staffed_shops, shops_of, stop_autovacuum
+from timed_sales import agree, hand_over
 
 with serving():
     stop_autovacuum()

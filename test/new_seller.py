@@ -1,7 +1,8 @@
 #!/usr/bin/env python3
 """Newcomers to a network of 250,000 links each sell 1,000 shops to a company that has nothing."""
 from built_program import add_company, serving, sql
-from timed_sales import add_staffed_shops, agree, hand_over, shops_of, stop_autovacuum
+from registers import add_staffed_shops, shops_of, stop_autovacuum
+from timed_sales import agree, hand_over
 
 with serving():
     stop_autovacuum()

@@ -2,41 +2,10 @@
 import concurrent.futures
 import time
 
-from built_program import ADMIN, call, sql
+from built_program import ADMIN, call
 
 # In seconds. These are a few times README's, since the scripts run side by side.
 REPLY_LIMIT, HANDOVER_LIMIT, WAIT_LIMIT = 10, 60, 25
-
-TABLES = ["company", "account", "branch", "shop", "resource", "link", "offer", "history"]
-
-
-def load(statements):
-    """Adds rows that keep the rules, without the time that it takes to check those."""
-    def switch(word):
-        return "".join(f"alter table {table} {word} trigger user;" for table in TABLES)
-
-    sql(f"{switch('disable')} {statements}; set constraints all immediate; {switch('enable')}")
-
-
-def stop_autovacuum():
-    """The database's statistics then change only when the script says so."""
-    for table in TABLES:
-        sql(f"alter table {table} set (autovacuum_enabled = false)")
-
-
-def shops_of(company):
-    return [int(id) for id in sql(f"select id from shop where company_id = {company} order by id").split()]
-
-
-def add_staffed_shops(company, count, per_shop=20):
-    """Each shop has attendants of its own, whose codes are in no order."""
-    load(f"""
-        with s as (insert into shop (company_id, name, branch_id)
-          select {company}, 'Kiosk', {company} from generate_series(1, {count}) returning id),
-        r as (insert into resource (company_id, kind, name, staff_code)
-          select {company}, 'attendant', 'Own', n * 7919 % 999983
-          from generate_series(1, {count * per_shop}) n returning id)
-        insert into link select {company}, (select min(id) from s) + id % {count}, id from r""")
 
 
 def call_within(limit, *request):
