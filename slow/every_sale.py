@@ -11,7 +11,9 @@ import sys
 
 sys.path.insert(0, str(pathlib.Path(__file__).parent.parent / "test"))
 import drawn_sales
-import timed_sales
+from sales import Limits
 
-timed_sales.REPLY_LIMIT, timed_sales.HANDOVER_LIMIT, timed_sales.WAIT_LIMIT = 2, 15, 5
-drawn_sales.sell_each(itertools.product(drawn_sales.STATISTICS, drawn_sales.SHAPES))
+drawn_sales.sell_each(
+    itertools.product(drawn_sales.STATISTICS, drawn_sales.SHAPES),
+    Limits(reply=2, handover=15, wait=5),
+)

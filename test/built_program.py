@@ -2,24 +2,30 @@
 import concurrent.futures
 import contextlib
 import http.client
+import itertools
 import json
+import math
 import os
 import subprocess
 import threading
 import time
 
 ADMIN = "the admin's token for scripts"
+SERIALS = itertools.count(1)
 
 
-def call(token, method, path, body=None, expect=200):
+def call(token, method, path, body=None, expect=200, within=math.inf):
+    """Returns the reply's JSON. It has to have this status, and come within this many seconds."""
     connection = http.client.HTTPConnection("127.0.0.1", int(os.environ["PORT"]), timeout=120)
     headers = {"Authorization": f"Bearer {token}", "Content-Type": "application/json"}
     began = time.monotonic()
     connection.request(method, path, body and json.dumps(body), headers)
     reply = connection.getresponse()
     text = reply.read()
-    print(f"{method} {path}: {reply.status}, {len(text)} bytes, {time.monotonic() - began:.2f} s")
+    taken = time.monotonic() - began
+    print(f"{method} {path}: {reply.status}, {len(text)} bytes, {taken:.2f} s")
     assert reply.status == expect, text[:500]
+    assert taken < within, f"{method} {path} took {taken:.0f} s"
     return json.loads(text) if text else None
 
 
@@ -47,25 +53,30 @@ def add_company(name):
 
 
 @contextlib.contextmanager
-def daily_work(tokens):
-    """Each company adds two devices a second, which no offer shows. None may be refused."""
+def repeating(action, pause):
+    """Calls `action` in the background, `pause` seconds apart, and fails if it does."""
     stop = threading.Event()
 
-    def work(company, token):
-        count = 0
-        while not stop.wait(0.5):
-            count += 1
-            device = {"name": "Spare", "serial": f"SPARE-{company}-{count}"}
-            call(token, "POST", "/devices", device, 201)
+    def repeat():
+        while not stop.wait(pause):
+            action()
 
-    with concurrent.futures.ThreadPoolExecutor(len(tokens)) as pool:
-        workers = [pool.submit(work, company, token) for company, token in enumerate(tokens)]
+    with concurrent.futures.ThreadPoolExecutor(1) as pool:
+        worker = pool.submit(repeat)
         try:
             yield
         finally:
             stop.set()
-        for worker in workers:
-            worker.result()
+        worker.result()
+
+
+def daily_work(token, within=math.inf):
+    """The company adds two devices a second, which no offer shows. None may be refused."""
+    def add_device():
+        device = {"name": "Spare", "serial": f"SPARE-{next(SERIALS)}"}
+        call(token, "POST", "/devices", device, 201, within)
+
+    return repeating(add_device, pause=0.5)
 
 
 @contextlib.contextmanager

@@ -2,12 +2,14 @@
 
 Company 1 sells to company 2, and company 3 is an outsider. Each has to be quick in every pairing.
 """
-from built_program import ADMIN, add_company, call, serving, sql
+import collections
+
+from built_program import add_company, serving, sql
 from registers import (
     TABLES, add_shared_shops, add_staffed_shops, insert_resources, load, resources_of, shops_of,
     stop_autovacuum,
 )
-from timed_sales import agree, hand_over
+from sales import draft_and_revise, time_sale
 
 # ## Shapes
 # Each adds the rows of a sale, and returns its terms and the buyer's replacements.
@@ -71,37 +73,40 @@ SHAPES = [
 # Each sets up the rest of the network, calls `shape` at some point, and returns what that does.
 # Companies 4 and 5 are theirs to use.
 
+# Each company's token, by its id, and the limits that every sale has to keep.
+Network = collections.namedtuple("Network", "tokens limits")
+
 
 def analyze():
     sql(f"vacuum analyze {', '.join(TABLES)}")
 
 
-def never_analyzed(shape, tokens):
+def never_analyzed(shape, network):
     add_staffed_shops(4, 5000)
     return shape()
 
 
-def analyzed_when_empty(shape, tokens):
+def analyzed_when_empty(shape, network):
     analyze()
     add_staffed_shops(4, 5000)
     return shape()
 
 
-def analyzed_before_the_parties_came(shape, tokens):
+def analyzed_before_the_parties_came(shape, network):
     add_staffed_shops(4, 6000)
     add_staffed_shops(5, 6000)
     analyze()
     return shape()
 
 
-def analyzed_just_now(shape, tokens):
+def analyzed_just_now(shape, network):
     add_staffed_shops(4, 5000)
     sale = shape()
     analyze()
     return sale
 
 
-def analyzed_with_one_attendant(shape, tokens):
+def analyzed_with_one_attendant(shape, network):
     add_shared_shops(4, 50_000)
     load("""
         insert into history (company_id, account_id, event, summary, shop_id, resource_id)
@@ -110,30 +115,32 @@ def analyzed_with_one_attendant(shape, tokens):
     return shape()
 
 
-def analyzed_with_one_shop(shape, tokens):
+def analyzed_with_one_shop(shape, network):
     add_staffed_shops(4, 1, per_shop=100)
     analyze()
     return shape()
 
 
-def trade_small_shops(tokens):
+def trade_small_shops(network):
     """Once a connection has sent a statement a few times, Postgres may plan it for any values."""
+    tokens, limits = network
     for shop in shops_of(4)[:12]:
-        path = agree(tokens[4], tokens[5], 5, {"shop_ids": [shop]})
-        call(ADMIN, "POST", f"{path}/approve", {"revision": 2})
+        offer = draft_and_revise(tokens[4], tokens[5], 5, {"shop_ids": [shop]}, limits)
+        offer.agree()
+        offer.hand_over()
 
 
-def analyzed_when_small(shape, tokens):
+def analyzed_when_small(shape, network):
     add_staffed_shops(4, 12, per_shop=2)
     load("""
         insert into resource (company_id, kind, name, staff_code)
           select 5, kind, name, staff_code from resource""")
-    trade_small_shops(tokens)
+    trade_small_shops(network)
     analyze()
     return shape()
 
 
-def analyzed_with_small_companies(shape, tokens):
+def analyzed_with_small_companies(shape, network):
     """Each of those has made one offer, and the parties then make thousands."""
     add_staffed_shops(4, 12, per_shop=2)
     load("""
@@ -147,7 +154,7 @@ def analyzed_with_small_companies(shape, tokens):
         insert into offer (seller_id, buyer_id, contents, status)
           select id, id - 1, '{}', 'canceled' from company where id > 6""")
     analyze()
-    trade_small_shops(tokens)
+    trade_small_shops(network)
     load("""
         insert into offer (seller_id, buyer_id, contents, status)
           select 1, 2, '{}', 'canceled' from generate_series(1, 10000)""")
@@ -161,7 +168,7 @@ STATISTICS = [
 ]
 
 
-def sell_each(pairings):
+def sell_each(pairings, limits):
     """Each sale has the database to itself, so that has to be an empty one."""
     assert sql("select count(*) from pg_tables where schemaname = 'public'") == "0"
     for statistics, shape in pairings:
@@ -169,7 +176,7 @@ def sell_each(pairings):
         with serving():
             stop_autovacuum()
             tokens = {company: add_company(f"Company {company}") for company in range(1, 6)}
-            terms, replacements = statistics(shape, tokens)
-            hand_over(agree(tokens[1], tokens[2], 2, terms, replacements), outsider=tokens[3])
+            terms, replacements = statistics(shape, Network(tokens, limits))
+            time_sale(tokens[1], tokens[2], 2, terms, tokens[3], limits, replacements)
             assert shops_of(2) == terms["shop_ids"]
         sql("set client_min_messages = warning; drop schema public cascade; create schema public")

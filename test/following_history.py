@@ -1,11 +1,11 @@
 #!/usr/bin/env python3
 """Staff follow the history while 300 shops are handed over and a third company works."""
-import concurrent.futures
-import threading
+import itertools
 import time
 
-from built_program import ADMIN, add_company, call, serving, sql
+from built_program import ADMIN, add_company, call, repeating, serving, sql
 from registers import IN_ORDER, add_staffed_shops
+from sales import Offer
 
 SHOPS, PER_SHOP = 300, 4
 
@@ -28,43 +28,22 @@ class Follower:
         return self.entries
 
 
-def agree_on_sale(seller, buyer):
-    shops = add_staffed_shops(1, SHOPS, PER_SHOP, codes=IN_ORDER, resource_name="Clerk", run=sql)
-    call(seller, "POST", "/offers", {"buyer_id": 2, "shop_ids": shops}, 201)
-    call(seller, "POST", "/offers/1/approve", {"revision": 1})
-    call(buyer, "POST", "/offers/1/approve", {"revision": 1, "branch_id": 2})
-
-
-def add_attendants(token, stop):
-    code = 0
-    while not stop.wait(0.01):
-        code += 1
-        call(token, "POST", "/attendants", {"name": "Clerk", "staff_code": code}, 201)
-
-
-def follow(follower, stop):
-    while not stop.wait(0.05):
-        follower.read_page()
-
-
 with serving():
     seller, buyer, bystander = add_company("Tala"), add_company("Zuri"), add_company("Neema")
-    agree_on_sale(seller, buyer)
+    shops = add_staffed_shops(1, SHOPS, PER_SHOP, codes=IN_ORDER, resource_name="Clerk", run=sql)
+    offer = Offer(seller, buyer, 2, {"shop_ids": shops})
+    offer.agree()
 
-    follower, stop = Follower(limit=5), threading.Event()
+    codes = itertools.count(1)
+
+    def add_attendant():
+        call(bystander, "POST", "/attendants", {"name": "Clerk", "staff_code": next(codes)}, 201)
+
+    follower = Follower(limit=5)
     follower.read_to_the_end()
-    with concurrent.futures.ThreadPoolExecutor(2) as pool:
-        workers = [
-            pool.submit(add_attendants, bystander, stop),
-            pool.submit(follow, follower, stop),
-        ]
-        try:
-            time.sleep(0.2)
-            call(ADMIN, "POST", "/offers/1/approve", {"revision": 1})
-        finally:
-            stop.set()
-        for worker in workers:
-            worker.result()
+    with repeating(add_attendant, pause=0.01), repeating(follower.read_page, pause=0.05):
+        time.sleep(0.2)
+        offer.hand_over()
 
     seen, listed = follower.read_to_the_end(), Follower(limit=100).read_to_the_end()
     assert seen == listed, f"staff missed {len(listed) - len(seen)} of {len(listed)} entries"

@@ -3,8 +3,9 @@
 
 The seller, the buyer and a third company all go on with their daily work meanwhile.
 """
-from built_program import ADMIN, add_company, call, daily_work, serving, sql
+from built_program import add_company, call, daily_work, serving, sql
 from registers import IN_ORDER, add_staffed_shops, insert_resources
+from sales import Offer
 
 SHOPS, PER_SHOP = 1000, 20  # Together these reach the limit on links.
 
@@ -18,13 +19,13 @@ def fill_register():
     sql("update shop set is_open = true; analyze shop, resource, link")
 
 
-def change_everything(tokens, path):
+def change_everything(tokens, offer):
     """Every shop, attendant and device is renamed, and then has its name back."""
     sql("""
         update shop set name = repeat('🏬', 100);
         update resource set name = repeat('🙃', 100) where company_id = 1""")
     for token in tokens:
-        assert call(token, "GET", path)["changed"] == {
+        assert offer.read(token)["changed"] == {
             "shop_ids": list(range(1, SHOPS + 1)),
             "resource_ids": list(range(1, SHOPS * PER_SHOP + 1)),
             "branch_ids": [],
@@ -42,14 +43,13 @@ def sell(seller, buyer):
     assert call(seller, "POST", "/offers", {"buyer_id": 2, **terms}, 422)["code"] == "too_large"
     call(seller, "DELETE", "/shops/1/resources/2", expect=204)
 
-    path = f"/offers/{call(seller, 'POST', '/offers', {'buyer_id': 2, **terms}, 201)['id']}"
-    call(seller, "POST", f"{path}/revise", terms)
-    call(seller, "POST", f"{path}/approve", {"revision": 2})
-    call(buyer, "POST", f"{path}/approve", {"revision": 2, "branch_id": 2})
-    change_everything([seller, buyer], path)
-    call(ADMIN, "POST", f"{path}/approve", {"revision": 2})
+    offer = Offer(seller, buyer, 2, terms)
+    offer.revise(terms)
+    offer.agree()
+    change_everything([seller, buyer], offer)
+    offer.hand_over()
 
-    report = call(buyer, "GET", path)["handover"]
+    report = offer.read(buyer)["handover"]
     assert [(shop["id"], shop["needs"]) for shop in report["shops_in_need"]] == [(1, ["device"])]
     assert len(report["renumbered"]) == count - SHOPS
     assert sql("select count(*) from shop where company_id = 2 and is_open") == str(SHOPS - 1)
@@ -62,5 +62,5 @@ def sell(seller, buyer):
 with serving():
     seller, buyer, bystander = add_company("Tala"), add_company("Zuri"), add_company("Neema")
     fill_register()
-    with daily_work([seller, buyer, bystander]):
+    with daily_work(seller), daily_work(buyer), daily_work(bystander):
         sell(seller, buyer)

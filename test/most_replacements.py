@@ -2,6 +2,7 @@
 """Hands over the largest sales with the most replacements, while a third company works."""
 from built_program import ADMIN, add_company, call, daily_work, serving, sql
 from registers import add_staffed_shops, ids_in
+from sales import Offer
 
 SHOPS = 1000
 
@@ -33,12 +34,12 @@ def count_links(resources):
     return int(sql(f"select count(*) from link where resource_id = any(array{resources})"))
 
 
-def spoil(token, other, path, resources):
+def spoil(token, other, offer, resources):
     """One company's replacements are made inactive, and then active again."""
     for id in resources:
         call(token, "PATCH", f"/resources/{id}", {"is_active": False})
     for reader, listed in [(token, resources), (ADMIN, resources), (other, [])]:
-        changed = call(reader, "GET", path)["changed"]
+        changed = offer.read(reader)["changed"]
         assert changed == {"shop_ids": [], "resource_ids": listed, "branch_ids": []}
     for id in resources:
         call(token, "PATCH", f"/resources/{id}", {"is_active": True})
@@ -46,23 +47,21 @@ def spoil(token, other, path, resources):
 
 def sell(seller, buyer, terms, buyers_spares):
     """The buyer is company 2, and names both of its spares for every shop."""
-    path = f"/offers/{call(seller, 'POST', '/offers', {'buyer_id': 2, **terms}, 201)['id']}"
-    call(seller, "POST", f"{path}/revise", terms)
-    call(seller, "POST", f"{path}/approve", {"revision": 2})
+    offer = Offer(seller, buyer, 2, terms)
+    offer.revise(terms)
+    offer.approve_as_seller()
 
     named = pairs(terms["shop_ids"], buyers_spares)
-    approval = {"revision": 2, "branch_id": 2}
-    too_many = named + pairs(terms["shop_ids"][:1], [999_999])
-    call(buyer, "POST", f"{path}/approve", {**approval, "replacements": too_many}, 400)
-    call(buyer, "POST", f"{path}/approve", {**approval, "replacements": named[::-1]})
-    assert call(buyer, "GET", path)["buyer_replacements"] == named
+    offer.approve_as_buyer(named + pairs(terms["shop_ids"][:1], [999_999]), expect=400)
+    offer.approve_as_buyer(named[::-1])
+    assert offer.read(buyer)["buyer_replacements"] == named
 
-    spoil(buyer, seller, path, buyers_spares)
+    spoil(buyer, seller, offer, buyers_spares)
     if "replacements" in terms:
-        spoil(seller, buyer, path, sorted({pair["resource_id"] for pair in terms["replacements"]}))
+        spoil(seller, buyer, offer, sorted({pair["resource_id"] for pair in terms["replacements"]}))
 
     before = count_links(buyers_spares)
-    assert call(ADMIN, "POST", f"{path}/approve", {"revision": 2})["handover"]["shops_in_need"] == []
+    assert offer.hand_over()["shops_in_need"] == []
     assert count_links(buyers_spares) == before + 2000
     assert sql("select count(*) from shop where not is_open") == "0"
 
@@ -70,7 +69,7 @@ def sell(seller, buyer, terms, buyers_spares):
 with serving():
     seller, buyer, bystander = add_company("Tala"), add_company("Zuri"), add_company("Neema")
     sellers_spares, buyers_spares = spares(seller, "TALA"), spares(buyer, "ZURI")
-    with daily_work([bystander]):
+    with daily_work(bystander):
         # Each shop has 20 links of its own.
         sold = add_shops(20, first_code=0)
         sell(seller, buyer, {"shop_ids": sold}, buyers_spares)

@@ -2,7 +2,7 @@
 """Newcomers to a network of 250,000 links each sell 1,000 shops to a company that has nothing."""
 from built_program import add_company, serving, sql
 from registers import add_staffed_shops, shops_of, stop_autovacuum
-from timed_sales import agree, hand_over
+from sales import GATE_LIMITS, time_sale
 
 with serving():
     stop_autovacuum()
@@ -13,9 +13,9 @@ with serving():
 
     # The database is analyzed again only once the second has added its shops.
     for seller, buyer, is_analyzed in [(6, 7, False), (8, 9, True)]:
-        add_staffed_shops(seller, 1000)
+        terms = {"shop_ids": add_staffed_shops(seller, 1000)}
         if is_analyzed:
             sql("vacuum analyze shop, resource, link")
-        path = agree(tokens[seller], tokens[buyer], buyer, {"shop_ids": shops_of(seller)})
-        assert hand_over(path, outsider=tokens[1])["renumbered"] == []
+        report = time_sale(tokens[seller], tokens[buyer], buyer, terms, tokens[1], GATE_LIMITS)
+        assert report["renumbered"] == []
         assert len(shops_of(buyer)) == 1000

@@ -15,7 +15,8 @@ def load(statements):
     def switch(word):
         return "".join(f"alter table {table} {word} trigger user;" for table in TABLES)
 
-    return sql(f"{switch('disable')} {statements}; set constraints all immediate; {switch('enable')}")
+    return sql(
+        f"{switch('disable')} {statements}; set constraints all immediate; {switch('enable')}")
 
 
 def stop_autovacuum():
