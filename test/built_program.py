@@ -80,11 +80,17 @@ def daily_work(token, within=math.inf):
 
 
 @contextlib.contextmanager
-def serving():
+def running():
     server = subprocess.Popen([os.environ["PROGRAM"]], env={**os.environ, "ADMIN_TOKEN": ADMIN})
     try:
-        wait_for_server()
         yield
     finally:
         server.terminate()
         server.wait()
+
+
+@contextlib.contextmanager
+def serving():
+    with running():
+        wait_for_server()
+        yield
