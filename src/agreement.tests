@@ -4,7 +4,7 @@ import random
 import server/scenarios { Reply, TestClient }
 import ./model { Caller, Entry, Model, Pair, Resource, ResourceId, Shop, ShopId, Terms, Work }
 import ./model_offers { Changed, Lists, Offer, Report, Shown }
-import ./scenes { Firm, add_company, add_staff, admin, approve, column, named, with_server }
+import ./scenes { Firm, add_company, add_staff, admin, approve, named, with_server }
 
 with scenarios
 

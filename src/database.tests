@@ -256,7 +256,7 @@ test "the database doesn't let staff complete a sale on a token that they issued
 
 test "the database takes a handover only as it was approved, and whole" {
   with_server(() => {
-    (tala, zuri) = agree_on_market()
+    (_, zuri) = agree_on_market()
     _ = zuri.client.post("/branches", named("Coast"))
     (shops, resources) =
       ("handover_moves_the_approved_shops", "handover_moves_the_approved_resources")
@@ -342,7 +342,7 @@ test "the database doesn't carry out an old offer again, once its shop has been 
 
 test "the database changes a staff code only if it clashes in a handover" {
   with_server(() => {
-    (tala, zuri) = agree_on_market()
+    (_, zuri) = agree_on_market()
     rule = "staff_code_changes_only_on_a_clash"
     expect is_refused("update resource set staff_code = 9 where id = 1", rule)
 
@@ -378,7 +378,7 @@ test "the database doesn't let a handover tell a company of another's shops and 
 
 test "a handover that the database refuses is the server's fault, and changes nothing" {
   with_server(() => {
-    (tala, zuri) = agree_on_market()
+    (tala, _) = agree_on_market()
     expect refusal([dalia_left]) is none  // The offer's history now names someone who isn't sold.
     expect approve(admin(), 1).status() == 500
     expect tala.serving(town.market) == ["Amina", "Baraka", "Shared phone"]
